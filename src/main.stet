@@ -1,0 +1,50 @@
+// An object store that keeps every version of a file until a cleanup rule removes it. NOTES.md has
+// the rules that must always hold, and README.md says what checks each of them.
+
+import cores
+import settings
+import system
+import server/attachments
+import server/auth
+import server/config
+import server/http
+import server/saved_state
+import ./objects
+import ./state { database }
+
+// The team shares one store, so only the disk and the memory limit how much a caller keeps.
+const storage = saved_state.Options {
+  files: attachments.Options {
+    max_bytes_per_owner: system.no_limit,
+    max_files_per_owner: system.no_limit,
+  },
+}
+
+fn add_routes(edit router: http.Router<Text>) {
+  objects.add_routes(edit router)
+  router.health("/healthz", () => true)
+}
+
+fn main() {
+  system.private_file_modes()  // so that this machine's other users can't read what it saves
+  host = settings.host("HOST") else "127.0.0.1"
+  port = settings.port("PORT") else 8080
+  members = config.tokens_from_env("TOKENS")
+  http_config = http.Config { max_body: 65_536 }
+
+  // Check the settings first, since opening the data may upgrade it, and that can't be undone.
+  http_config.validate(host)
+  with saved_state.Store = database.open(options: storage) {
+    cores.each(config.core_count(port), _ => {
+      http.serve(
+        host,
+        port,
+        http_config,
+        request => auth.by_token(request.bearer(), members),
+        http.coded_errors,
+        add_routes,
+        store: database.upkeep(),
+      )
+    })
+  }
+}

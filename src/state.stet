@@ -1,0 +1,46 @@
+// The stored data, and the rules that every change to it has to pass.
+import server/saved_state { Tx }
+import server/store
+import ./version { Content, Name, Version, VersionId }
+
+pub type State {
+  // By name and id, so that a file's history is together, oldest first.
+  pub readonly versions: store.Table<(Text, VersionId), Version> = store.Table(),
+  last_id: VersionId = 0,
+}
+
+pub State is store.Tables
+
+pub const database = saved_state.Database<State>.new()
+
+// Returns the newest version of a name.
+pub fn State.current(self, name: Str) -> (VersionId, Version)? {
+  for row in @versions.all().under(name).reversed() { return (row.key().1, row.value()) }
+  none
+}
+
+pub fn State.add_version(
+  edit self,
+  name: Name,
+  take content: Content,
+  now: Moment,
+) -> (VersionId, Version) {
+  version = Version { content, created_at: now }
+  @last_id += 1
+  @versions.insert((name, @last_id), version)
+  (@last_id, version)
+}
+
+pub State is saved_state.Stored {
+  keeps_files = true
+
+  fn rules(before: State, after: State, edit tx: Tx) {
+    State { versions, last_id } = after
+
+    has_new_ids = versions.all_changes(before.versions, ((_, id), old_version, new_version) => {
+      old_version is not none or new_version is none or before.last_id < id <= last_id
+    })
+
+    tx.guard_rule("an id is never reused", has_new_ids and before.last_id <= last_id)
+  }
+}

@@ -1,0 +1,26 @@
+// What the store keeps about each version of a file.
+import server/attachments
+
+// A file's name, such as "exports/2027/users.csv".
+pub type Name = Text where is_name(it)
+
+// Clients and proxies rewrite paths that have empty or dotted segments, so a file with such a name
+// couldn't always be reached.
+fn is_name(text: Str) -> Bool {
+  text.size <= 1024
+    and text.bytes.all(byte => byte >= ' ' and byte != 0x7f)
+    and text.split('/').all(segment => segment is not "" | "." | "..")
+}
+
+// Ids rise in the order that versions are written, whatever the clock says.
+pub type VersionId = Int
+
+pub type MediaType = Text where it.size <= 255
+
+pub data Content { file: attachments.File, media_type: MediaType }
+
+pub data Version { content: Content, created_at: Moment }
+
+expect is_name(each("a", "logs/2027/app.log", "résumé 1.pdf", "a/..b"))
+expect not is_name(each("", "/a", "a/", "a//b", "a/./b", "../a", "a\nb"))
+expect is_name("a".repeat(1024)) and not is_name("a".repeat(1025))
