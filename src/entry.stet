@@ -4,20 +4,28 @@ import ./version { Version, VersionId }
 
 pub data ContentSummary { size: Int, sha256: Text, media_type: Text }
 
-pub data Entry { name: Text, version: VersionId, content: ContentSummary, created_at: Moment }
+pub data Entry {
+  name: Text,
+  version: VersionId,
+  is_marker: Bool,
+  content: ContentSummary?,
+  created_at: Moment,
+  replaced_at: Moment?,
+}
 
 pub Entry is Json { writes_null = true }
 
 pub fn Entry.new(name: Str, id: VersionId, version: Version) -> Entry {
-  content = version.content
   Entry {
     name,
     version: id,
-    content: ContentSummary {
+    is_marker: version.is_marker(),
+    content: version.content.map(content => ContentSummary {
       size: content.file.blob.size,
       sha256: content.file.sha256,
       media_type: content.media_type,
-    },
+    }),
     created_at: version.created_at,
+    replaced_at: version.replaced_at,
   }
 }

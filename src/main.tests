@@ -1,4 +1,5 @@
 // These tests run the real server on a simulated network, disk and clock.
+import tasks
 import server/scenarios { Reply, TestClient, anonymous, as_user, kill, start }
 
 with scenarios
@@ -14,6 +15,10 @@ fn member() -> TestClient {
 fn upload(target: Str, text: Str = "some text") -> Reply {
   member().put("/objects/{target}", text, :text)
 }
+
+fn download(target: Str) -> Reply { member().get("/objects/{target}") }
+
+fn delete(name: Str) -> Reply { member().delete("/objects/{name}") }
 
 test "each upload is a new version, even after a crash" {
   with_server(() => {
@@ -33,5 +38,54 @@ test "an upload needs a token and a good name" {
     for name in ["a/", "a//b", "a/../b", "a%0Ab"] { expect upload(name).status() == 400 }
     expect upload("a".repeat(1025)).status() == 400
     expect upload("caf%C3%A9/50%25%20off").text_at("name") == "café/50% off"
+  })
+}
+
+test "overwritten and deleted versions can still be downloaded" {
+  with_server(() => {
+    _ = upload("a/b", "first")
+    _ = upload("a/b", "second")
+    expect download("a/b").body == "second"
+    expect download("a/b").header("content-type").starts_with("text/plain")
+    expect delete("a/b").json_at("is_marker") == "true"
+    for reply in [download("a/b"), download("a/b?version=3"), delete("a/b")] {
+      expect reply.status() == 404 and reply.text_at("error") == "deleted"
+    }
+
+    expect download("a/b?version=1").body == "first"
+    expect download("a/b?version=2").body == "second"
+    _ = upload("a/b", "")
+    expect download("a/b").status() == 200 and download("a/b").body == ""
+  })
+}
+
+test "a name doesn't reach another name's versions" {
+  with_server(() => {
+    _ = upload("a/b")
+    for reply in [download("a"), download("a?version=1"), delete("a")] {
+      expect reply.status() == 404 and reply.text_at("error") == "not_found"
+    }
+  })
+}
+
+test "uploads to one name at the same time are all kept" {
+  with_server(() => {
+    ids = simulate(
+      only: [],
+      () => tasks.map_index(3, i => upload("a", "text {i}").int_at("version")),
+    )
+    expect ids.sorted() == [1, 2, 3]
+    for i, id in ids { expect download("a?version={id}").body == "text {i}" }
+    expect download("a").body == download("a?version=3").body
+  })
+}
+
+test "whatever fails, a retried upload makes one version and keeps the last" {
+  with_server(() => {
+    _ = upload("a", "first")
+    client = member().with_header("idempotency-key", "key")
+    _ = simulate(() => client.put("/objects/a", "second", :text))
+    expect client.put("/objects/a", "second", :text).int_at("version") == 2
+    expect download("a").body == "second" and download("a?version=1").body == "first"
   })
 }

@@ -1,12 +1,12 @@
 // The routes that write and read one file.
 import error
 import server/attachments
-import server/http { Created, Request, SignedIn }
+import server/http { Created, Request, Response, SignedIn }
 import server/rules
 import server/verbs { Verbs }
 import ./entry { Entry }
 import ./state { database }
-import ./version { Content, MediaType, Name }
+import ./version { Content, MediaType, Name, VersionId }
 
 const max_upload_bytes = 5 << 30
 
@@ -14,6 +14,17 @@ pub fn add_routes(edit router: http.Router<Text>) {
   router.with(http.Options { max_body: max_upload_bytes, stream_body: true }, group => {
     group.write_stream("PUT /objects/*", upload)
   })
+
+  router.stream("GET /objects/*", download)
+  router.write("DELETE /objects/*", delete)
+}
+
+fn name_in(path: http.Rest) -> Name {
+  error.check_field(
+    "name",
+    Name.of(path.text),
+    "must have at most 1,024 bytes, no control characters, and no segment that's empty, . or ..",
+  )
 }
 
 data UploadHeaders is http.Header { content_type: MediaType = "application/octet-stream" }
@@ -25,12 +36,7 @@ fn upload(
   path: http.Rest,
   headers: UploadHeaders,
 ) {
-  name = error.check_field(
-    "name",
-    Name.of(path.text),
-    "must have at most 1,024 bytes, no control characters, and no segment that's empty, . or ..",
-  )
-
+  name = name_in(path)
   attachments.receive(
     request,
     rules.caller(caller),
@@ -45,4 +51,42 @@ fn upload(
       Created(Entry(name, id, version)).respond()
     },
   )
+}
+
+data DownloadQuery { version: VersionId? }
+DownloadQuery is http.Query { null_is_none = false }
+
+fn download(
+  _: SignedIn<Text>,
+  edit out: http.Stream,
+  request: Request,
+  path: http.Rest,
+  query: DownloadQuery,
+) {
+  name = name_in(path)
+  version = database.read(request, state => match query.version {
+    some(id) => error.found(state.versions.get((name, id)))
+    none => error.found(state.current(name)).1
+  })
+
+  content = version.content else fail error.new(404, code: "deleted")
+  file_name = name.cut_last('/').1 else name
+  attachments.send(
+    request,
+    database.upload_folder(),
+    content.file,
+    content.media_type,
+    file_name,
+    edit out,
+  )
+}
+
+fn delete(caller: SignedIn<Text>, request: Request, path: http.Rest) -> Response {
+  name = name_in(path)
+  database.write(request, caller, (state, tx) => {
+    (_, current) = error.found(state.current(name))
+    if current.is_marker() { fail error.new(404, code: "deleted") }
+    (id, marker) = state.add_version(name, none, tx.now)
+    http.json_of(200, Entry(name, id, marker))
+  })
 }

@@ -19,12 +19,17 @@ pub fn State.current(self, name: Str) -> (VersionId, Version)? {
   none
 }
 
+// Replaces a name's current version with new content, or with a deletion marker if there's none.
 pub fn State.add_version(
   edit self,
   name: Name,
-  take content: Content,
+  take content: Content?,
   now: Moment,
 ) -> (VersionId, Version) {
+  if @current(name) is some((id, previous)) {
+    @versions.put((name, id), Version { ..previous, replaced_at: now })
+  }
+
   version = Version { content, created_at: now }
   @last_id += 1
   @versions.insert((name, @last_id), version)
@@ -42,5 +47,18 @@ pub State is saved_state.Stored {
     })
 
     tx.guard_rule("an id is never reused", has_new_ids and before.last_id <= last_id)
+
+    is_unchanged = versions.all_changes(before.versions, (_, old_version, new_version) => {
+      was = old_version else return true
+      edited = new_version else return true
+      was == edited or was == Version { ..edited, replaced_at: none }
+    })
+
+    tx.guard_rule("a version only changes by being replaced, once", is_unchanged)
+
+    tx.guard_rule(
+      "no version is removed",
+      versions.all_changes(before.versions, (_, _, new_version) => new_version is not none),
+    )
   }
 }

@@ -19,7 +19,19 @@ pub type MediaType = Text where it.size <= 255
 
 pub data Content { file: attachments.File, media_type: MediaType }
 
-pub data Version { content: Content, created_at: Moment }
+pub data Version {
+  content: Content?,  // A deletion marker has none.
+  created_at: Moment,
+  // This is stored, since the version that replaced this one may be removed first.
+  replaced_at: Moment? = none,
+}
+
+pub fn Version.is_marker(self) -> Bool { @content is none }
+
+pub fn Version.is_current(self) -> Bool { @replaced_at is none }
+
+// Whether this is what a download of its name returns.
+pub fn Version.is_visible(self) -> Bool { @is_current() and not @is_marker() }
 
 expect is_name(each("a", "logs/2027/app.log", "résumé 1.pdf", "a/..b"))
 expect not is_name(each("", "/a", "a/", "a//b", "a/./b", "../a", "a\nb"))

@@ -1,0 +1,43 @@
+// Each test breaks a rule in `State.rules` on purpose, so that it's noticed if the rule is
+// weakened.
+import ./fixtures { at, content }
+
+// "a" has the versions 1 and 2. "b" has version 3, behind the marker 4.
+fn sample() -> State {
+  var state = State {}
+  _ = state.add_version("a", content(), at(1))
+  _ = state.add_version("a", content(), at(2))
+  _ = state.add_version("b", content(), at(3))
+  _ = state.add_version("b", none, at(4))
+  state
+}
+
+fn allows(before: State, change: fn(edit State)) -> Bool {
+  var after = copy before, tx = saved_state.fake_tx("", at(10))
+  change(edit after)
+  saved_state.run_rules(before, after, edit tx)
+  tx.broken_rule is none
+}
+
+test "an id is never reused" {
+  expect allows(sample(), state => { _ = state.add_version("a", none, at(10)) })
+  expect not allows(sample(), state => { state.last_id = 3 })
+  expect not allows(sample(), state => state.versions.insert(("c", 4), Version {
+    content: none,
+    created_at: at(10),
+  }))
+}
+
+test "a version only changes by being replaced, once" {
+  expect not allows(sample(), state => {
+    _ = state.versions.update(("a", 2), version => { version.content = content("forged") })
+  })
+
+  expect not allows(sample(), state => {
+    _ = state.versions.update(("a", 1), version => { version.replaced_at = at(0) })
+  })
+}
+
+test "nothing is removed without a rule" {
+  expect not allows(sample(), state => state.versions.remove(("a", 1)))
+}
