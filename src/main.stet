@@ -9,6 +9,7 @@ import server/auth
 import server/config
 import server/http
 import server/saved_state
+import ./listings
 import ./objects
 import ./state { database }
 
@@ -22,6 +23,7 @@ const storage = saved_state.Options {
 
 fn add_routes(edit router: http.Router<Text>) {
   objects.add_routes(edit router)
+  listings.add_routes(edit router)
   router.health("/healthz", () => true)
 }
 

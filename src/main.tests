@@ -89,3 +89,24 @@ test "whatever fails, a retried upload makes one version and keeps the last" {
     expect download("a").body == "second" and download("a?version=1").body == "first"
   })
 }
+
+test "a listing hides deleted files, and its cursor outlasts a restart" {
+  with_server(() => {
+    for name in ["logs/c", "logs/b", "logs/a", "other"] { _ = upload(name) }
+    _ = delete("logs/b")
+    first = member().get("/objects?prefix=logs/&limit=1")
+    expect first.text_at("entries.0.name") == "logs/a"
+    kill()
+    start([])
+    second = member().get("/objects?prefix=logs/&limit=1&cursor={first.text_at("next")}")
+    expect second.text_at("entries.0.name") == "logs/c" and second.json_at("next") == "null"
+
+    versions = member().get("/versions?prefix=logs/b")
+    expect versions.int_at("entries.size") == 2
+    expect versions.json_at("entries.1.is_marker") == "true"
+    expect versions.text_at("entries.0.replaced_at") == versions.text_at("entries.1.created_at")
+    for limit in [0, 1001] {
+      expect member().get("/objects?limit={limit}").status() == 400
+    }
+  })
+}

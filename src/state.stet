@@ -5,13 +5,24 @@ import ./version { Content, Name, Version, VersionId }
 
 pub type State {
   // By name and id, so that a file's history is together, oldest first.
-  pub readonly versions: store.Table<(Text, VersionId), Version> = store.Table(),
+  pub readonly versions: store.Table<(Text, VersionId), Version, store.InMemory, VersionIndexes> =
+    store.Table(),
   last_id: VersionId = 0,
 }
 
 pub State is store.Tables
 
 pub const database = saved_state.Database<State>.new()
+
+pub data VersionIndexes { visible_name: store.Index<Text> }
+
+pub VersionIndexes is store.Indexes<(Text, VersionId), Version> {
+  fn add_keys(edit self, key: (Text, VersionId), version: Version) {
+    if version.is_visible() { @visible_name.add(key.0) }
+  }
+}
+
+pub fn State.new() -> State { State {} }
 
 // Returns the newest version of a name.
 pub fn State.current(self, name: Str) -> (VersionId, Version)? {

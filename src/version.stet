@@ -1,16 +1,21 @@
 // What the store keeps about each version of a file.
 import server/attachments
 
+const max_name_bytes = 1024
+
 // A file's name, such as "exports/2027/users.csv".
 pub type Name = Text where is_name(it)
 
 // Clients and proxies rewrite paths that have empty or dotted segments, so a file with such a name
 // couldn't always be reached.
 fn is_name(text: Str) -> Bool {
-  text.size <= 1024
+  text.size <= max_name_bytes
     and text.bytes.all(byte => byte >= ' ' and byte != 0x7f)
     and text.split('/').all(segment => segment is not "" | "." | "..")
 }
+
+// The start of a name. It needn't end at a slash.
+pub type Prefix = Text where it.size <= max_name_bytes
 
 // Ids rise in the order that versions are written, whatever the clock says.
 pub type VersionId = Int
