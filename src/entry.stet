@@ -1,6 +1,6 @@
 // How a version is shown to callers.
 import json { Json }
-import ./version { Version, VersionId }
+import ./version { Tags, Version, VersionId }
 
 pub data ContentSummary { size: Int, sha256: Text, media_type: Text }
 
@@ -9,6 +9,7 @@ pub data Entry {
   version: VersionId,
   is_marker: Bool,
   content: ContentSummary?,
+  tags: Tags,
   created_at: Moment,
   replaced_at: Moment?,
 }
@@ -25,6 +26,7 @@ pub fn Entry.new(name: Str, id: VersionId, version: Version) -> Entry {
       sha256: content.file.sha256,
       media_type: content.media_type,
     }),
+    tags: version.tags,
     created_at: version.created_at,
     replaced_at: version.replaced_at,
   }

@@ -32,7 +32,17 @@ test "paging returns every entry once, in order" (
   var state = State(), versions = List<(Text, Int)>(), objects = List<(Text, Int)>()
   for write in writes {
     name = names[write.name]
-    (id, _) = state.add_version(name, if write.is_delete { none } else { content() }, at(0))
+    if write.is_delete
+        and not (state.current(name) is some((_, current)) and current.is_visible()) {
+      continue
+    }
+
+    (id, _) = if write.is_delete {
+      state.delete(name, at(0))
+    } else {
+      state.upload(name, content(), [], at(0))
+    }
+
     if not name.starts_with(prefix) { continue }
     versions.push((name, id))
     objects.retain(((other, _)) => other != name)

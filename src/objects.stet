@@ -6,7 +6,7 @@ import server/rules
 import server/verbs { Verbs }
 import ./entry { Entry }
 import ./state { database }
-import ./version { Content, MediaType, Name, VersionId }
+import ./version { Content, MediaType, Name, Tags, VersionId }
 
 const max_upload_bytes = 5 << 30
 
@@ -27,6 +27,7 @@ fn name_in(path: http.Rest) -> Name {
   )
 }
 
+data UploadQuery is http.Query { tag: Tags = [] }
 data UploadHeaders is http.Header { content_type: MediaType = "application/octet-stream" }
 
 fn upload(
@@ -34,6 +35,7 @@ fn upload(
   edit out: http.Stream,
   request: Request,
   path: http.Rest,
+  query: UploadQuery,
   headers: UploadHeaders,
 ) {
   name = name_in(path)
@@ -47,7 +49,7 @@ fn upload(
     (_, tx) => tx.caller_id,
     (state, tx, file) => {
       content = Content { file, media_type: headers.content_type }
-      (id, version) = state.add_version(name, content, tx.now)
+      (id, version) = state.upload(name, content, query.tag, tx.now)
       Created(Entry(name, id, version)).respond()
     },
   )
@@ -84,9 +86,7 @@ fn download(
 fn delete(caller: SignedIn<Text>, request: Request, path: http.Rest) -> Response {
   name = name_in(path)
   database.write(request, caller, (state, tx) => {
-    (_, current) = error.found(state.current(name))
-    if current.is_marker() { fail error.new(404, code: "deleted") }
-    (id, marker) = state.add_version(name, none, tx.now)
+    (id, marker) = state.delete(name, tx.now)
     http.json_of(200, Entry(name, id, marker))
   })
 }

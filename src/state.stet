@@ -1,7 +1,8 @@
 // The stored data, and the rules that every change to it has to pass.
+import error
 import server/saved_state { Tx }
 import server/store
-import ./version { Content, Name, Version, VersionId }
+import ./version { Content, Name, Tags, Version, VersionId }
 
 pub type State {
   // By name and id, so that a file's history is together, oldest first.
@@ -30,21 +31,34 @@ pub fn State.current(self, name: Str) -> (VersionId, Version)? {
   none
 }
 
-// Replaces a name's current version with new content, or with a deletion marker if there's none.
-pub fn State.add_version(
+pub fn State.upload(
   edit self,
   name: Name,
-  take content: Content?,
+  take content: Content,
+  take tags: Tags,
   now: Moment,
 ) -> (VersionId, Version) {
+  version = Version { content, tags, created_at: now }
+  (@make_current(name, version), version)
+}
+
+// Hides a file behind a marker, which it returns. The marker has the tags of the version that it
+// replaces, so that a rule for those tags can clean up both.
+pub fn State.delete(edit self, name: Name, now: Moment) -> (VersionId, Version) {
+  (_, current) = error.found(@current(name))
+  if current.is_marker() { fail error.new(404, code: "deleted") }
+  marker = Version { content: none, tags: current.tags, created_at: now }
+  (@make_current(name, marker), marker)
+}
+
+fn State.make_current(edit self, name: Name, version: Version) -> VersionId {
   if @current(name) is some((id, previous)) {
-    @versions.put((name, id), Version { ..previous, replaced_at: now })
+    @versions.put((name, id), Version { ..previous, replaced_at: version.created_at })
   }
 
-  version = Version { content, created_at: now }
   @last_id += 1
   @versions.insert((name, @last_id), version)
-  (@last_id, version)
+  @last_id
 }
 
 pub State is saved_state.Stored {

@@ -5,10 +5,10 @@ import ./fixtures { at, content }
 // "a" has the versions 1 and 2. "b" has version 3, behind the marker 4.
 fn sample() -> State {
   var state = State {}
-  _ = state.add_version("a", content(), at(1))
-  _ = state.add_version("a", content(), at(2))
-  _ = state.add_version("b", content(), at(3))
-  _ = state.add_version("b", none, at(4))
+  _ = state.upload("a", content(), [], at(1))
+  _ = state.upload("a", content(), [], at(2))
+  _ = state.upload("b", content(), [], at(3))
+  _ = state.delete("b", at(4))
   state
 }
 
@@ -20,7 +20,7 @@ fn allows(before: State, change: fn(edit State)) -> Bool {
 }
 
 test "an id is never reused" {
-  expect allows(sample(), state => { _ = state.add_version("a", none, at(10)) })
+  expect allows(sample(), state => { _ = state.delete("a", at(10)) })
   expect not allows(sample(), state => { state.last_id = 3 })
   expect not allows(sample(), state => state.versions.insert(("c", 4), Version {
     content: none,

@@ -20,12 +20,17 @@ pub type Prefix = Text where it.size <= max_name_bytes
 // Ids rise in the order that versions are written, whatever the clock says.
 pub type VersionId = Int
 
+// A label, such as "temporary" or "team=billing". Tags are compared byte for byte.
+pub type Tag = Text where 1 <= it.size <= 128
+pub type Tags = List<Tag> where it.size <= 16
+
 pub type MediaType = Text where it.size <= 255
 
 pub data Content { file: attachments.File, media_type: MediaType }
 
 pub data Version {
   content: Content?,  // A deletion marker has none.
+  tags: Tags = [],
   created_at: Moment,
   // This is stored, since the version that replaced this one may be removed first.
   replaced_at: Moment? = none,
