@@ -1,0 +1,62 @@
+// Cleanup rules, and how those that match the same version combine.
+import json { Json }
+import ./version { Prefix, Tags }
+
+pub type RuleName = Text where 1 <= it.size <= 100
+
+// Up to a thousand years, which is how a rule says "never".
+pub type Seconds = Int where 0 <= it <= 31_557_600_000
+
+// A rule lets a version go once both of its minimums are met. The prefix and the age have no
+// default, so that leaving one out can't remove everything at once.
+pub data Rule is Json {
+  name: RuleName,
+  prefix: Prefix,
+  tags: Tags = [],
+  min_age_seconds: Seconds,  // since the version was replaced
+  min_newer_versions: Size = 0,
+}
+
+pub type Rules = List<Rule> where it.size <= 100
+
+pub fn Rule.matches(self, name: Str, tags: Tags) -> Bool {
+  claim result == (name.starts_with(@prefix) and every tag in @tags { tags.has(tag) })
+
+  name.starts_with(@prefix) and @tags.all(tag => tags.has(tag))
+}
+
+// The positions of the rules that ask the most of a version. It has to satisfy both.
+pub data Strictest { by_age: Size, by_count: Size }
+
+// Returns none if no rule matches. Of rules that ask the same, the first is named.
+pub fn strictest(rules: [Rule], name: Str, tags: Tags) -> Strictest? {
+  claim (result is none) == every rule in rules { not rule.matches(name, tags) }
+  claim if result is some(found) { is_strictest(found, rules, name, tags) }
+
+  var best: Strictest? = none
+  for at, rule in rules {
+    invariant (best is none) == every earlier in rules[..at] { not earlier.matches(name, tags) }
+    invariant if best is some(found) { is_strictest(found, rules[..at], name, tags) }
+
+    if not rule.matches(name, tags) { continue }
+    var next = best else Strictest { by_age: at, by_count: at }
+    if rule.min_age_seconds > rules[next.by_age].min_age_seconds { next.by_age = at }
+    if rule.min_newer_versions > rules[next.by_count].min_newer_versions { next.by_count = at }
+    best = next
+  }
+
+  best
+}
+
+pub spec fn is_strictest(found: Strictest, rules: [Rule], name: Str, tags: Tags) -> Bool {
+  found.by_age < rules.size
+    and found.by_count < rules.size
+    and rules[found.by_age].matches(name, tags)
+    and rules[found.by_count].matches(name, tags)
+    and every rule in rules {
+      if rule.matches(name, tags) {
+        rule.min_age_seconds <= rules[found.by_age].min_age_seconds
+          and rule.min_newer_versions <= rules[found.by_count].min_newer_versions
+      }
+    }
+}
