@@ -1,0 +1,117 @@
+// Plays cleanup rules forward over one file's history. The forecast shows this plan, and cleanup
+// carries it out.
+//
+// A plan doesn't depend on the clock, and a removal may be due in the past. That's what keeps the
+// outcome the same however late the rules are enabled, or cleanup runs.
+import ./rule { Rule, Strictest, strictest }
+import ./version { Version }
+
+// A rule is named by its position. `newer` counts the newer versions with content that are still
+// stored once this one is old enough to go.
+pub type Reason =
+  | current
+  | no_rule
+  | too_few_newer(rule: Size, newer: Int)
+  | expired(rules: Strictest, newer: Int)
+
+pub data Fate {
+  is_marker: Bool,
+  due: Moment? = none,  // A version that's kept has none.
+  reason: Reason,
+}
+
+// Whether this counts as a newer version for one that's due at `time`. A tie doesn't count, which
+// keeps more.
+spec fn Fate.counts_at(self, time: Moment) -> Bool {
+  not @is_marker and if @due is some(due) { due > time }
+}
+
+// Whether a rule lets a version go at `time`, given the fates of those that are newer.
+spec fn releases(rule: Rule, version: Version, newer: [Fate], time: Moment) -> Bool {
+  version.replaced_at is some(replaced_at)
+    and time >= replaced_at + Duration.from_seconds(rule.min_age_seconds)
+    and newer.count(fate => fate.counts_at(time)) >= rule.min_newer_versions
+}
+
+// The versions with content that have been planned so far, in a form that's quick to count.
+type Survivors {
+  kept: Size = 0,
+  dues: List<Moment> = [],  // Latest first, since an older version is usually due earlier.
+}
+  claim every i in 0..@dues.size {
+    every j in i..@dues.size { @dues[i] >= @dues[j] }
+  }
+
+spec fn Survivors.left_at(self, time: Moment) -> Int { @kept + @dues.count(due => due > time) }
+
+fn Survivors.count_at(self, time: Moment) -> Int {
+  claim result == @left_at(time)
+
+  @kept + @dues.partition_point(due => due > time)
+}
+
+fn Survivors.add(edit self, fate: Fate) {
+  claim every time: Moment {
+    @left_at(time) == (old self).left_at(time) + Int(fate.counts_at(time))
+  }
+
+  if fate.is_marker { return }
+  match fate.due {
+    some(due) => @dues.insert(@dues.partition_point(other => other >= due), due)
+    none => @kept += 1
+  }
+}
+
+// Whether a version may go at `time`: some rule matches it, and every one that does agrees.
+spec fn may_go(rules: [Rule], name: Str, version: Version, newer: [Fate], time: Moment) -> Bool {
+  (any rule in rules { rule.matches(name, version.tags) }) and every rule in rules {
+    if rule.matches(name, version.tags) { releases(rule, version, newer, time) }
+  }
+}
+
+// Whether a version is due at the first time that it may go, and is kept only if there's none.
+spec fn is_right(fate: Fate, rules: [Rule], name: Str, version: Version, newer: [Fate]) -> Bool {
+  fate.is_marker == (version.content is none)
+    and (if fate.due is some(due) { may_go(rules, name, version, newer, due) })
+    and every time: Moment {
+      if may_go(rules, name, version, newer, time) { fate.due is some(due) and due <= time }
+    }
+}
+
+fn fate_of(rules: [Rule], name: Str, version: Version, survivors: Survivors) -> Fate {
+  is_marker = version.is_marker()
+  replaced_at = version.replaced_at else return Fate { is_marker, reason: :current }
+  found = strictest(rules, name, version.tags) else return Fate { is_marker, reason: :no_rule }
+  due = replaced_at + Duration.from_seconds(rules[found.by_age].min_age_seconds)
+
+  // With no further writes the count only falls, so if it's too low now, it always will be.
+  newer = survivors.count_at(due)
+  if newer < rules[found.by_count].min_newer_versions {
+    return Fate { is_marker, reason: :too_few_newer(found.by_count, newer) }
+  }
+
+  Fate { is_marker, due, reason: :expired(found, newer) }
+}
+
+// Returns the fate of each version in `history`, which is newest first. One pass is enough, since a
+// version's fate only depends on those of newer ones.
+pub fn play(rules: [Rule], name: Str, history: [Version]) -> List<Fate> {
+  claim result.size == history.size
+  claim every i, fate in result { is_right(fate, rules, name, history[i], result[..i]) }
+
+  var fates = List<Fate>(), survivors = Survivors {}
+  for at, version in history {
+    invariant fates.size == at
+    invariant every time: Moment {
+      survivors.left_at(time) == fates.count(fate => fate.counts_at(time))
+    }
+
+    invariant every i, fate in fates { is_right(fate, rules, name, history[i], fates[..i]) }
+
+    fate = fate_of(rules, name, version, survivors)
+    survivors.add(fate)
+    fates.push(fate)
+  }
+
+  fates
+}

@@ -1,0 +1,58 @@
+import ./fixtures { at, content }
+import ./rule { Seconds }
+import ./version { Tags }
+
+data Write { at: Int, tags: Tags = [], is_delete: Bool = false }
+
+fn history_of(writes: [Write]) -> List<Version> {
+  oldest_first = List.filled_by(writes.size, i => Version {
+    content: if writes[i].is_delete { none } else { content() },
+    tags: writes[i].tags,
+    created_at: at(writes[i].at),
+    replaced_at: writes.get(i + 1).map(next => at(next.at)),
+  })
+
+  oldest_first.reversed()
+}
+
+fn keep(seconds: Seconds, newer: Size = 0, tags: Tags = []) -> Rule {
+  Rule { name: "rule", prefix: "", tags, min_age_seconds: seconds, min_newer_versions: newer }
+}
+
+// When each version is due, oldest first, with a dash for one that's kept.
+fn dues(rules: [Rule], writes: [Write]) -> Text {
+  fates = play(rules, "file", history_of(writes)).reversed()
+  fates.map(fate => if fate.due is some(due) { "{due.seconds()}" } else { "-" }).join(" ")
+}
+
+const four: List<Write> = [Write { at: 0 }, Write { at: 10 }, Write { at: 20 }, Write { at: 30 }]
+
+test "age counts from replacement, and the current version stays" {
+  expect dues([keep(5)], four) == "15 25 35 -"
+  expect dues([], four) == "- - - -"
+  expect dues([keep(0)], []) == ""
+}
+
+test "the rule that keeps a version longer wins, in either order" {
+  expect dues([keep(5), keep(100)], four) == "110 120 130 -"
+  expect dues([keep(100), keep(5)], four) == "110 120 130 -"
+  expect dues([keep(100), keep(0, newer: 2)], four) == "110 120 - -"
+}
+
+test "a newer version that goes first, or at the same time, doesn't count" {
+  writes = [Write { at: 0, tags: ["slow"] }, Write { at: 10, tags: ["fast"] }, Write { at: 20 }]
+  slow = keep(100, newer: 2, tags: ["slow"])
+  expect dues([slow, keep(89, tags: ["fast"])], writes) == "- 109 -"
+  expect dues([slow, keep(90, tags: ["fast"])], writes) == "- 110 -"
+  expect dues([slow, keep(91, tags: ["fast"])], writes) == "110 111 -"
+}
+
+test "a marker doesn't count as a newer version, but expires like one once it's replaced" {
+  writes = [Write { at: 0 }, Write { at: 10, is_delete: true }, Write { at: 20 }]
+  expect dues([keep(5, newer: 2)], writes) == "- - -"
+  expect dues([keep(5, newer: 1)], writes) == "15 25 -"
+}
+
+test "the longest age fits" {
+  expect dues([keep(31_557_600_000)], four[..2]) == "31557600010 -"
+}
