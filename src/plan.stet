@@ -12,13 +12,17 @@ pub type Reason =
   | current
   | no_rule
   | too_few_newer(rule: Size, newer: Int)
+  | hides_versions
   | expired(rules: Strictest, newer: Int)
+  | hides_nothing(rule: Size)
 
 pub data Fate {
   is_marker: Bool,
   due: Moment? = none,  // A version that's kept has none.
   reason: Reason,
 }
+
+pub fn Fate.is_due(self, now: Moment) -> Bool { @due is some(due) and due <= now }
 
 // Whether this counts as a newer version for one that's due at `time`. A tie doesn't count, which
 // keeps more.
@@ -93,9 +97,8 @@ fn fate_of(rules: [Rule], name: Str, version: Version, survivors: Survivors) -> 
   Fate { is_marker, due, reason: :expired(found, newer) }
 }
 
-// Returns the fate of each version in `history`, which is newest first. One pass is enough, since a
-// version's fate only depends on those of newer ones.
-pub fn play(rules: [Rule], name: Str, history: [Version]) -> List<Fate> {
+// One pass is enough, since a replaced version's fate only depends on those of newer ones.
+fn play(rules: [Rule], name: Str, history: [Version]) -> List<Fate> {
   claim result.size == history.size
   claim every i, fate in result { is_right(fate, rules, name, history[i], result[..i]) }
 
@@ -111,6 +114,64 @@ pub fn play(rules: [Rule], name: Str, history: [Version]) -> List<Fate> {
     fate = fate_of(rules, name, version, survivors)
     survivors.add(fate)
     fates.push(fate)
+  }
+
+  fates
+}
+
+spec fn can_clear(rules: [Rule], name: Str, marker: Version, older: [Fate]) -> Bool {
+  (any rule in rules { rule.matches(name, marker.tags) })
+    and every fate in older { fate.due is not none }
+}
+
+// The marker of a deleted file goes with the last of the versions behind it.
+fn fate_of_marker(rules: [Rule], name: Str, marker: Version, older: [Fate]) -> Fate {
+  claim result.is_marker
+  claim (result.due is not none) == can_clear(rules, name, marker, older)
+  claim if result.due is some(due) {
+    every fate in older { fate.is_due(due) }
+  }
+
+  claim if result.due is some(due) {
+    due == marker.created_at or any fate in older { fate.due == due }
+  }
+
+  found = strictest(rules, name, marker.tags) else return Fate { is_marker: true, reason: :no_rule }
+  var due = marker.created_at
+  for fate in older {
+    due = max(due, fate.due else return Fate { is_marker: true, reason: :hides_versions })
+  }
+
+  Fate { is_marker: true, due, reason: :hides_nothing(found.by_age) }
+}
+
+// Returns the fate of each version in `history`, which is newest first.
+pub fn fates_of(rules: [Rule], name: Str, history: [Version]) -> List<Fate> {
+  claim result.size == history.size
+  claim every i in 1..result.size { is_right(result[i], rules, name, history[i], result[..i]) }
+
+  // Nothing goes unless a rule matches it.
+  claim every i, version in history {
+    result[i].due is none or any rule in rules { rule.matches(name, version.tags) }
+  }
+
+  // A current file never goes, and a deleted file never comes back.
+  claim every i, version in history {
+    if version.replaced_at is none and result[i].due is some(due) {
+      version.content is none and every fate in result { fate.is_due(due) }
+    }
+  }
+
+  // A deleted file's marker goes if a rule matches it and everything behind it goes.
+  claim if history.first() is some(newest)
+      and newest.replaced_at is none
+      and newest.content is none {
+    (result[0].due is not none) == can_clear(rules, name, newest, result[1..])
+  }
+
+  var fates = play(rules, name, history)
+  if history.first() is some(newest) and newest.is_current() and newest.is_marker() {
+    fates[0] = fate_of_marker(rules, name, newest, fates[1..])
   }
 
   fates

@@ -21,7 +21,7 @@ fn keep(seconds: Seconds, newer: Size = 0, tags: Tags = []) -> Rule {
 
 // When each version is due, oldest first, with a dash for one that's kept.
 fn dues(rules: [Rule], writes: [Write]) -> Text {
-  fates = play(rules, "file", history_of(writes)).reversed()
+  fates = fates_of(rules, "file", history_of(writes)).reversed()
   fates.map(fate => if fate.due is some(due) { "{due.seconds()}" } else { "-" }).join(" ")
 }
 
@@ -55,4 +55,17 @@ test "a marker doesn't count as a newer version, but expires like one once it's 
 
 test "the longest age fits" {
   expect dues([keep(31_557_600_000)], four[..2]) == "31557600010 -"
+}
+
+test "removing the last version behind a marker removes the marker" {
+  writes = [Write { at: 0, tags: ["hold"] }, Write { at: 10 }, Write { at: 20, is_delete: true }]
+  expect dues([keep(5)], writes) == "15 25 25"
+  expect dues([keep(5), keep(100, tags: ["hold"])], writes) == "110 25 110"
+  expect dues([keep(5)], writes[2..]) == "20"
+}
+
+test "a marker stays if it hides a version that stays, or if no rule matches it" {
+  writes = [Write { at: 0 }, Write { at: 10 }, Write { at: 20, is_delete: true }]
+  expect dues([keep(5, newer: 1)], writes) == "15 - -"
+  expect dues([keep(5, tags: ["other"])], writes[2..]) == "-"
 }
