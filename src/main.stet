@@ -9,6 +9,7 @@ import server/auth
 import server/config
 import server/http
 import server/saved_state
+import ./forecast
 import ./listings
 import ./objects
 import ./state { database }
@@ -24,6 +25,7 @@ const storage = saved_state.Options {
 fn add_routes(edit router: http.Router<Text>) {
   objects.add_routes(edit router)
   listings.add_routes(edit router)
+  forecast.add_routes(edit router)
   router.health("/healthz", () => true)
 }
 
@@ -32,7 +34,7 @@ fn main() {
   host = settings.host("HOST") else "127.0.0.1"
   port = settings.port("PORT") else 8080
   members = config.tokens_from_env("TOKENS")
-  http_config = http.Config { max_body: 65_536 }
+  http_config = http.Config { max_body: 1 << 20 }  // enough for the largest set of rules
 
   // Check the settings first, since opening the data may upgrade it, and that can't be undone.
   http_config.validate(host)

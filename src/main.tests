@@ -1,6 +1,7 @@
 // These tests run the real server on a simulated network, disk and clock.
 import tasks
-import server/scenarios { Reply, TestClient, anonymous, as_user, kill, start }
+import time
+import server/scenarios { Reply, TestClient, anonymous, as_user, day, kill, start, wait }
 
 with scenarios
 
@@ -118,5 +119,72 @@ test "each upload has its own tags, and a marker has those of the version that i
     expect upload("a").json_at("tags") == "[]"
     expect upload("a?{"tag=x&".repeat(17)}").status() == 400
     expect upload("a?tag={"x".repeat(129)}").status() == 400
+  })
+}
+
+const overlapping_rules = """
+  \{"rules": [
+    \{"name": "logs", "prefix": "logs/", "min_age_seconds": 86400},
+    \{"name": "audit", "prefix": "", "tags": ["audit"], "min_age_seconds": 259200},
+    \{"name": "last two", "prefix": "logs/db", "min_age_seconds": 0, "min_newer_versions": 2}
+  ]}
+  """
+
+// The versions have the ids 1 to 8, in the order of a listing.
+fn write_sample_files() {
+  _ = upload("logs/app?tag=audit", "an audited log")
+  _ = upload("logs/app")
+  _ = delete("logs/app")
+  for name in ["logs/db", "logs/db", "logs/db", "other", "other"] { _ = upload(name) }
+}
+
+test "a forecast says when and why each version goes, and removes nothing" {
+  with_server(() => {
+    write_sample_files()
+    reply = member().post("/forecast", overlapping_rules)
+    reasons = List.filled_by(8, i => reply.text_at("entries.{i}.why.reason")).join(" ")
+    expect reasons == "expired expired hides_nothing expired too_few_newer current no_rule current"
+
+    replaced_at = time.parse(reply.text_at("entries.0.replaced_at")) else panic("not a time")
+    expect reply.text_at("entries.0.removed_at") == "{replaced_at + day * 3}"
+    expect reply.json_at("entries.0.why.rules") == `["audit"]`
+    expect reply.text_at("entries.2.removed_at") == reply.text_at("entries.0.removed_at")
+    expect reply.json_at("entries.3.why.rules") == `["logs","last two"]`
+    expect reply.text_at("entries.3.why.text")
+      == "Rule 'logs' keeps it for 1 day after it was replaced, and no rule keeps it longer. "
+        + "Rule 'last two' needs 2 newer versions, and it has 2 left when its turn comes."
+    expect reply.json_at("entries.4.removed_at") == "null"
+
+    wait(day * 4)
+    expect member().get("/versions").int_at("entries.size") == 8
+  })
+}
+
+test "a forecast is the same a page at a time" {
+  with_server(() => {
+    write_sample_files()
+    whole = member().post("/forecast", overlapping_rules)
+    var cursor = ""
+    for i in 0..6 {
+      page = member().post("/forecast?prefix=logs/&limit=1&cursor={cursor}", overlapping_rules)
+      expect page.json_at("entries.0") == whole.json_at("entries.{i}")
+      if i < 5 { cursor = page.text_at("next") } else { expect page.json_at("next") == "null" }
+    }
+  })
+}
+
+test "a rule that's incomplete, misspelled, out of range or named twice is refused" {
+  with_server(() => {
+    for rules in [
+      `{"name":"r","min_age_seconds":1}`,
+      `{"name":"r","prefix":""}`,
+      `{"name":"r","prefix":"","min_age_seconds":1,"tag":["temporary"]}`,
+      `{"name":"r","prefix":"","min_age_seconds":-1}`,
+      `{"name":"r","prefix":"","min_age_seconds":31557600001}`,
+      `{"name":"r","prefix":"","min_age_seconds":1,"min_newer_versions":-1}`,
+      `{"name":"r","prefix":"a","min_age_seconds":1},{"name":"r","prefix":"b","min_age_seconds":1}`,
+    ] {
+      expect member().post("/forecast", "\{\"rules\":[{rules}]}").status() == 400
+    }
   })
 }

@@ -17,7 +17,14 @@ pub data Rule is Json {
   min_newer_versions: Size = 0,
 }
 
-pub type Rules = List<Rule> where it.size <= 100
+// A forecast explains itself by the rules' names, so they have to differ.
+pub type Rules = List<Rule>
+  where it.size <= 100 and have_distinct_names(it),
+    "must be at most 100 rules, each with its own name"
+
+fn have_distinct_names(rules: [Rule]) -> Bool {
+  rules.all(rule => rules.count(other => other.name == rule.name) == 1)
+}
 
 pub fn Rule.matches(self, name: Str, tags: Tags) -> Bool {
   claim result == (name.starts_with(@prefix) and every tag in @tags { tags.has(tag) })

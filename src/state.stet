@@ -31,6 +31,19 @@ pub fn State.current(self, name: Str) -> (VersionId, Version)? {
   none
 }
 
+// A file's versions and their ids, newest first.
+pub data History { ids: List<VersionId> = [], versions: List<Version> = [] }
+
+pub fn State.history(self, name: Str) -> History {
+  var history = History {}
+  for row in @versions.all().under(name).reversed() {
+    history.ids.push(row.key().1)
+    history.versions.push(row.value())
+  }
+
+  history
+}
+
 pub fn State.upload(
   edit self,
   name: Name,

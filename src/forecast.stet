@@ -1,0 +1,125 @@
+// The routes that say when and why each version will disappear.
+import format
+import json { Json }
+import server/http { Request, SignedIn }
+import server/verbs { Verbs }
+import ./entry { Entry }
+import ./listings { PageQuery }
+import ./plan { Reason }
+import ./rule { Rule, Rules }
+import ./state { State, database }
+
+pub fn add_routes(edit router: http.Router<Text>) {
+  router.read("POST /forecast", forecast_proposed)
+}
+
+data Proposal is Json { rules: Rules }
+
+pub data Explanation {
+  reason: Text,
+  rules: List<Text> = [],  // those that decided it
+  text: Text,
+}
+
+pub data Outlook {
+  entry: format.Flat<Entry>,
+  removed_at: Moment?,  // A version that's kept has none.
+  why: Explanation,
+}
+
+Outlook is Json { writes_null = true }
+
+pub data Forecast { entries: List<Outlook>, next: Text? }
+Forecast is Json { writes_null = true }
+
+fn forecast_proposed(
+  _: SignedIn<Text>,
+  request: Request,
+  query: PageQuery,
+  proposal: Proposal,
+) -> Forecast {
+  now = Clock.now()
+  database.read(request, state => page_of_forecast(state, proposal.rules, query, now))
+}
+
+// A page has the same versions as a page of the listing, though each is planned along with the
+// whole of its file's history.
+pub fn page_of_forecast(state: State, rules: [Rule], query: PageQuery, now: Moment) -> Forecast {
+  rows = state.versions.all().with_prefix(query.prefix)
+  page = rows.page(query.cursor, query.limit, ((name, id), version) => Entry(name, id, version))
+  var entries = List<Outlook>()
+  for file in page.items.chunks_by(entry => entry.name) {
+    name = file[0].name
+    history = state.history(name)
+    fates = plan.fates_of(rules, name, history.versions)
+    for entry in file {
+      fate = fates[history.ids.partition_point(id => id > entry.version)]
+      removed_at = fate.due.map(due => max(due, now))
+      entries.push(Outlook {
+        entry: format.Flat(entry),
+        removed_at,
+        why: explain(fate.reason, rules),
+      })
+    }
+  }
+
+  Forecast { entries, next: page.next }
+}
+
+fn explain(reason: Reason, rules: [Rule]) -> Explanation {
+  match reason {
+    :current => Explanation { reason: "current", text: "It's the file's current version." }
+    :no_rule => Explanation { reason: "no_rule", text: "No rule matches it." }
+    :too_few_newer(rule, newer) => Explanation {
+      reason: "too_few_newer",
+      rules: [rules[rule].name],
+      text: describe_count(rules[rule], newer),
+    }
+    :hides_versions => Explanation {
+      reason: "hides_versions",
+      text: "It hides an older version that's kept.",
+    }
+    :expired(strictest, newer) =>
+      explain_expiry(rules[strictest.by_age], rules[strictest.by_count], newer)
+    :hides_nothing(rule) => Explanation {
+      reason: "hides_nothing",
+      rules: [rules[rule].name],
+      text: "Every older version is gone by then, which leaves this marker nothing to hide.",
+    }
+  }
+}
+
+fn explain_expiry(by_age: Rule, by_count: Rule, newer: Int) -> Explanation {
+  age = describe_age(by_age.min_age_seconds)
+  var why = Explanation {
+    reason: "expired",
+    rules: [by_age.name],
+    text: "Rule '{by_age.name}' keeps it for {age} after it was replaced, and no rule keeps it longer.",
+  }
+
+  if by_count.min_newer_versions > 0 {
+    why.rules.push_unique(by_count.name)
+    why.text += " {describe_count(by_count, newer)}"
+  }
+
+  why
+}
+
+fn describe_count(rule: Rule, newer: Int) -> Text {
+  needed = rule.min_newer_versions.with_noun("newer version", "newer versions")
+  "Rule '{rule.name}' needs {needed}, and it has {newer} left when its turn comes."
+}
+
+// Uses the largest unit that's exact.
+fn describe_age(seconds: Int) -> Text {
+  for (length, unit) in [(86_400, "day"), (3600, "hour"), (60, "minute")] {
+    if seconds > 0 and seconds % length == 0 {
+      return (seconds / length).with_noun(unit, "{unit}s")
+    }
+  }
+
+  seconds.with_noun("second", "seconds")
+}
+
+expect [0, 1, 90, 120, 3600, 2_592_000].map(describe_age).join(", ")
+  == "0 seconds, 1 second, 90 seconds, 2 minutes, 1 hour, 30 days"
