@@ -10,10 +10,12 @@ import ./rule { Rule, Rules }
 import ./state { State, database }
 
 pub fn add_routes(edit router: http.Router<Text>) {
+  router.read("GET /forecast", forecast_enabled)
   router.read("POST /forecast", forecast_proposed)
 }
 
-data Proposal is Json { rules: Rules }
+// The revision is ignored. It's allowed so that the same body can then be sent to enable the rules.
+data Proposal is Json { revision: Int?, rules: Rules }
 
 pub data Explanation {
   reason: Text,
@@ -31,6 +33,11 @@ Outlook is Json { writes_null = true }
 
 pub data Forecast { entries: List<Outlook>, next: Text? }
 Forecast is Json { writes_null = true }
+
+fn forecast_enabled(_: SignedIn<Text>, request: Request, query: PageQuery) -> Forecast {
+  now = Clock.now()
+  database.read(request, state => page_of_forecast(state, state.policy.rules, query, now))
+}
 
 fn forecast_proposed(
   _: SignedIn<Text>,

@@ -12,7 +12,8 @@ import server/saved_state
 import ./forecast
 import ./listings
 import ./objects
-import ./state { database }
+import ./policy
+import ./state { admin_role, database }
 
 // The team shares one store, so only the disk and the memory limit how much a caller keeps.
 const storage = saved_state.Options {
@@ -26,7 +27,20 @@ fn add_routes(edit router: http.Router<Text>) {
   objects.add_routes(edit router)
   listings.add_routes(edit router)
   forecast.add_routes(edit router)
+  policy.add_routes(edit router)
   router.health("/healthz", () => true)
+}
+
+fn sign_in(
+  request: http.SignInRequest,
+  admins: config.Tokens,
+  members: config.Tokens,
+) -> auth.SignIn<Text> {
+  if auth.verify_token(request.bearer(), admins) is some(proof) {
+    return auth.by_proof(proof, admin_role)
+  }
+
+  auth.by_token(request.bearer(), members)
 }
 
 fn main() {
@@ -34,7 +48,11 @@ fn main() {
   host = settings.host("HOST") else "127.0.0.1"
   port = settings.port("PORT") else 8080
   members = config.tokens_from_env("TOKENS")
-  http_config = http.Config { max_body: 1 << 20 }  // enough for the largest set of rules
+  admins = config.tokens_from_env("ADMIN_TOKENS")
+  http_config = http.Config {
+    max_body: 1 << 20,  // enough for the largest set of rules
+    staff_role: admin_role,
+  }
 
   // Check the settings first, since opening the data may upgrade it, and that can't be undone.
   http_config.validate(host)
@@ -44,7 +62,7 @@ fn main() {
         host,
         port,
         http_config,
-        request => auth.by_token(request.bearer(), members),
+        request => sign_in(request, admins, members),
         http.coded_errors,
         add_routes,
         store: database.upkeep(),

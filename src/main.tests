@@ -6,11 +6,19 @@ import server/scenarios { Reply, TestClient, anonymous, as_user, day, kill, star
 with scenarios
 
 fn with_server(scene: fn()) {
-  scenarios.run(main, settings: ["TOKENS=mo:[REDACTED]"], scene)
+  scenarios.run(
+    main,
+    settings: ["TOKENS=mo:[REDACTED]", "ADMIN_TOKENS=ada:[REDACTED]"],
+    scene,
+  )
 }
 
 fn member() -> TestClient {
   as_user("mo").with_header("authorization", "Bearer [REDACTED]")
+}
+
+fn admin() -> TestClient {
+  as_user("ada").with_header("authorization", "Bearer [REDACTED]")
 }
 
 fn upload(target: Str, text: Str = "some text") -> Reply {
@@ -123,7 +131,7 @@ test "each upload has its own tags, and a marker has those of the version that i
 }
 
 const overlapping_rules = """
-  \{"rules": [
+  \{"revision": 0, "rules": [
     \{"name": "logs", "prefix": "logs/", "min_age_seconds": 86400},
     \{"name": "audit", "prefix": "", "tags": ["audit"], "min_age_seconds": 259200},
     \{"name": "last two", "prefix": "logs/db", "min_age_seconds": 0, "min_newer_versions": 2}
@@ -186,5 +194,42 @@ test "a rule that's incomplete, misspelled, out of range or named twice is refus
     ] {
       expect member().post("/forecast", "\{\"rules\":[{rules}]}").status() == 400
     }
+  })
+}
+
+test "a stranger can do nothing, and a member can't change the rules" {
+  with_server(() => {
+    _ = upload("a")
+    for path in ["/objects", "/objects/a", "/versions", "/forecast", "/rules"] {
+      expect anonymous().get(path).status() == 401 and member().get(path).status() == 200
+    }
+
+    expect anonymous().delete("/objects/a").status() == 401
+    expect anonymous().post("/forecast", overlapping_rules).status() == 401
+    expect anonymous().put("/rules", overlapping_rules).status() == 401
+    expect member().put("/rules", overlapping_rules).status() == 403
+    expect member().get("/rules").body == `{"revision":0,"rules":[]}`
+  })
+}
+
+test "enabled rules outlast a crash, and have the forecast that was proposed" {
+  with_server(() => {
+    write_sample_files()
+    proposed = admin().post("/forecast", overlapping_rules)
+    expect admin().put("/rules", overlapping_rules).int_at("revision") == 1
+    kill()
+    start([])
+    expect member().get("/forecast").body == proposed.body
+    expect admin().put("/rules", admin().get("/rules").body).int_at("revision") == 2
+  })
+}
+
+test "of two edits to the same revision, one is refused" {
+  with_server(() => {
+    statuses = simulate(
+      only: [],
+      () => tasks.map_index(2, _ => admin().put("/rules", overlapping_rules).status()),
+    )
+    expect statuses.sorted() == [200, 409]
   })
 }

@@ -26,6 +26,9 @@ fn have_distinct_names(rules: [Rule]) -> Bool {
   rules.all(rule => rules.count(other => other.name == rule.name) == 1)
 }
 
+// The enabled rules. Each change adds 1 to the revision.
+pub data Policy is Json { revision: Int, rules: Rules }
+
 pub fn Rule.matches(self, name: Str, tags: Tags) -> Bool {
   claim result == (name.starts_with(@prefix) and every tag in @tags { tags.has(tag) })
 

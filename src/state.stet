@@ -2,13 +2,17 @@
 import error
 import server/saved_state { Tx }
 import server/store
+import ./rule { Policy, Rules }
 import ./version { Content, Name, Tags, Version, VersionId }
+
+pub const admin_role = 1
 
 pub type State {
   // By name and id, so that a file's history is together, oldest first.
   pub readonly versions: store.Table<(Text, VersionId), Version, store.InMemory, VersionIndexes> =
     store.Table(),
   last_id: VersionId = 0,
+  pub readonly policy: Policy = Policy { revision: 0, rules: [] },
 }
 
 pub State is store.Tables
@@ -74,11 +78,20 @@ fn State.make_current(edit self, name: Name, version: Version) -> VersionId {
   @last_id
 }
 
+pub fn State.enable(edit self, take rules: Rules) {
+  @policy = Policy { revision: @policy.revision + 1, rules }
+}
+
 pub State is saved_state.Stored {
   keeps_files = true
 
   fn rules(before: State, after: State, edit tx: Tx) {
-    State { versions, last_id } = after
+    State { versions, last_id, policy } = after
+
+    tx.guard_rule(
+      "only an administrator changes the rules",
+      tx.role >= admin_role or policy == before.policy,
+    )
 
     has_new_ids = versions.all_changes(before.versions, ((_, id), old_version, new_version) => {
       old_version is not none or new_version is none or before.last_id < id <= last_id

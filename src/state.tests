@@ -41,3 +41,7 @@ test "a version only changes by being replaced, once" {
 test "nothing is removed without a rule" {
   expect not allows(sample(), state => state.versions.remove(("a", 1)))
 }
+
+test "only an administrator changes the rules" {
+  expect not allows(sample(), state => state.enable([]))
+}

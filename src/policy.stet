@@ -1,0 +1,29 @@
+// The routes that show and replace the enabled rules.
+import error
+import json { Json }
+import server/http { Request, Response, SignedIn, Staff }
+import server/verbs { Verbs }
+import ./rule { Policy, Rules }
+import ./state { database }
+
+pub fn add_routes(edit router: http.Router<Text>) {
+  router.read("GET /rules", show)
+  router.write("PUT /rules", enable)
+}
+
+fn show(_: SignedIn<Text>, request: Request) -> Policy {
+  database.read(request, state => state.policy)
+}
+
+// `revision` is that of the rules which the administrator last saw.
+data Edit is Json { revision: Int, rules: Rules }
+
+// The rules are replaced together. One at a time, a rule that removes a version could be in force
+// before the one that keeps it.
+fn enable(caller: Staff<Text>, request: Request, edited: Edit) -> Response {
+  database.write(request, caller, (state, _) => {
+    if edited.revision != state.policy.revision { fail error.conflict(code: "rules_changed") }
+    state.enable(edited.rules)
+    http.json_of(200, state.policy)
+  })
+}
