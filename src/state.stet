@@ -2,6 +2,7 @@
 import error
 import server/saved_state { Tx }
 import server/store
+import ./plan
 import ./rule { Policy, Rules }
 import ./version { Content, Name, Tags, Version, VersionId }
 
@@ -82,6 +83,42 @@ pub fn State.enable(edit self, take rules: Rules) {
   @policy = Policy { revision: @policy.revision + 1, rules }
 }
 
+// What one cleanup of a file did, and when its next removal is due.
+pub data Cleaned { removed: Int, next_due: Moment? }
+
+// Removes up to `limit` of a file's versions that are due. The earliest have to go first, since
+// only that leaves the plan for the rest as it was.
+pub fn State.clean(edit self, name: Str, now: Moment, limit: Size) -> Cleaned {
+  history = @history(name)
+  var removals = List<(Moment, VersionId)>()
+  for at, fate in plan.fates_of(@policy.rules, name, history.versions) {
+    if fate.due is some(due) { removals.push((due, history.ids[at])) }
+  }
+
+  removals.sort()  // In a tie, a marker comes after the versions that it hides.
+  for removed, (due, id) in removals {
+    if due > now or removed == limit { return Cleaned { removed, next_due: due } }
+    @versions.remove((name, id))
+  }
+
+  Cleaned { removed: removals.size, next_due: none }
+}
+
+// A second opinion on each removal, which doesn't use the plan.
+fn is_old_enough(rules: Rules, name: Str, version: Version, now: Moment) -> Bool {
+  var is_matched = false
+  for rule in rules {
+    if not rule.matches(name, version.tags) { continue }
+    if version.replaced_at is some(time) and (now - time).seconds() < rule.min_age_seconds {
+      return false
+    }
+
+    is_matched = true
+  }
+
+  is_matched
+}
+
 pub State is saved_state.Stored {
   keeps_files = true
 
@@ -107,9 +144,20 @@ pub State is saved_state.Stored {
 
     tx.guard_rule("a version only changes by being replaced, once", is_unchanged)
 
-    tx.guard_rule(
-      "no version is removed",
-      versions.all_changes(before.versions, (_, _, new_version) => new_version is not none),
-    )
+    follows_rules = versions.all_changes(before.versions, ((name, _), old_version, new_version) => {
+      was = old_version else return true
+      new_version is not none or is_old_enough(before.policy.rules, name, was, tx.now)
+    })
+
+    tx.guard_rule("a version only goes under a rule, once it's old enough for all", follows_rules)
+
+    shows_same = versions.all_changes(before.versions, ((name, _), old_version, new_version) => {
+      was = old_version else return true
+      new_version is not none
+        or not was.is_current()
+        or (was.is_marker() and versions.count_under(name) == 0)
+    })
+
+    tx.guard_rule("a removal never changes what a name shows", shows_same)
   }
 }

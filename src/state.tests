@@ -1,6 +1,7 @@
 // Each test breaks a rule in `State.rules` on purpose, so that it's noticed if the rule is
 // weakened.
 import ./fixtures { at, content }
+import ./rule { Rule, Seconds }
 
 // "a" has the versions 1 and 2. "b" has version 3, behind the marker 4.
 fn sample() -> State {
@@ -44,4 +45,22 @@ test "nothing is removed without a rule" {
 
 test "only an administrator changes the rules" {
   expect not allows(sample(), state => state.enable([]))
+}
+
+fn sample_under_rules(ages: [Seconds]) -> State {
+  var state = sample()
+  state.enable(ages.map(age => Rule { name: "{age}", prefix: "", min_age_seconds: age }))
+  state
+}
+
+test "a version isn't removed until it's old enough for every rule" {
+  expect allows(sample_under_rules([0, 8]), state => state.versions.remove(("a", 1)))
+  expect not allows(sample_under_rules([0, 9]), state => state.versions.remove(("a", 1)))
+}
+
+test "a removal never changes what a name shows" {
+  before = sample_under_rules([0])
+  expect not allows(before, state => state.versions.remove(("b", 4)))
+  expect not allows(before, state => { _ = state.versions.remove_range(:under("a")) })
+  expect allows(before, state => { _ = state.versions.remove_range(:under("b")) })
 }
