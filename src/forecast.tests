@@ -84,7 +84,7 @@ test "however late and in whatever batches cleanup runs, it removes what the for
   rules = rules_from(drawn[..rule_count])
   forecast = forecast_of(start, rules, 0)
   var state = copy start, now = 0
-  state.enable(rules)
+  state.enable(rules, at(0))
   for run in runs {
     now += run.pause
     cleaned = state.clean("file", at(now), run.limit)

@@ -9,6 +9,7 @@ import server/auth
 import server/config
 import server/http
 import server/saved_state
+import ./cleanup
 import ./forecast
 import ./listings
 import ./objects
@@ -28,6 +29,7 @@ fn add_routes(edit router: http.Router<Text>) {
   listings.add_routes(edit router)
   forecast.add_routes(edit router)
   policy.add_routes(edit router)
+  cleanup.add_jobs(edit router)
   router.health("/healthz", () => true)
 }
 

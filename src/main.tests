@@ -1,7 +1,13 @@
 // These tests run the real server on a simulated network, disk and clock.
+import json
+import sim
 import tasks
 import time
-import server/scenarios { Reply, TestClient, anonymous, as_user, day, kill, start, wait }
+import server/scenarios {
+  Reply, TestClient, anonymous, as_user, becomes_true, count_files_containing, day, kill,
+  move_clock, power_loss, start, wait,
+}
+import ./rule { Rule }
 
 with scenarios
 
@@ -231,5 +237,121 @@ test "of two edits to the same revision, one is refused" {
       () => tasks.map_index(2, _ => admin().put("/rules", overlapping_rules).status()),
     )
     expect statuses.sorted() == [200, 409]
+  })
+}
+
+fn stored_ids() -> List<Int> {
+  reply = member().get("/versions")
+  List.filled_by(reply.int_at("entries.size"), i => reply.int_at("entries.{i}.version"))
+}
+
+// Enables one rule for every file.
+fn keep_for(age: Duration, newer: Size = 0) {
+  rules = [
+    Rule { name: "all", prefix: "", min_age_seconds: age.seconds(), min_newer_versions: newer },
+  ]
+  revision = admin().get("/rules").int_at("revision")
+  expect admin()
+      .put("/rules", json.object().put("revision", revision).put("rules", rules).finish())
+      .status()
+    == 200
+}
+
+test "cleanup removes what the forecast named, when it said, and frees the content" {
+  with_server(() => {
+    write_sample_files()
+    _ = admin().put("/rules", overlapping_rules)
+    wait(day - 2s)
+    expect stored_ids().size == 8
+    wait(3s)
+    expect stored_ids() == [1, 3, 5, 6, 7, 8]
+    wait(day * 2 - 4s)
+    expect download("logs/app?version=1").body == "an audited log"
+    expect count_files_containing("an audited log") == 1
+    wait(4s)
+    expect stored_ids() == [5, 6, 7, 8] and download("logs/app?version=1").status() == 404
+    wait(day * 30)
+    expect stored_ids() == [5, 6, 7, 8] and count_files_containing("an audited log") == 0
+    expect upload("logs/app").int_at("version") == 9
+  })
+}
+
+// Version 1 goes after a day, while version 2 still counts for it. Judged together at some later
+// time, it would be kept.
+const racing_rules = """
+  \{"revision": 0, "rules": [
+    \{"name": "x", "prefix": "", "tags": ["x"], "min_age_seconds": 86400, "min_newer_versions": 2},
+    \{"name": "y", "prefix": "", "tags": ["y"], "min_age_seconds": 172800}
+  ]}
+  """
+
+test "a forecast holds if the rules are enabled late, or the server is down for days" {
+  is_enabled_late = each(true, false)
+  with_server(() => {
+    for target in ["a?tag=x", "a?tag=y", "a"] { _ = upload(target) }
+    forecast = admin().post("/forecast", racing_rules)
+    for i in 0..2 {
+      expect forecast.text_at("entries.{i}.why.reason") == "expired"
+    }
+
+    if not is_enabled_late { _ = admin().put("/rules", racing_rules) }
+    power_loss()
+    wait(day * 5)
+    start([])
+    if is_enabled_late { _ = admin().put("/rules", racing_rules) }
+    wait(3s)
+    expect stored_ids() == [3]
+  })
+}
+
+test "a write lets an older version go" {
+  with_server(() => {
+    keep_for(0s, newer: 2)
+    for _ in 0..2 { _ = upload("a") }
+    wait(5s)
+    expect stored_ids() == [1, 2]
+    _ = upload("a")
+    wait(2s)
+    expect stored_ids() == [2, 3]
+  })
+}
+
+test "changing the rules puts off a planned removal, or brings it forward" {
+  with_server(() => {
+    keep_for(10s)
+    for _ in 0..2 { _ = upload("a") }
+    wait(5s)
+    keep_for(day)
+    wait(20s)
+    expect stored_ids() == [1, 2]
+    keep_for(10s)
+    wait(3s)
+    expect stored_ids() == [2]
+  })
+}
+
+test "an upload that meets the cleanup of its deleted name is kept" {
+  with_server(() => {
+    keep_for(0s)
+    _ = upload("a")
+    simulate(only: [], () => {
+      _ = delete("a")
+      wait(900ms + 10ms * Sim.below(20))
+      expect upload("a", "again").status() == 201
+    })
+
+    wait(5s)
+    expect stored_ids() == [3] and download("a").body == "again"
+  })
+}
+
+test "whatever fails during cleanup, it ends as the forecast said" {
+  with_server(() => {
+    write_sample_files()
+    move_clock(day * 4)
+    expect admin().put("/rules", overlapping_rules).status() == 200
+    simulate(() => wait(3s))
+    expect becomes_true(2m, () => stored_ids() == [5, 6, 7, 8])
+    expect download("logs/db?version=5").body == "some text"
   })
 }

@@ -21,9 +21,9 @@ data Edit is Json { revision: Int, rules: Rules }
 // The rules are replaced together. One at a time, a rule that removes a version could be in force
 // before the one that keeps it.
 fn enable(caller: Staff<Text>, request: Request, edited: Edit) -> Response {
-  database.write(request, caller, (state, _) => {
+  database.write(request, caller, (state, tx) => {
     if edited.revision != state.policy.revision { fail error.conflict(code: "rules_changed") }
-    state.enable(edited.rules)
+    state.enable(edited.rules, tx.now)
     http.json_of(200, state.policy)
   })
 }

@@ -4,6 +4,7 @@ import server/saved_state { Tx }
 import server/store
 import ./plan
 import ./rule { Policy, Rules }
+import ./schedule { Schedule }
 import ./version { Content, Name, Tags, Version, VersionId }
 
 pub const admin_role = 1
@@ -14,6 +15,7 @@ pub type State {
     store.Table(),
   last_id: VersionId = 0,
   pub readonly policy: Policy = Policy { revision: 0, rules: [] },
+  pub schedule: Schedule = Schedule {},
 }
 
 pub State is store.Tables
@@ -33,6 +35,12 @@ pub fn State.new() -> State { State {} }
 // Returns the newest version of a name.
 pub fn State.current(self, name: Str) -> (VersionId, Version)? {
   for row in @versions.all().under(name).reversed() { return (row.key().1, row.value()) }
+  none
+}
+
+// Returns the first name that has a version, and doesn't sort before `start`.
+pub fn State.first_name_from(self, start: Str) -> Text? {
+  for row in @versions.all().from(start) { return row.key().0 }
   none
 }
 
@@ -76,11 +84,20 @@ fn State.make_current(edit self, name: Name, version: Version) -> VersionId {
 
   @last_id += 1
   @versions.insert((name, @last_id), version)
+  if @may_need_cleanup(name) { @schedule.request_review(name, version.created_at) }
   @last_id
 }
 
-pub fn State.enable(edit self, take rules: Rules) {
+pub fn State.enable(edit self, take rules: Rules, now: Moment) {
   @policy = Policy { revision: @policy.revision + 1, rules }
+  @schedule.restart_sweep(now)
+}
+
+// Rules out most files without reading their histories: those outside every rule's prefix, and
+// those that only have their current content.
+pub fn State.may_need_cleanup(self, name: Str) -> Bool {
+  @policy.rules.any(rule => name.starts_with(rule.prefix))
+    and @versions.count_under(name) > @versions.count_by(it => it.visible_name, name)
 }
 
 // What one cleanup of a file did, and when its next removal is due.
@@ -123,7 +140,7 @@ pub State is saved_state.Stored {
   keeps_files = true
 
   fn rules(before: State, after: State, edit tx: Tx) {
-    State { versions, last_id, policy } = after
+    State { versions, last_id, policy, schedule: _ } = after
 
     tx.guard_rule(
       "only an administrator changes the rules",

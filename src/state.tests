@@ -44,12 +44,12 @@ test "nothing is removed without a rule" {
 }
 
 test "only an administrator changes the rules" {
-  expect not allows(sample(), state => state.enable([]))
+  expect not allows(sample(), state => state.enable([], at(10)))
 }
 
 fn sample_under_rules(ages: [Seconds]) -> State {
   var state = sample()
-  state.enable(ages.map(age => Rule { name: "{age}", prefix: "", min_age_seconds: age }))
+  state.enable(ages.map(age => Rule { name: "{age}", prefix: "", min_age_seconds: age }), at(5))
   state
 }
 

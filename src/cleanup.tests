@@ -1,0 +1,50 @@
+import ./fixtures { at, content }
+import ./rule { Rule, Rules }
+
+const names: List<Text> = ["a", "a b", "a/b", "b", "c"]
+const keep_nothing: Rules = [Rule { name: "all", prefix: "", min_age_seconds: 0 }]
+
+// Each file has three versions to remove, and the rules have just been enabled.
+fn sample() -> State {
+  var state = State()
+  for name in names {
+    for _ in 0..4 { _ = state.upload(name, content(), [], at(0)) }
+  }
+
+  state.enable(keep_nothing, at(0))
+  state
+}
+
+test "a sweep reaches every file, in batches of any size" {
+  var state = sample(), tx = saved_state.fake_tx("", at(0))
+  limit = each(1, 2, 5, 6)
+  expect state.schedule.reviews.size() == 0
+  for _ in 0..names.size.ceil_div(limit) {
+    [from] = state.schedule.sweep.all().keys() else panic("the sweep ended early")
+    sweep(edit state, edit tx, from, limit)
+  }
+
+  expect state.schedule.sweep.size() == 0 and state.schedule.reviews.all().keys() == names
+}
+
+test "new rules start an unfinished sweep again" {
+  var state = sample(), tx = saved_state.fake_tx("", at(0))
+  sweep(edit state, edit tx, "", 2)
+  state.enable(keep_nothing, at(0))
+  expect state.schedule.sweep.all().keys() == [""]
+}
+
+test "a review that fills its batch goes on at once" {
+  var state = sample(), tx = saved_state.fake_tx("", at(5))
+  state.schedule.request_review("a", at(0))
+  review(edit state, edit tx, "a", 2)
+  expect state.history("a").ids == [4, 3] and state.schedule.reviews.get("a") == at(1) + 1ms
+  review(edit state, edit tx, "a", 2)
+  expect state.history("a").ids == [4] and not state.schedule.reviews.has("a")
+}
+
+test "a stream of writes doesn't put a review off" {
+  var state = sample()
+  for second in 0..3 { _ = state.upload("a", content(), [], at(second)) }
+  expect state.schedule.reviews.get("a") == at(1)
+}

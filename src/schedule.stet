@@ -1,0 +1,38 @@
+// When cleanup next has to look at each file. This only decides when to look. What's removed is
+// worked out then, from the rules and versions as they are, so an outdated time can't lose data.
+import server/store
+
+// A review reads a file's whole history, so a busy file gets at most one in this time.
+pub const review_interval = 1s
+
+pub data ReviewIndexes { due: store.Due }
+
+pub ReviewIndexes is store.Indexes<Text, Moment> {
+  fn add_keys(edit self, _name: Text, time: Moment) { @due.add(time) }
+}
+
+pub data SweepIndexes { due: store.Due }
+
+pub SweepIndexes is store.Indexes<Text, Moment> {
+  fn add_keys(edit self, _from: Text, time: Moment) { @due.add(time) }
+}
+
+pub data Schedule {
+  reviews: store.Table<Text, Moment, store.InMemory, ReviewIndexes> = store.Table(),
+  // After the rules change, a sweep requests a review of every file. While that goes on, this has
+  // one row, whose key is the name to go on from.
+  sweep: store.Table<Text, Moment, store.InMemory, SweepIndexes> = store.Table(),
+}
+
+pub Schedule is store.Tables
+
+pub fn Schedule.request_review(edit self, name: Str, now: Moment) {
+  soon = now + review_interval
+  if @reviews.get(name) is some(planned) and planned <= soon { return }
+  @reviews.put(name, soon)
+}
+
+pub fn Schedule.restart_sweep(edit self, now: Moment) {
+  _ = @sweep.remove_range(:all)
+  @sweep.insert("", now)
+}
