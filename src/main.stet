@@ -18,10 +18,7 @@ import ./state { admin_role, database }
 
 // The team shares one store, so only the disk and the memory limit how much a caller keeps.
 const storage = saved_state.Options {
-  files: attachments.Options {
-    max_bytes_per_owner: system.no_limit,
-    max_files_per_owner: system.no_limit,
-  },
+  files: attachments.Options { max_bytes_per_owner: system.no_limit },
 }
 
 fn add_routes(edit router: http.Router<Text>) {

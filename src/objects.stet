@@ -1,4 +1,5 @@
 // The routes that write and read one file.
+import codec
 import error
 import server/attachments
 import server/http { Created, Request, Response, SignedIn }
@@ -39,6 +40,10 @@ fn upload(
   headers: UploadHeaders,
 ) {
   name = name_in(path)
+
+  // The library holds an upload back while its owner has files waiting to be freed, which would
+  // last for the whole of a large cleanup. There are no quotas by owner, so each upload is its own.
+  owner = codec.hex(Random.bytes(8))
   attachments.receive(
     request,
     rules.caller(caller),
@@ -46,7 +51,7 @@ fn upload(
     max_upload_bytes,
     edit out,
     database,
-    (_, tx) => tx.caller_id,
+    (_, _) => owner,
     (state, tx, file) => {
       content = Content { file, media_type: headers.content_type }
       (id, version) = state.upload(name, content, query.tag, tx.now)
