@@ -131,7 +131,7 @@ test "each upload has its own tags, and a marker has those of the version that i
     expect upload("a?tag=hold&tag=team%3Dops").json_at("tags") == `["hold","team=ops"]`
     expect delete("a").json_at("tags") == `["hold","team=ops"]`
     expect upload("a").json_at("tags") == "[]"
-    expect upload("a?{"tag=x&".repeat(17)}").status() == 400
+    expect upload("a?{"tag=x&".repeat(11)}").status() == 400
     expect upload("a?tag={"x".repeat(129)}").status() == 400
   })
 }

@@ -9,6 +9,10 @@ import ./version { Content, Name, Tags, Version, VersionId }
 
 pub const admin_role = 1
 
+// A plan reads a file's whole history, which has to fit in one request's memory even if every
+// version has the longest tags.
+const max_versions_per_name = 100_000
+
 pub type State {
   // By name and id, so that a file's history is together, oldest first.
   pub readonly versions: store.Table<(Text, VersionId), Version, store.InMemory, VersionIndexes> =
@@ -64,6 +68,10 @@ pub fn State.upload(
   take tags: Tags,
   now: Moment,
 ) -> (VersionId, Version) {
+  if @versions.count_under(name) >= max_versions_per_name {
+    fail error.conflict(code: "too_many_versions")
+  }
+
   version = Version { content, tags, created_at: now }
   (@make_current(name, version), version)
 }

@@ -64,3 +64,12 @@ test "a removal never changes what a name shows" {
   expect not allows(before, state => { _ = state.versions.remove_range(:under("a")) })
   expect allows(before, state => { _ = state.versions.remove_range(:under("b")) })
 }
+
+test "a file with too many versions refuses an upload, and can still be deleted" {
+  var state = State {}
+  empty = content()
+  for _ in 0..100_000 { _ = state.upload("a", empty, [], at(0)) }
+  expect state.upload("a", empty, [], at(0)) fails error.Error { status: 409, .. }
+  expect state.delete("a", at(0)).0 == 100_001
+  expect state.upload("a/b", empty, [], at(0)).0 == 100_002
+}

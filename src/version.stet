@@ -22,7 +22,7 @@ pub type VersionId = Int
 
 // A label, such as "temporary" or "team=billing". Tags are compared byte for byte.
 pub type Tag = Text where 1 <= it.size <= 128
-pub type Tags = List<Tag> where it.size <= 16
+pub type Tags = List<Tag> where it.size <= 10
 
 pub type MediaType = Text where it.size <= 255
 
