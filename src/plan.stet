@@ -3,6 +3,8 @@
 //
 // A plan doesn't depend on the clock, and a removal may be due in the past. That's what keeps the
 // outcome the same however late the rules are enabled, or cleanup runs.
+part plan_holds
+
 import ./rule { Rule, Strictest, strictest }
 import ./version { Version }
 
@@ -148,6 +150,7 @@ fn fate_of_marker(rules: [Rule], name: Str, marker: Version, older: [Fate]) -> F
 // Returns the fate of each version in `history`, which is newest first.
 pub fn fates_of(rules: [Rule], name: Str, history: [Version]) -> List<Fate> {
   claim result.size == history.size
+  claim every i, fate in result { fate.is_marker == (history[i].content is none) }
   claim every i in 1..result.size { is_right(result[i], rules, name, history[i], result[..i]) }
 
   // Nothing goes unless a rule matches it.

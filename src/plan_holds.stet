@@ -1,0 +1,75 @@
+// Cleanup plans a file again each time that it looks at it. This proves that it gets the same
+// answer, so long as it removes the earliest version first.
+part of plan
+
+// The position that a version had before the one at `gone` was removed.
+spec fn old_position(at: Int, gone: Int) -> Int {
+  if at < gone { at } else { at + 1 }
+}
+
+spec fn is_earliest(fates: [Fate], at: Int) -> Bool {
+  fates.get(at)?.due is some(first) and every fate in fates {
+    if fate.due is some(due) { first <= due }
+  }
+}
+
+// Removing the replaced version that's due first changes no other's time, and doesn't change
+// whether the current one goes.
+pub proof fn plan_outlasts_a_removal(
+  rules: [Rule],
+  name: Str,
+  history: [Version],
+  gone: Size,
+  rest: [Version],
+) {
+  require 1 <= gone < history.size and history[0].replaced_at is none
+  require rest.size == history.size - 1
+  require every i, version in rest { identical(version, history[old_position(i, gone)]) }
+
+  spec before = fates_of(rules, name, history)
+  spec after = fates_of(rules, name, rest)
+  claim if is_earliest(before, gone) {
+    (after[0].due is none) == (before[0].due is none)
+      and every i in 1..after.size { after[i].due == before[old_position(i, gone)].due }
+  }
+
+  if is_earliest(before, gone) {
+    newest_agree(rules, name, history, gone, before, after, after.size)
+    prove every i in 1..before.size {
+      i == gone or before[i].due == after[if i < gone { i } else { i - 1 }].due
+    }
+  }
+}
+
+// By induction, the newest `n` versions keep their times, and so count as they did.
+proof fn newest_agree(
+  rules: [Rule],
+  name: Str,
+  history: [Version],
+  gone: Int,
+  before: [Fate],
+  after: [Fate],
+  n: Int,
+) {
+  require before.size == history.size == after.size + 1,
+    1 <= gone < before.size,
+    1 <= n <= after.size
+  require is_earliest(before, gone)
+  require every time: Moment { after[0].counts_at(time) == before[0].counts_at(time) }
+  require every i in 1..before.size { is_right(before[i], rules, name, history[i], before[..i]) }
+  require every i in 1..after.size {
+    is_right(after[i], rules, name, history[old_position(i, gone)], after[..i])
+  }
+
+  claim every i in 1..n { after[i].due == before[old_position(i, gone)].due }
+  claim every time: Moment {
+    before[..old_position(n, gone)].count(fate => fate.counts_at(time))
+      == after[..n].count(fate => fate.counts_at(time))
+        + Int(n >= gone and before[gone].counts_at(time))
+  }
+
+  if n > 1 {
+    newest_agree(rules, name, history, gone, before, after, n - 1)
+    prove after[n - 1].due == before[old_position(n - 1, gone)].due
+  }
+}
