@@ -5,7 +5,7 @@ import tasks
 import time
 import server/scenarios {
   Reply, TestClient, anonymous, as_user, becomes_true, count_files_containing, day, kill,
-  move_clock, power_loss, start, wait,
+  move_clock, power_loss, set_disk_fault, start, wait,
 }
 import ./rule { Rule }
 
@@ -353,5 +353,30 @@ test "whatever fails during cleanup, it ends as the forecast said" {
     simulate(() => wait(3s))
     expect becomes_true(2m, () => stored_ids() == [5, 6, 7, 8])
     expect download("logs/db?version=5").body == "some text"
+  })
+}
+
+test "a clock that's set back doesn't reorder a history, or remove a version early" {
+  with_server(() => {
+    keep_for(1h)
+    for _ in 0..2 { _ = upload("a") }
+    move_clock(-day)
+    _ = upload("a", "newest")
+    wait(2h)
+    expect stored_ids() == [1, 3] and download("a").body == "newest"
+    wait(day)
+    expect stored_ids() == [3]
+  })
+}
+
+test "cleanup that met a full disk is finished later" {
+  with_server(() => {
+    keep_for(10s)
+    for _ in 0..2 { _ = upload("a") }
+    set_disk_fault(:full)
+    expect upload("a").status() == 507
+    wait(20s)
+    set_disk_fault(:ok)
+    expect becomes_true(2m, () => stored_ids() == [2])
   })
 }
