@@ -1,4 +1,5 @@
 // Compares the forecast with cleanup, and with a slow model that tries every version every second.
+import random
 import ./fixtures { at, content }
 import ./version { Tags }
 
@@ -54,17 +55,15 @@ fn model_removes(rules: [Rule], stored: [Entry], i: Int, now: Int) -> Bool {
   )
 }
 
-test "the forecast matches a model" (writes: List<Write>, drawn: [DrawnRule; 3], rule_count: Few) {
+fn expect_forecast_matches_model(writes: [Write], rules: Rules) {
   (state, end) = state_from(writes)
-  rules = rules_from(drawn[..rule_count])
   forecast = forecast_of(state, rules, 0)
   var stored = forecast.map(outlook => outlook.entry.value), removed_at = Map<Int, Moment>()
   for now in 0..=end {
     // Each removal starts the search again, from the newest.
-    while List
-          .filled_by(stored.size, i => i)
-          .find_last_where(i => model_removes(rules, stored, i, now))
-        is some(found) {
+    loop {
+      positions = List.filled_by(stored.size, i => i)
+      found = positions.find_last_where(i => model_removes(rules, stored, i, now)) else break
       removed_at[stored.remove(found).version] = at(now)
     }
   }
@@ -74,14 +73,9 @@ test "the forecast matches a model" (writes: List<Write>, drawn: [DrawnRule; 3],
   }
 }
 
-test "however late and in whatever batches cleanup runs, it removes what the forecast named" (
-  writes: List<Write>,
-  drawn: [DrawnRule; 3],
-  rule_count: Few,
-  runs: List<Run>,
-) {
+// However late and in whatever batches cleanup runs, it removes what the forecast named.
+fn expect_cleanup_matches_forecast(writes: [Write], rules: Rules, runs: [Run]) {
   (start, end) = state_from(writes)
-  rules = rules_from(drawn[..rule_count])
   forecast = forecast_of(start, rules, 0)
   var state = copy start, now = 0
   state.enable(rules, at(0))
@@ -102,4 +96,37 @@ test "however late and in whatever batches cleanup runs, it removes what the for
   expect state.clean("file", at(max(now, end)), writes.size).next_due is none
   kept = forecast.filter(outlook => outlook.removed_at is none)
   expect state.history("file").ids.reversed() == kept.map(outlook => outlook.entry.value.version)
+}
+
+test "the forecast matches the model and cleanup" (
+  writes: List<Write>,
+  drawn: [DrawnRule; 3],
+  rule_count: Few,
+  runs: List<Run>,
+) {
+  rules = rules_from(drawn[..rule_count])
+  expect_forecast_matches_model(writes, rules)
+  expect_cleanup_matches_forecast(writes, rules, runs)
+}
+
+// Generated values are mostly small, and seldom have one rule remove a version that another counts.
+test "they also match when rules for different tags race" {
+  var rng = random.new(1)
+  for _ in 0..2000 {
+    writes = List.filled_by(8, _ => Write {
+      pause: rng.below(4),
+      tags: rng.below(4),
+      is_delete: rng.below(4) == 0,
+    })
+
+    rules = rules_from(List.filled_by(2 + rng.below(2), i => DrawnRule {
+      tags: 2 - i,
+      age: rng.below(13),
+      newer: rng.below(4),
+    }))
+
+    runs = List.filled_by(4, _ => Run { pause: rng.below(13), limit: rng.below(3) })
+    expect_forecast_matches_model(writes, rules)
+    expect_cleanup_matches_forecast(writes, rules, runs)
+  }
 }
