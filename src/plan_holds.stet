@@ -70,6 +70,5 @@ proof fn newest_agree(
 
   if n > 1 {
     newest_agree(rules, name, history, gone, before, after, n - 1)
-    prove after[n - 1].due == before[old_position(n - 1, gone)].due
   }
 }

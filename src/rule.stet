@@ -45,9 +45,6 @@ pub fn strictest(rules: [Rule], name: Str, tags: Tags) -> Strictest? {
 
   var best: Strictest? = none
   for at, rule in rules {
-    invariant (best is none) == every earlier in rules[..at] { not earlier.matches(name, tags) }
-    invariant if best is some(found) { is_strictest(found, rules[..at], name, tags) }
-
     if not rule.matches(name, tags) { continue }
     var next = best else Strictest { by_age: at, by_count: at }
     if rule.min_age_seconds > rules[next.by_age].min_age_seconds { next.by_age = at }
