@@ -83,6 +83,17 @@ test "a name doesn't reach another name's versions" {
   })
 }
 
+test "a misspelled parameter is refused, and changes nothing" {
+  with_server(() => {
+    _ = upload("a")
+    for reply in [upload("a?tag=x&tags=hold"), download("a?versionId=1"), delete("a?version=1")] {
+      expect reply.status() == 400 and reply.text_at("error") == "unknown_parameter"
+    }
+
+    expect stored_ids() == [1]
+  })
+}
+
 test "uploads to one name at the same time are all kept" {
   with_server(() => {
     ids = simulate(

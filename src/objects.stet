@@ -28,6 +28,15 @@ fn name_in(path: http.Rest) -> Name {
   )
 }
 
+// If it were ignored, `?tags=hold` would store a version without the tag that protects it, and
+// `?version=3` on a delete would hide the whole file.
+fn refuse_parameters(request: Request, except: Str? = none) {
+  query = request.target().cut('?').1 else return
+  if query.split('&').any(pair => not pair.is_empty() and pair.cut('=').0 != except) {
+    fail error.new(400, code: "unknown_parameter")
+  }
+}
+
 data UploadQuery is http.Query { tag: Tags = [] }
 data UploadHeaders is http.Header { content_type: MediaType = "application/octet-stream" }
 
@@ -39,6 +48,7 @@ fn upload(
   query: UploadQuery,
   headers: UploadHeaders,
 ) {
+  refuse_parameters(request, except: "tag")
   name = name_in(path)
 
   // The library holds an upload back while its owner has files waiting to be freed, which would
@@ -70,6 +80,7 @@ fn download(
   path: http.Rest,
   query: DownloadQuery,
 ) {
+  refuse_parameters(request, except: "version")
   name = name_in(path)
   version = database.read(request, state => match query.version {
     some(id) => error.found(state.versions.get((name, id)))
@@ -89,6 +100,7 @@ fn download(
 }
 
 fn delete(caller: SignedIn<Text>, request: Request, path: http.Rest) -> Response {
+  refuse_parameters(request)
   name = name_in(path)
   database.write(request, caller, (state, tx) => {
     (id, marker) = state.delete(name, tx.now)
