@@ -17,3 +17,20 @@ SPEC.md leaves these open. Where an answer could lose data, it's the one that ke
 4. With no further writes, cleanup removes exactly what the forecast named, and nothing before its time.
 5. Paging through an unchanged listing returns every entry once, in order.
 6. Only an administrator changes the rules, and never over a change that they haven't seen.
+
+## Other rules
+
+- A name has up to 1,024 bytes of UTF-8, with no ASCII control characters, and no segment that's empty, `.` or `..`.
+- Names, prefixes and tags are compared and sorted byte for byte. The prefix `logs` matches `logs2/a`, so write `logs/` for a folder.
+- A file may have 5 GiB. Only the disk and the memory limit the total, and every version's details are held in memory.
+- A name that has 100,000 versions, counting markers, refuses uploads with 409 until cleanup removes some. It can still be deleted.
+- A version or a rule has up to 10 tags of up to 128 bytes. A version's are set by its upload, and aren't inherited by the next.
+- A marker has the tags of the version that it replaced. Once it's replaced itself, rules treat it like any other version.
+- Downloading or deleting a deleted file answers 404 `deleted`, and adds no second marker.
+- An upload, a download or a delete with an unknown query parameter answers 400.
+- A write that repeats an `idempotency-key` header gets the first response, and makes no second version.
+- There may be 100 rules, each with its own name. An age may be up to a thousand years, which is how to hold versions for good.
+- Removals happen in the order that the versions became old enough, even if the rules were enabled later or the server was down. If one is already due, its `removed_at` is the time of the forecast.
+- Cleanup runs about a second after a removal is due, or later if it has a backlog. Until then the version can be read, and new rules can save it.
+- Versions are ordered by when they were written, and ages go by the server's clock.
+- A page may be shorter than its `limit` if its entries are large. A cursor that isn't from the same listing gives the first page.
