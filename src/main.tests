@@ -1,5 +1,6 @@
 // These tests run the real server on a simulated network, disk and clock.
-import json
+import json { Json }
+import random
 import sim
 import tasks
 import time
@@ -256,16 +257,17 @@ fn stored_ids() -> List<Int> {
   List.filled_by(reply.int_at("entries.size"), i => reply.int_at("entries.{i}.version"))
 }
 
+fn enable(rules: [Rule]) {
+  revision = admin().get("/rules").int_at("revision")
+  body = json.object().put("revision", revision).put("rules", rules).finish()
+  expect admin().put("/rules", body).status() == 200
+}
+
 // Enables one rule for every file.
 fn keep_for(age: Duration, newer: Size = 0) {
-  rules = [
+  enable([
     Rule { name: "all", prefix: "", min_age_seconds: age.seconds(), min_newer_versions: newer },
-  ]
-  revision = admin().get("/rules").int_at("revision")
-  expect admin()
-      .put("/rules", json.object().put("revision", revision).put("rules", rules).finish())
-      .status()
-    == 200
+  ])
 }
 
 test "cleanup removes what the forecast named, when it said, and frees the content" {
@@ -324,6 +326,35 @@ test "a write lets an older version go" {
     _ = upload("a")
     wait(2s)
     expect stored_ids() == [2, 3]
+  })
+}
+
+test "cleanup reaches the files under every rule's prefix, written before the rules or after" {
+  is_enabled_first = each(true, false)
+  rules = ["logs/", "exports/"].map(prefix => Rule { name: prefix, prefix, min_age_seconds: 60 })
+  with_server(() => {
+    if is_enabled_first { enable(rules) }
+    wait(5s)
+    for name in ["exports/a", "exports/a", "logs/a", "logs/a", "other", "other"] {
+      _ = upload(name)
+    }
+
+    if not is_enabled_first { enable(rules) }
+    wait(62s)
+    expect stored_ids() == [2, 4, 5, 6]
+  })
+}
+
+test "a file that's deleted once the rules are enabled is cleaned up" {
+  with_server(() => {
+    _ = upload("a")
+    keep_for(60s)
+    wait(5s)  // The sweep is over, so only the delete can ask for a review.
+    _ = delete("a")
+    wait(58s)
+    expect stored_ids() == [1, 2]
+    wait(4s)
+    expect stored_ids() == []
   })
 }
 
@@ -389,5 +420,93 @@ test "cleanup that met a full disk is finished later" {
     wait(20s)
     set_disk_fault(:ok)
     expect becomes_true(2m, () => stored_ids() == [2])
+  })
+}
+
+// Each prefix covers a different set of these names, and one name is the start of another.
+const drawn_names: List<Text> = ["exports/a", "logs/a", "logs/a/b"]
+const drawn_prefixes: List<Text> = ["exports/", "logs/", "logs/a/", ""]
+
+type Action =
+  | upload(name: Text, tag: Text)
+  | delete(Text)
+  | enable(List<Rule>)
+  | wait_an_hour
+  | crash
+
+fn draw_action(edit rng: random.Rng) -> Action {
+  name = drawn_names[rng.below(3)]
+  match rng.below(12) {
+    0..=4 => :upload(name, ["x", "y"][rng.below(2)])
+    5..=7 => :delete(name)
+    8 => :enable(draw_rules(edit rng))
+    9 | 10 => :wait_an_hour
+    else => :crash
+  }
+}
+
+fn draw_rules(edit rng: random.Rng) -> List<Rule> {
+  List.filled_by(rng.below(4), i => Rule {
+    name: "rule {i}",
+    prefix: drawn_prefixes[rng.below(4)],
+    tags: if rng.below(3) == 0 { ["x"] } else { [] },
+    min_age_seconds: 3600 * rng.below(3),
+    min_newer_versions: [0, 0, 0, 1, 2][rng.below(5)],
+  })
+}
+
+data Forecasted { name: Text, version: Int, removed_at: Moment? }
+data ForecastPage is Json { entries: List<Forecasted> }
+
+// Lets `span` pass with no writes, and returns the versions that are left.
+fn expect_forecast_holds_for(span: Duration) -> List<Forecasted> {
+  var left = json.decode<ForecastPage>(member().get("/forecast").body).entries
+  wait(span)
+  left.retain(entry => not (entry.removed_at is some(time) and time <= Clock.now()))
+  expect stored_ids() == left.map(entry => entry.version)
+  left
+}
+
+// Only the server's own jobs clean up here, so this also covers which files they look at, and when.
+// Ages are whole hours, so nothing falls due in the seconds that they're given to catch up.
+test "after any writes and changes of rules, the server removes just what it forecast" (seed: u64) {
+  set_time_limit(120s)
+  var rng = random.new(seed)
+  with_server(() => {
+    var shown = Map<Text, Text>(), bodies = Map<Int, Text>()
+    enable(draw_rules(edit rng))
+    for step in 0..16 {
+      var span = 3s
+      match draw_action(edit rng) {
+        :upload(name, tag) => {
+          shown[name] = "text {step}"
+          bodies[upload("{name}?tag={tag}", "text {step}").int_at("version")] = "text {step}"
+        }
+        :delete(name) => expect delete(name).status()
+          == if shown.swap_remove(name) is none { 404 } else { 200 }
+        :enable(rules) => enable(rules)
+        :wait_an_hour => span += 1h
+        :crash => {
+          kill()
+          start([])
+        }
+      }
+
+      _ = expect_forecast_holds_for(span)
+      for name in drawn_names {
+        reply = download(name)
+        match shown.get(name) {
+          some(text) => expect reply.body == text
+          none => expect reply.status() == 404
+        }
+      }
+    }
+
+    for entry in expect_forecast_holds_for(3h) {
+      expect entry.removed_at is none
+      if bodies.get(entry.version) is some(text) {
+        expect download("{entry.name}?version={entry.version}").body == text
+      }
+    }
   })
 }
