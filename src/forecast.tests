@@ -42,9 +42,15 @@ fn forecast_of(state: State, rules: [Rule], now: Int) -> List<Outlook> {
   page_of_forecast(state, rules, PageQuery { limit: 1000 }, at(now)).entries
 }
 
-// `stored` is oldest first.
+fn model_matching(rules: [Rule], entry: Entry) -> List<Rule> {
+  rules.filter(
+    rule => entry.name.starts_with(rule.prefix) and rule.tags.all(tag => entry.tags.has(tag))
+  )
+}
+
+// `stored` is one file's versions, oldest first.
 fn model_removes(rules: [Rule], stored: [Entry], i: Int, now: Int) -> Bool {
-  matching = rules.filter(rule => rule.tags.all(tag => stored[i].tags.has(tag)))
+  matching = model_matching(rules, stored[i])
   if matching.is_empty() { return false }
   replaced_at = stored[i].replaced_at
     else return stored[i].is_marker and stored.size == 1 and stored[i].created_at <= at(now)
@@ -55,10 +61,59 @@ fn model_removes(rules: [Rule], stored: [Entry], i: Int, now: Int) -> Bool {
   )
 }
 
-fn expect_forecast_matches_model(writes: [Write], rules: Rules) {
-  (state, end) = state_from(writes)
-  forecast = forecast_of(state, rules, 0)
-  var stored = forecast.map(outlook => outlook.entry.value), removed_at = Map<Int, Moment>()
+// `phrases` are what the explanation's text has to contain.
+data ModelWhy { reason: Text, rules: List<Text> = [], phrases: List<Text> }
+
+// Says why the model kept or removed the first of `entries`. The rest are its newer versions.
+fn model_explains(rules: [Rule], entries: [Entry], removed_at: Map<Int, Moment>) -> ModelWhy {
+  entry = entries[0]
+  is_removed = removed_at.has(entry.version)
+  if entry.replaced_at is none and not entry.is_marker {
+    return ModelWhy { reason: "current", phrases: ["current version"] }
+  }
+
+  matching = model_matching(rules, entry)
+  if matching.is_empty() { return ModelWhy { reason: "no_rule", phrases: ["No rule"] } }
+  by_age = matching.sorted_by(rule => -rule.min_age_seconds)[0]
+  by_count = matching.sorted_by(rule => -rule.min_newer_versions)[0]
+  replaced_at = entry.replaced_at else {
+    if not is_removed {
+      return ModelWhy { reason: "hides_versions", phrases: ["that's kept"] }
+    }
+
+    return ModelWhy { reason: "hides_nothing", rules: [by_age.name], phrases: ["nothing to hide"] }
+  }
+
+  turn = replaced_at + 1s * by_age.min_age_seconds
+  left = entries[1..].count(
+    newer => not newer.is_marker
+      and not (removed_at.get(newer.version) is some(time) and time <= turn)
+  )
+
+  needed = by_count.min_newer_versions.with_noun("newer version", "newer versions")
+  on_count = "'{by_count.name}' needs {needed}, and it has {left} left"
+  if not is_removed {
+    return ModelWhy { reason: "too_few_newer", rules: [by_count.name], phrases: [on_count] }
+  }
+
+  var why = ModelWhy {
+    reason: "expired",
+    rules: [by_age.name],
+    phrases: ["'{by_age.name}' keeps it for {by_age.min_age_seconds} second"],
+  }
+
+  if by_count.min_newer_versions > 0 {
+    why.rules.push_unique(by_count.name)
+    why.phrases.push(on_count)
+  }
+
+  why
+}
+
+// `forecast` is for one file, and was made at the second 0.
+fn expect_model_agrees(forecast: [Outlook], rules: [Rule], end: Int) {
+  entries = forecast.map(outlook => outlook.entry.value)
+  var stored = copy entries, removed_at = Map<Int, Moment>()
   for now in 0..=end {
     // Each removal starts the search again, from the newest.
     loop {
@@ -68,9 +123,17 @@ fn expect_forecast_matches_model(writes: [Write], rules: Rules) {
     }
   }
 
-  for outlook in forecast {
-    expect outlook.removed_at == removed_at.get(outlook.entry.value.version)
+  for i, outlook in forecast {
+    expect outlook.removed_at == removed_at.get(entries[i].version)
+    why = model_explains(rules, entries[i..], removed_at)
+    expect outlook.why.reason == why.reason and outlook.why.rules == why.rules
+    for phrase in why.phrases { expect outlook.why.text.contains(phrase) }
   }
+}
+
+fn expect_forecast_matches_model(writes: [Write], rules: Rules) {
+  (state, end) = state_from(writes)
+  expect_model_agrees(forecast_of(state, rules, 0), rules, end)
 }
 
 // However late and in whatever batches cleanup runs, it removes what the forecast named.
@@ -128,5 +191,45 @@ test "they also match when rules for different tags race" {
     runs = List.filled_by(4, _ => Run { pause: rng.below(13), limit: rng.below(3) })
     expect_forecast_matches_model(writes, rules)
     expect_cleanup_matches_forecast(writes, rules, runs)
+  }
+}
+
+const names: List<Text> = ["exports/a", "logs/a", "logs/a/b"]
+const prefixes: List<Text> = ["", "exports/", "logs/", "logs/a/"]
+
+test "a forecast of several files matches the model, in pages of any size" (seed: u64) {
+  var rng = random.new(seed), state = State(), written = List<(Text, Int)>()
+  for now in 0..16 {
+    name = names[rng.below(3)]
+    is_visible = state.current(name) is some((_, current)) and current.is_visible()
+    (id, _) = if is_visible and rng.below(3) == 0 {
+      state.delete(name, at(now))
+    } else {
+      state.upload(name, content(), tag_choices[rng.below(4)], at(now))
+    }
+
+    written.push((name, id))
+  }
+
+  rules = List.filled_by(4, i => Rule {
+    name: "rule {i}",
+    prefix: prefixes[rng.below(4)],
+    tags: tag_choices[rng.below(3)],
+    min_age_seconds: rng.below(13),
+    min_newer_versions: rng.below(3),
+  })
+
+  var query = PageQuery { prefix: prefixes[rng.below(4)], limit: 1 + rng.below(6) }
+  var forecast = List<Outlook>()
+  loop {
+    page = page_of_forecast(state, rules, query, at(0))
+    forecast += page.entries
+    query.cursor = page.next else break
+  }
+
+  listed = forecast.map(outlook => (outlook.entry.value.name, outlook.entry.value.version))
+  expect listed == written.filter(((name, _)) => name.starts_with(query.prefix)).sorted()
+  for file in forecast.chunks_by(outlook => outlook.entry.value.name) {
+    expect_model_agrees(file, rules, 16 + 12)
   }
 }

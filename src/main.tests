@@ -180,6 +180,8 @@ test "a forecast says when and why each version goes, and removes nothing" {
       == "Rule 'logs' keeps it for 1 day after it was replaced, and no rule keeps it longer. "
         + "Rule 'last two' needs 2 newer versions, and it has 2 left when its turn comes."
     expect reply.json_at("entries.4.removed_at") == "null"
+    expect reply.text_at("entries.4.why.text")
+      == "Rule 'last two' needs 2 newer versions, and it has 1 left when its turn comes."
 
     wait(day * 4)
     expect member().get("/versions").int_at("entries.size") == 8
