@@ -5,7 +5,7 @@
 // outcome the same however late the rules are enabled, or cleanup runs.
 part plan_holds
 
-import ./rule { Rule, Strictest, strictest }
+import ./rule { Rule, Strictest, is_strictest, strictest }
 import ./version { Version }
 
 // A rule is named by its position. `newer` counts the newer versions with content that are still
@@ -84,6 +84,46 @@ spec fn is_right(fate: Fate, rules: [Rule], name: Str, version: Version, newer: 
     }
 }
 
+// Whether `count` newer versions are left when `version` is old enough for the rules in `found`.
+spec fn is_count_at_turn(
+  count: Int,
+  found: Strictest,
+  rules: [Rule],
+  version: Version,
+  newer: [Fate],
+) -> Bool {
+  version.replaced_at is some(replaced_at)
+    and rules.get(found.by_age) is some(rule)
+    and count == newer.count(
+      fate => fate.counts_at(replaced_at + Duration.from_seconds(rule.min_age_seconds))
+    )
+}
+
+// Whether a fate's reason is true, and names the rules that decided it.
+spec fn is_explained(
+  fate: Fate,
+  rules: [Rule],
+  name: Str,
+  version: Version,
+  newer: [Fate],
+) -> Bool {
+  match fate.reason {
+    :current => fate.due is none and version.replaced_at is none
+    :no_rule => fate.due is none and strictest(rules, name, version.tags) is none
+    :too_few_newer(rule, count) => fate.due is none
+      and strictest(rules, name, version.tags) is some(found)
+      and rule == found.by_count
+      and is_count_at_turn(count, found, rules, version, newer)
+      and count < rules[rule].min_newer_versions
+    :expired(found, count) => is_strictest(found, rules, name, version.tags)
+      and is_count_at_turn(count, found, rules, version, newer)
+      and count >= rules[found.by_count].min_newer_versions
+      and version.replaced_at is some(replaced_at)
+      and fate.due == replaced_at + Duration.from_seconds(rules[found.by_age].min_age_seconds)
+    :hides_versions | :hides_nothing(_) => false
+  }
+}
+
 fn fate_of(rules: [Rule], name: Str, version: Version, survivors: Survivors) -> Fate {
   is_marker = version.is_marker()
   replaced_at = version.replaced_at else return Fate { is_marker, reason: :current }
@@ -103,6 +143,7 @@ fn fate_of(rules: [Rule], name: Str, version: Version, survivors: Survivors) -> 
 fn play(rules: [Rule], name: Str, history: [Version]) -> List<Fate> {
   claim result.size == history.size
   claim every i, fate in result { is_right(fate, rules, name, history[i], result[..i]) }
+  claim every i, fate in result { is_explained(fate, rules, name, history[i], result[..i]) }
 
   var fates = List<Fate>(), survivors = Survivors {}
   for at, version in history {
@@ -112,6 +153,7 @@ fn play(rules: [Rule], name: Str, history: [Version]) -> List<Fate> {
     }
 
     invariant every i, fate in fates { is_right(fate, rules, name, history[i], fates[..i]) }
+    invariant every i, fate in fates { is_explained(fate, rules, name, history[i], fates[..i]) }
 
     fate = fate_of(rules, name, version, survivors)
     survivors.add(fate)
@@ -126,9 +168,26 @@ spec fn can_clear(rules: [Rule], name: Str, marker: Version, older: [Fate]) -> B
     and every fate in older { fate.due is not none }
 }
 
+spec fn is_marker_explained(
+  fate: Fate,
+  rules: [Rule],
+  name: Str,
+  marker: Version,
+  older: [Fate],
+) -> Bool {
+  match fate.reason {
+    :no_rule => fate.due is none and strictest(rules, name, marker.tags) is none
+    :hides_versions => fate.due is none and any hidden in older { hidden.due is none }
+    :hides_nothing(rule) =>
+      fate.due is not none and rule < rules.size and rules[rule].matches(name, marker.tags)
+    :current | :too_few_newer(_, _) | :expired(_, _) => false
+  }
+}
+
 // The marker of a deleted file goes with the last of the versions behind it.
 fn fate_of_marker(rules: [Rule], name: Str, marker: Version, older: [Fate]) -> Fate {
   claim result.is_marker
+  claim is_marker_explained(result, rules, name, marker, older)
   claim (result.due is not none) == can_clear(rules, name, marker, older)
   claim if result.due is some(due) {
     every fate in older { fate.is_due(due) }
@@ -170,6 +229,15 @@ pub fn fates_of(rules: [Rule], name: Str, history: [Version]) -> List<Fate> {
       and newest.replaced_at is none
       and newest.content is none {
     (result[0].due is not none) == can_clear(rules, name, newest, result[1..])
+  }
+
+  // Every reason is true.
+  claim every i, fate in result {
+    if i == 0 and history[0].replaced_at is none and history[0].content is none {
+      is_marker_explained(fate, rules, name, history[0], result[1..])
+    } else {
+      is_explained(fate, rules, name, history[i], result[..i])
+    }
   }
 
   var fates = play(rules, name, history)
