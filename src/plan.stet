@@ -168,6 +168,13 @@ spec fn can_clear(rules: [Rule], name: Str, marker: Version, older: [Fate]) -> B
     and every fate in older { fate.due is not none }
 }
 
+// Whether `time` is the first at which a marker has been written, and all that it hides is due.
+spec fn is_cleared_at(time: Moment, marker: Version, older: [Fate]) -> Bool {
+  time >= marker.created_at
+    and (every fate in older { fate.is_due(time) })
+    and (time == marker.created_at or any fate in older { fate.due == time })
+}
+
 spec fn is_marker_explained(
   fate: Fate,
   rules: [Rule],
@@ -189,13 +196,7 @@ fn fate_of_marker(rules: [Rule], name: Str, marker: Version, older: [Fate]) -> F
   claim result.is_marker
   claim is_marker_explained(result, rules, name, marker, older)
   claim (result.due is not none) == can_clear(rules, name, marker, older)
-  claim if result.due is some(due) {
-    every fate in older { fate.is_due(due) }
-  }
-
-  claim if result.due is some(due) {
-    due == marker.created_at or any fate in older { fate.due == due }
-  }
+  claim if result.due is some(due) { is_cleared_at(due, marker, older) }
 
   found = strictest(rules, name, marker.tags) else return Fate { is_marker: true, reason: :no_rule }
   var due = marker.created_at
@@ -224,11 +225,13 @@ pub fn fates_of(rules: [Rule], name: Str, history: [Version]) -> List<Fate> {
     }
   }
 
-  // A deleted file's marker goes if a rule matches it and everything behind it goes.
+  // A deleted file's marker goes if a rule matches it and everything behind it goes, and then it
+  // goes with the last of those.
   claim if history.first() is some(newest)
       and newest.replaced_at is none
       and newest.content is none {
     (result[0].due is not none) == can_clear(rules, name, newest, result[1..])
+      and if result[0].due is some(due) { is_cleared_at(due, newest, result[1..]) }
   }
 
   // Every reason is true.

@@ -69,3 +69,8 @@ test "a marker stays if it hides a version that stays, or if no rule matches it"
   expect dues([keep(5, newer: 1)], writes) == "15 - -"
   expect dues([keep(5, tags: ["other"])], writes[2..]) == "-"
 }
+
+test "a marker waits for the last of what it hides, even if the clock was set back" {
+  writes = [Write { at: 0 }, Write { at: 100 }, Write { at: 20, is_delete: true }]
+  expect dues([keep(5)], writes) == "105 25 105"
+}

@@ -13,8 +13,8 @@ spec fn is_earliest(fates: [Fate], at: Int) -> Bool {
   }
 }
 
-// Removing the replaced version that's due first changes no other's time, and doesn't change
-// whether the current one goes.
+// Removing the replaced version that's due first changes no other's time. A marker that's left with
+// nothing to hide may then be overdue, which comes to the same, since it was due with the removal.
 pub proof fn plan_outlasts_a_removal(
   rules: [Rule],
   name: Str,
@@ -31,6 +31,11 @@ pub proof fn plan_outlasts_a_removal(
   claim if is_earliest(before, gone) {
     (after[0].due is none) == (before[0].due is none)
       and every i in 1..after.size { after[i].due == before[old_position(i, gone)].due }
+  }
+
+  claim if is_earliest(before, gone) and rest.size > 1 { after[0].due == before[0].due }
+  claim if is_earliest(before, gone) and before[gone].due is some(removed) {
+    before[0].due == after[0].due.map(due => max(due, removed))
   }
 
   if is_earliest(before, gone) {
