@@ -1,6 +1,8 @@
 // Compares the forecast with cleanup, and with a slow model that tries every version every second.
 import random
+import server/saved_state
 import ./fixtures { at, content }
+import ./state { Cleaned }
 import ./version { Tags }
 
 type Few = Int where 0 <= it <= 3
@@ -136,6 +138,16 @@ fn expect_forecast_matches_model(writes: [Write], rules: Rules) {
   expect_model_agrees(forecast_of(state, rules, 0), rules, end)
 }
 
+// A removal that the store's rules refused would be tried for ever.
+fn clean_within_rules(edit state: State, now: Int, limit: Size) -> Cleaned {
+  before = copy state
+  cleaned = state.clean("file", at(now), limit)
+  var tx = saved_state.fake_tx("", at(now))
+  saved_state.run_rules(before, state, edit tx)
+  expect tx.broken_rule is none
+  cleaned
+}
+
 // However late and in whatever batches cleanup runs, it removes what the forecast named.
 fn expect_cleanup_matches_forecast(writes: [Write], rules: Rules, runs: [Run]) {
   (start, end) = state_from(writes)
@@ -144,7 +156,7 @@ fn expect_cleanup_matches_forecast(writes: [Write], rules: Rules, runs: [Run]) {
   state.enable(rules, at(0))
   for run in runs {
     now += run.pause
-    cleaned = state.clean("file", at(now), run.limit)
+    cleaned = clean_within_rules(edit state, now, run.limit)
     later = forecast_of(state, rules, now)
     for outlook in forecast {
       time = outlook.removed_at.map(due => max(due, at(now)))
@@ -156,7 +168,7 @@ fn expect_cleanup_matches_forecast(writes: [Write], rules: Rules, runs: [Run]) {
     }
   }
 
-  expect state.clean("file", at(max(now, end)), writes.size).next_due is none
+  expect clean_within_rules(edit state, max(now, end), writes.size).next_due is none
   kept = forecast.filter(outlook => outlook.removed_at is none)
   expect state.history("file").ids.reversed() == kept.map(outlook => outlook.entry.value.version)
 }

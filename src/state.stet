@@ -3,6 +3,7 @@ import error
 import server/saved_state { Tx }
 import server/store
 import ./plan
+import ./removals { had_enough_newer, is_old_enough }
 import ./rule { Policy, Rules }
 import ./schedule { Schedule }
 import ./version { Content, Name, Tags, Version, VersionId }
@@ -129,21 +130,6 @@ pub fn State.clean(edit self, name: Str, now: Moment, limit: Size) -> Cleaned {
   Cleaned { removed: removals.size, next_due: none }
 }
 
-// A second opinion on each removal, which doesn't use the plan.
-fn is_old_enough(rules: Rules, name: Str, version: Version, now: Moment) -> Bool {
-  var is_matched = false
-  for rule in rules {
-    if not rule.matches(name, version.tags) { continue }
-    if version.replaced_at is some(time) and (now - time).seconds() < rule.min_age_seconds {
-      return false
-    }
-
-    is_matched = true
-  }
-
-  is_matched
-}
-
 pub State is saved_state.Stored {
   keeps_files = true
 
@@ -175,6 +161,10 @@ pub State is saved_state.Stored {
     })
 
     tx.guard_rule("a version only goes under a rule, once it's old enough for all", follows_rules)
+    tx.guard_rule(
+      "a version only goes if it has enough newer ones for every rule",
+      had_enough_newer(before, after),
+    )
 
     shows_same = versions.all_changes(before.versions, ((name, _), old_version, new_version) => {
       was = old_version else return true

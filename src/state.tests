@@ -58,6 +58,74 @@ test "a version isn't removed until it's old enough for every rule" {
   expect not allows(sample_under_rules([0, 9]), state => state.versions.remove(("a", 1)))
 }
 
+test "a version isn't removed even a moment before it was replaced" {
+  var before = sample_under_rules([0])
+  _ = before.upload("a", content(), [], at(10) + 1ms)
+  expect not allows(before, state => state.versions.remove(("a", 2)))
+}
+
+// "a" has the versions 1 to 4, which were written a second apart, and 2 is a marker. Version 1
+// needs `newer` newer ones, and is old enough at the second 5. Version 3 is at `third_due`.
+fn sample_with_counts(newer: Size, third_due: Int) -> State {
+  var state = State {}
+  _ = state.upload("a", content(), ["first"], at(1))
+  _ = state.delete("a", at(2))
+  _ = state.upload("a", content(), ["third"], at(3))
+  _ = state.upload("a", content(), [], at(4))
+  for _ in 0..3 { _ = state.upload("a/b", content(), [], at(4)) }
+  rules = [
+    Rule {
+      name: "count",
+      prefix: "",
+      tags: ["first"],
+      min_age_seconds: 0,
+      min_newer_versions: newer,
+    },
+    Rule { name: "age", prefix: "", tags: ["first"], min_age_seconds: 3 },
+    Rule { name: "third", prefix: "", tags: ["third"], min_age_seconds: third_due - 4 },
+  ]
+
+  state.enable(rules, at(4))
+  state
+}
+
+test "a version isn't removed with too few newer ones, which markers and other files aren't" {
+  expect allows(sample_with_counts(2, 9), state => state.versions.remove(("a", 1)))
+  expect not allows(sample_with_counts(3, 9), state => state.versions.remove(("a", 1)))
+}
+
+test "a newer version that goes in the same change only counts if its turn came later" {
+  third_due = each(4, 5, 6)
+  is_allowed = allows(sample_with_counts(2, third_due), state => {
+    for id in [1, 3] { state.versions.remove(("a", id)) }
+  })
+
+  expect is_allowed == (third_due == 6)
+  expect not allows(sample_with_counts(3, third_due), state => {
+    for id in [1, 2, 3] { state.versions.remove(("a", id)) }
+  })
+}
+
+test "an older version doesn't count as a newer one" {
+  var before = State {}
+  for tag in ["old", "old", "counted", "new"] { _ = before.upload("a", content(), [tag], at(0)) }
+  rules = [
+    Rule { name: "old", prefix: "", tags: ["old"], min_age_seconds: 5 },
+    Rule {
+      name: "count",
+      prefix: "",
+      tags: ["counted"],
+      min_age_seconds: 0,
+      min_newer_versions: 2,
+    },
+  ]
+
+  before.enable(rules, at(0))
+  expect not allows(before, state => {
+    for id in [2, 3] { state.versions.remove(("a", id)) }
+  })
+}
+
 test "a removal never changes what a name shows" {
   before = sample_under_rules([0])
   expect not allows(before, state => state.versions.remove(("b", 4)))
