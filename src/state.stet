@@ -130,6 +130,13 @@ pub fn State.clean(edit self, name: Str, now: Moment, limit: Size) -> Cleaned {
   Cleaned { removed: removals.size, next_due: none }
 }
 
+// Whether the version that was a name's newest in `before` has stopped being current, unless it's
+// still the newest.
+fn State.has_replaced(self, before: State, name: Str, newest: VersionId) -> Bool {
+  (id, _) = before.current(name) else return true
+  id == newest or not (@versions.get((name, id)) is some(previous) and previous.is_current())
+}
+
 pub State is saved_state.Stored {
   keeps_files = true
 
@@ -154,6 +161,22 @@ pub State is saved_state.Stored {
     })
 
     tx.guard_rule("a version only changes by being replaced, once", is_unchanged)
+
+    has_one_current = versions.all_changes(before.versions, ((name, id), _, new_version) => {
+      written = new_version else return true
+      (newest, _) = after.current(name) else return false
+      written.is_current() == (id == newest) and after.has_replaced(before, name, newest)
+    })
+
+    tx.guard_rule("a name's newest version is its only current one", has_one_current)
+
+    has_true_times = versions.all_changes(before.versions, (_, old_version, new_version) => {
+      written = new_version else return true
+      (old_version is not none or written.created_at == tx.now)
+        and (written.is_current() or written.replaced_at == tx.now)
+    })
+
+    tx.guard_rule("a version has the times of its write, and of the next", has_true_times)
 
     follows_rules = versions.all_changes(before.versions, ((name, _), old_version, new_version) => {
       was = old_version else return true

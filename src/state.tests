@@ -39,6 +39,42 @@ test "a version only changes by being replaced, once" {
   })
 }
 
+fn State.insert_next(edit self, name: Str, created_at: Moment, replaced_at: Moment? = none) {
+  @last_id += 1
+  @versions.insert((name, @last_id), Version { content: content(), created_at, replaced_at })
+}
+
+fn State.mark_replaced(edit self, name: Str, id: VersionId, time: Moment) {
+  _ = @versions.update((name, id), version => { version.replaced_at = time })
+}
+
+test "a name's newest version is its only current one" {
+  expect allows(sample(), state => state.insert_next("c", at(10)))
+  expect not allows(sample(), state => state.insert_next(each("a", "b"), at(10)))
+  expect not allows(sample(), state => state.insert_next("c", at(10), replaced_at: at(10)))
+  expect not allows(sample(), state => state.mark_replaced("a", 2, at(10)))
+  expect not allows(sample(), state => {
+    for _ in 0..2 { state.insert_next("c", at(10)) }
+  })
+}
+
+test "a version has the times of its write, and of the next" {
+  (created, replaced) = (each(2, 10, 11), each(2, 10, 11))
+  is_allowed = allows(sample(), state => {
+    state.mark_replaced("a", 2, at(replaced))
+    state.insert_next("a", at(created))
+  })
+
+  expect is_allowed == (created == 10 and replaced == 10)
+}
+
+test "one change may write a name twice" {
+  expect allows(sample(), state => {
+    _ = state.upload("a", content(), [], at(10))
+    _ = state.delete("a", at(10))
+  })
+}
+
 test "nothing is removed without a rule" {
   expect not allows(sample(), state => state.versions.remove(("a", 1)))
 }
