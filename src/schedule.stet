@@ -26,6 +26,10 @@ pub data Schedule {
 
 pub Schedule is store.Tables
 
+pub fn Schedule.reviews_soon(self, name: Str, now: Moment) -> Bool {
+  @reviews.get(name) is some(planned) and planned <= now + review_interval
+}
+
 pub fn Schedule.request_review(edit self, name: Str, now: Moment) {
   soon = now + review_interval
   if @reviews.get(name) is some(planned) and planned <= soon { return }

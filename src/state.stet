@@ -141,11 +141,16 @@ pub State is saved_state.Stored {
   keeps_files = true
 
   fn rules(before: State, after: State, edit tx: Tx) {
-    State { versions, last_id, policy, schedule: _ } = after
+    State { versions, last_id, policy, schedule } = after
 
     tx.guard_rule(
       "only an administrator changes the rules",
       tx.role >= admin_role or policy == before.policy,
+    )
+
+    tx.guard_rule(
+      "each change to the rules takes the next revision",
+      policy == before.policy or policy.revision == before.policy.revision + 1,
     )
 
     has_new_ids = versions.all_changes(before.versions, ((_, id), old_version, new_version) => {
@@ -197,5 +202,16 @@ pub State is saved_state.Stored {
     })
 
     tx.guard_rule("a removal never changes what a name shows", shows_same)
+
+    tx.guard_rule(
+      "new rules start a sweep of every file",
+      policy == before.policy or schedule.sweep.get("") == tx.now,
+    )
+
+    is_reviewed = versions.all_changes(before.versions, ((name, _), _, new_version) => {
+      new_version is none or schedule.reviews_soon(name, tx.now) or not after.may_need_cleanup(name)
+    })
+
+    tx.guard_rule("a write that may need cleanup gets a review", is_reviewed)
   }
 }

@@ -13,8 +13,8 @@ fn sample() -> State {
   state
 }
 
-fn allows(before: State, change: fn(edit State)) -> Bool {
-  var after = copy before, tx = saved_state.fake_tx("", at(10))
+fn allows(before: State, change: fn(edit State), role: Int = 0) -> Bool {
+  var after = copy before, tx = saved_state.fake_tx("", at(10), role)
   change(edit after)
   saved_state.run_rules(before, after, edit tx)
   tx.broken_rule is none
@@ -81,6 +81,35 @@ test "nothing is removed without a rule" {
 
 test "only an administrator changes the rules" {
   expect not allows(sample(), state => state.enable([], at(10)))
+  expect allows(sample(), state => state.enable([], at(10)), admin_role)
+}
+
+test "each change to the rules takes the next revision" {
+  revision = each(0, 1, 2, 3)
+  is_allowed = allows(sample_under_rules([0]), state => {
+    state.enable([], at(10))
+    state.policy.revision = revision
+  }, admin_role)
+
+  expect is_allowed == (revision == 2)
+}
+
+test "new rules start a sweep of every file" {
+  expect not allows(sample(), state => { state.policy.revision += 1 }, admin_role)
+}
+
+test "a write that may need cleanup gets a review" {
+  (name, planned) = (each("a", "b"), each(11, 12))
+  is_allowed = allows(sample_under_rules([0]), state => {
+    _ = state.upload(name, content(), [], at(10))
+    state.schedule.reviews.put(name, at(planned))
+  })
+
+  expect is_allowed == (planned == 11)
+  expect not allows(sample_under_rules([0]), state => {
+    _ = state.delete("a", at(10))
+    state.schedule.reviews.remove("a")
+  })
 }
 
 fn sample_under_rules(ages: [Seconds]) -> State {
