@@ -37,24 +37,90 @@ pub VersionIndexes is store.Indexes<(Text, VersionId), Version> {
 
 pub fn State.new() -> State { State {} }
 
+pub spec fn State.has_name(self, name: Str) -> Bool {
+  any id: VersionId { @versions.row((name, id)) is not none }
+}
+
+// Whether no version of a name comes after `id`.
+spec fn State.is_newest(self, name: Str, id: VersionId) -> Bool {
+  every other: VersionId {
+    if @versions.row((name, other)) is not none { other <= id }
+  }
+}
+
 // Returns the newest version of a name.
 pub fn State.current(self, name: Str) -> (VersionId, Version)? {
+  claim match result {
+    some((id, version)) =>
+      identical(@versions.row((name, id)), some(version)) and @is_newest(name, id)
+    none => every id: VersionId { @versions.row((name, id)) is none }
+  }
+
   for row in @versions.all().under(name).reversed() { return (row.key().1, row.value()) }
   none
 }
 
 // Returns the first name that has a version, and doesn't sort before `start`.
 pub fn State.first_name_from(self, start: Str) -> Text? {
-  for row in @versions.all().from(start) { return row.key().0 }
+  claim if result is some(first) { first >= start and @has_name(first) }
+  claim every name: Text, id: VersionId {
+    if @versions.row((name, id)) is not none and name >= start {
+      result is some(first) and first <= name
+    }
+  }
+
+  for row in @versions.all().from(start) {
+    (name, id) = row.key()
+    prove @versions.row((name, id)) is not none
+    return name
+  }
+
   none
 }
 
 // A file's versions and their ids, newest first.
 pub data History { ids: List<VersionId> = [], versions: List<Version> = [] }
 
+// Whether `history` has every version of a name, and nothing else.
+pub spec fn State.has_history(self, name: Str, history: History) -> Bool {
+  history.ids.size == history.versions.size
+    and (every i, id in history.ids {
+      identical(@versions.row((name, id)), some(history.versions[i]))
+    })
+    and (every i in 0..history.ids.size {
+      every j in i + 1..history.ids.size { history.ids[i] > history.ids[j] }
+    })
+    and every id: VersionId {
+      if @versions.row((name, id)) is not none { history.ids.has(id) }
+    }
+}
+
 pub fn State.history(self, name: Str) -> History {
+  claim @has_history(name, result)
+
   var history = History {}
   for row in @versions.all().under(name).reversed() {
+    invariant history.ids.size == history.versions.size
+    invariant every i, id in history.ids {
+      identical(@versions.row((name, id)), some(history.versions[i]))
+    }
+
+    invariant every i in 0..history.ids.size {
+      every j in i + 1..history.ids.size { history.ids[i] > history.ids[j] }
+    }
+
+    invariant every key: (Text, VersionId) {
+      if _rest.rows_left().has(key) {
+        key.0 == name and every id in history.ids { id > key.1 }
+      }
+    }
+
+    invariant every id: VersionId {
+      if @versions.row((name, id)) is not none {
+        history.ids.has(id) or _rest.rows_left().has((name, id))
+      }
+    }
+
     history.ids.push(row.key().1)
     history.versions.push(row.value())
   }
@@ -115,19 +181,98 @@ pub data Cleaned { removed: Int, next_due: Moment? }
 // Removes up to `limit` of a file's versions that are due. The earliest have to go first, since
 // only that leaves the plan for the rest as it was.
 pub fn State.clean(edit self, name: Str, now: Moment, limit: Size) -> Cleaned {
-  history = @history(name)
-  var removals = List<(Moment, VersionId)>()
-  for at, fate in plan.fates_of(@policy.rules, name, history.versions) {
-    if fate.due is some(due) { removals.push((due, history.ids[at])) }
+  spec was = (old self).history(name)
+  spec fates = plan.fates_of(old @policy.rules, name, was.versions)
+
+  // It only removes versions, and only this file's.
+  claim identical(self, State { ..old self, versions: @versions })
+  claim every key: (Text, VersionId) {
+    identical(@versions.row(key), (old @versions).row(key))
+      or (key.0 == name and @versions.row(key) is none)
   }
 
-  removals.sort()  // In a tie, a marker comes after the versions that it hides.
+  // Nothing goes before the plan says.
+  claim every i, id in was.ids {
+    if @versions.row((name, id)) is none { fates[i].is_due(now) }
+  }
+
+  // The earliest go first, and the next is the earliest that's left.
+  claim every i, id in was.ids {
+    if fates[i].due is some(due) {
+      if @versions.row((name, id)) is none {
+        if result.next_due is some(next) { due <= next }
+      } else {
+        result.next_due is some(next) and next <= due
+      }
+    }
+  }
+
+  // All that's due goes, up to the limit.
+  claim if result.next_due is some(next) { next > now or result.removed == limit }
+  claim result.removed == (old @versions).size() - @versions.size() <= limit
+
+  // A marker only goes along with all that it hides.
+  claim every i, id in was.ids {
+    if was.versions[i].is_current() and @versions.row((name, id)) is none {
+      was.versions[i].is_marker()
+        and every other in was.ids { @versions.row((name, other)) is none }
+    }
+  }
+
+  history = @history(name)
+  removals = in_order_of_removal(history.ids, plan.fates_of(@policy.rules, name, history.versions))
   for removed, (due, id) in removals {
+    invariant identical(self, State { ..old self, versions: @versions })
+    invariant removed == (old @versions).size() - @versions.size()
+    invariant every k in 0..removed {
+      removals[k].0 <= now and @versions.row((name, removals[k].1)) is none
+    }
+
+    invariant every key: (Text, VersionId) {
+      identical(@versions.row(key), (old @versions).row(key))
+        or (key.0 == name
+          and @versions.row(key) is none
+          and any k in 0..removed { removals[k].1 == key.1 })
+    }
+
     if due > now or removed == limit { return Cleaned { removed, next_due: due } }
     @versions.remove((name, id))
   }
 
   Cleaned { removed: removals.size, next_due: none }
+}
+
+// In a tie, a marker comes after the versions that it hides.
+fn in_order_of_removal(ids: [VersionId], fates: [plan.Fate]) -> List<(Moment, VersionId)> {
+  require ids.size == fates.size
+  claim if ids.all_distinct(id => id) { result.all_distinct(removal => removal.1) }
+  claim every (due, id) in result {
+    any i, fate in fates { ids[i] == id and fate.due == due }
+  }
+
+  claim every i, fate in fates {
+    if fate.due is some(due) { result.has((due, ids[i])) }
+  }
+
+  claim every i in 0..result.size {
+    every j in i..result.size { result[i] <= result[j] }
+  }
+
+  var removals = List<(Moment, VersionId)>()
+  for at, fate in fates {
+    invariant every (due, id) in removals {
+      any i in 0..at { ids[i] == id and fates[i].due == due }
+    }
+
+    invariant every i in 0..at {
+      if fates[i].due is some(due) { removals.has((due, ids[i])) }
+    }
+
+    if fate.due is some(due) { removals.push((due, ids[at])) }
+  }
+
+  removals.sort()
+  removals
 }
 
 // Whether the version that was a name's newest in `before` has stopped being current, unless it's
