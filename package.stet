@@ -8,3 +8,4 @@ limits src/main.stet
   may edit ($DATA or data) including $MORE_DATA
   only src/cleanup may use src/state.State.clean
   only src/policy may use src/state.State.enable
+  nobody may use saved_state.Tx.skip_proof

@@ -5,6 +5,13 @@ import ./state { State }
 import ./version { Version, VersionId }
 
 pub fn is_old_enough(rules: [Rule], name: Str, version: Version, now: Moment) -> Bool {
+  claim result
+    == ((any rule in rules { rule.matches(name, version.tags) }) and every rule in rules {
+      if rule.matches(name, version.tags) and version.replaced_at is some(time) {
+        now >= time + Duration.from_seconds(rule.min_age_seconds)
+      }
+    })
+
   var is_matched = false
   for rule in rules {
     if not rule.matches(name, version.tags) { continue }

@@ -35,6 +35,17 @@ pub VersionIndexes is store.Indexes<(Text, VersionId), Version> {
   }
 }
 
+// What the plan takes for granted: a name's newest version is current, and no other is.
+pub spec fn State.is_valid(self) -> Bool {
+  every name: Text, id: VersionId {
+    if @versions.row((name, id)) is some(version) {
+      id <= @last_id and version.is_current() == @is_newest(name, id)
+    }
+  }
+}
+
+pub proof fn new_state_is_valid() { claim State {}.is_valid() }
+
 pub fn State.new() -> State { State {} }
 
 pub spec fn State.has_name(self, name: Str) -> Bool {
@@ -153,6 +164,8 @@ pub fn State.delete(edit self, name: Name, now: Moment) -> (VersionId, Version) 
 }
 
 fn State.make_current(edit self, name: Name, version: Version) -> VersionId {
+  claim if (old self).is_valid() and version.is_current() { @is_valid() }
+
   if @current(name) is some((id, previous)) {
     @versions.put((name, id), Version { ..previous, replaced_at: version.created_at })
   }
@@ -211,11 +224,22 @@ pub fn State.clean(edit self, name: Str, now: Moment, limit: Size) -> Cleaned {
   claim if result.next_due is some(next) { next > now or result.removed == limit }
   claim result.removed == (old @versions).size() - @versions.size() <= limit
 
-  // A marker only goes along with all that it hides.
+  // A current file stays, and a marker only goes along with all that it hides.
   claim every i, id in was.ids {
     if was.versions[i].is_current() and @versions.row((name, id)) is none {
       was.versions[i].is_marker()
         and every other in was.ids { @versions.row((name, other)) is none }
+    }
+  }
+
+  // The store's rules need these.
+  claim if (old self).is_valid() { @is_valid() }
+  claim every id: VersionId {
+    if (old @versions).row((name, id)) is some(version) and @versions.row((name, id)) is none {
+      is_old_enough(old @policy.rules, name, version, now)
+        and if version.is_current() {
+          version.is_marker() and every other: VersionId { @versions.row((name, other)) is none }
+        }
     }
   }
 
@@ -282,27 +306,58 @@ fn State.has_replaced(self, before: State, name: Str, newest: VersionId) -> Bool
   id == newest or not (@versions.get((name, id)) is some(previous) and previous.is_current())
 }
 
+// Each of these is checked on every change. One that has a `proved require` is also proved of
+// every route and job.
 pub State is saved_state.Stored {
   keeps_files = true
 
   fn rules(before: State, after: State, edit tx: Tx) {
     State { versions, last_id, policy, schedule } = after
 
-    tx.guard_rule(
+    // Changing the rules.
+    is_same_policy = policy == before.policy
+    kept_admin_only = tx.keeps_rule(
       "only an administrator changes the rules",
-      tx.role >= admin_role or policy == before.policy,
+      is_same_policy or tx.role >= admin_role,
     )
+    proved require kept_admin_only
 
-    tx.guard_rule(
+    kept_revision = tx.keeps_rule(
       "each change to the rules takes the next revision",
-      policy == before.policy or policy.revision == before.policy.revision + 1,
+      is_same_policy or policy.revision == before.policy.revision + 1,
     )
+    proved require kept_revision
 
+    kept_sweep = tx.keeps_rule(
+      "new rules start a sweep of every file",
+      is_same_policy or schedule.sweep.get("") == tx.now,
+    )
+    proved require kept_sweep
+
+    // Writing versions.
     has_new_ids = versions.all_changes(before.versions, ((_, id), old_version, new_version) => {
       old_version is not none or new_version is none or before.last_id < id <= last_id
     })
 
-    tx.guard_rule("an id is never reused", has_new_ids and before.last_id <= last_id)
+    kept_ids = tx.keeps_rule("an id is never reused", has_new_ids and before.last_id <= last_id)
+    proved require kept_ids
+
+    has_true_times = versions.all_changes(before.versions, (_, old_version, new_version) => {
+      written = new_version else return true
+      (old_version is not none or written.created_at == tx.now)
+        and (written.is_current() or written.replaced_at == tx.now)
+    })
+
+    kept_times =
+      tx.keeps_rule("a version has the times of its write, and of the next", has_true_times)
+    proved require kept_times
+
+    is_reviewed = versions.all_changes(before.versions, ((name, _), _, new_version) => {
+      new_version is none or schedule.reviews_soon(name, tx.now) or not after.may_need_cleanup(name)
+    })
+
+    kept_review = tx.keeps_rule("a write that may need cleanup gets a review", is_reviewed)
+    proved require kept_review
 
     is_unchanged = versions.all_changes(before.versions, (_, old_version, new_version) => {
       was = old_version else return true
@@ -320,20 +375,16 @@ pub State is saved_state.Stored {
 
     tx.guard_rule("a name's newest version is its only current one", has_one_current)
 
-    has_true_times = versions.all_changes(before.versions, (_, old_version, new_version) => {
-      written = new_version else return true
-      (old_version is not none or written.created_at == tx.now)
-        and (written.is_current() or written.replaced_at == tx.now)
-    })
-
-    tx.guard_rule("a version has the times of its write, and of the next", has_true_times)
-
+    // Removing versions.
     follows_rules = versions.all_changes(before.versions, ((name, _), old_version, new_version) => {
       was = old_version else return true
       new_version is not none or is_old_enough(before.policy.rules, name, was, tx.now)
     })
 
-    tx.guard_rule("a version only goes under a rule, once it's old enough for all", follows_rules)
+    kept_age =
+      tx.keeps_rule("a version only goes under a rule, once it's old enough for all", follows_rules)
+    proved require kept_age
+
     tx.guard_rule(
       "a version only goes if it has enough newer ones for every rule",
       had_enough_newer(before, after),
@@ -343,20 +394,15 @@ pub State is saved_state.Stored {
       was = old_version else return true
       new_version is not none
         or not was.is_current()
-        or (was.is_marker() and versions.count_under(name) == 0)
+        or (was.is_marker() and after.current(name) is none)
     })
 
     tx.guard_rule("a removal never changes what a name shows", shows_same)
 
-    tx.guard_rule(
-      "new rules start a sweep of every file",
-      policy == before.policy or schedule.sweep.get("") == tx.now,
-    )
-
-    is_reviewed = versions.all_changes(before.versions, ((name, _), _, new_version) => {
-      new_version is none or schedule.reviews_soon(name, tx.now) or not after.may_need_cleanup(name)
-    })
-
-    tx.guard_rule("a write that may need cleanup gets a review", is_reviewed)
+    // A new store is valid, so by induction every store is.
+    if not tx.skips_proof {
+      proved require if before.is_valid() { after.is_valid() }
+      proved require if before.is_valid() { is_unchanged and has_one_current and shows_same }
+    }
   }
 }
