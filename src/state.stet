@@ -1,4 +1,6 @@
-// The stored data, and the rules that every change to it has to pass.
+// The stored data, and the ways to change it.
+part state_rules
+
 import error
 import server/saved_state { Tx }
 import server/store
@@ -34,17 +36,6 @@ pub VersionIndexes is store.Indexes<(Text, VersionId), Version> {
     if version.is_visible() { @visible_name.add(key.0) }
   }
 }
-
-// What the plan takes for granted: a name's newest version is current, and no other is.
-pub spec fn State.is_valid(self) -> Bool {
-  every name: Text, id: VersionId {
-    if @versions.row((name, id)) is some(version) {
-      id <= @last_id and version.is_current() == @is_newest(name, id)
-    }
-  }
-}
-
-pub proof fn new_state_is_valid() { claim State {}.is_valid() }
 
 pub fn State.new() -> State { State {} }
 
@@ -297,112 +288,4 @@ fn in_order_of_removal(ids: [VersionId], fates: [plan.Fate]) -> List<(Moment, Ve
 
   removals.sort()
   removals
-}
-
-// Whether the version that was a name's newest in `before` has stopped being current, unless it's
-// still the newest.
-fn State.has_replaced(self, before: State, name: Str, newest: VersionId) -> Bool {
-  (id, _) = before.current(name) else return true
-  id == newest or not (@versions.get((name, id)) is some(previous) and previous.is_current())
-}
-
-// Each of these is checked on every change. One that has a `proved require` is also proved of
-// every route and job.
-pub State is saved_state.Stored {
-  keeps_files = true
-
-  fn rules(before: State, after: State, edit tx: Tx) {
-    State { versions, last_id, policy, schedule } = after
-
-    // Changing the rules.
-    is_same_policy = policy == before.policy
-    kept_admin_only = tx.keeps_rule(
-      "only an administrator changes the rules",
-      is_same_policy or tx.role >= admin_role,
-    )
-    proved require kept_admin_only
-
-    kept_revision = tx.keeps_rule(
-      "each change to the rules takes the next revision",
-      is_same_policy or policy.revision == before.policy.revision + 1,
-    )
-    proved require kept_revision
-
-    kept_sweep = tx.keeps_rule(
-      "new rules start a sweep of every file",
-      is_same_policy or schedule.sweep.get("") == tx.now,
-    )
-    proved require kept_sweep
-
-    // Writing versions.
-    has_new_ids = versions.all_changes(before.versions, ((_, id), old_version, new_version) => {
-      old_version is not none or new_version is none or before.last_id < id <= last_id
-    })
-
-    kept_ids = tx.keeps_rule("an id is never reused", has_new_ids and before.last_id <= last_id)
-    proved require kept_ids
-
-    has_true_times = versions.all_changes(before.versions, (_, old_version, new_version) => {
-      written = new_version else return true
-      (old_version is not none or written.created_at == tx.now)
-        and (written.is_current() or written.replaced_at == tx.now)
-    })
-
-    kept_times =
-      tx.keeps_rule("a version has the times of its write, and of the next", has_true_times)
-    proved require kept_times
-
-    is_reviewed = versions.all_changes(before.versions, ((name, _), _, new_version) => {
-      new_version is none or schedule.reviews_soon(name, tx.now) or not after.may_need_cleanup(name)
-    })
-
-    kept_review = tx.keeps_rule("a write that may need cleanup gets a review", is_reviewed)
-    proved require kept_review
-
-    is_unchanged = versions.all_changes(before.versions, (_, old_version, new_version) => {
-      was = old_version else return true
-      edited = new_version else return true
-      was == edited or was == Version { ..edited, replaced_at: none }
-    })
-
-    tx.guard_rule("a version only changes by being replaced, once", is_unchanged)
-
-    has_one_current = versions.all_changes(before.versions, ((name, id), _, new_version) => {
-      written = new_version else return true
-      (newest, _) = after.current(name) else return false
-      written.is_current() == (id == newest) and after.has_replaced(before, name, newest)
-    })
-
-    tx.guard_rule("a name's newest version is its only current one", has_one_current)
-
-    // Removing versions.
-    follows_rules = versions.all_changes(before.versions, ((name, _), old_version, new_version) => {
-      was = old_version else return true
-      new_version is not none or is_old_enough(before.policy.rules, name, was, tx.now)
-    })
-
-    kept_age =
-      tx.keeps_rule("a version only goes under a rule, once it's old enough for all", follows_rules)
-    proved require kept_age
-
-    tx.guard_rule(
-      "a version only goes if it has enough newer ones for every rule",
-      had_enough_newer(before, after),
-    )
-
-    shows_same = versions.all_changes(before.versions, ((name, _), old_version, new_version) => {
-      was = old_version else return true
-      new_version is not none
-        or not was.is_current()
-        or (was.is_marker() and after.current(name) is none)
-    })
-
-    tx.guard_rule("a removal never changes what a name shows", shows_same)
-
-    // A new store is valid, so by induction every store is.
-    if not tx.skips_proof {
-      proved require if before.is_valid() { after.is_valid() }
-      proved require if before.is_valid() { is_unchanged and has_one_current and shows_same }
-    }
-  }
 }
