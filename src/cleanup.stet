@@ -2,6 +2,7 @@
 import server/http
 import server/jobs
 import server/saved_state { Tx }
+import ./plan
 import ./schedule { review_interval }
 import ./state { State, database }
 
@@ -26,6 +27,29 @@ pub fn add_jobs(edit router: http.Router<Text>) {
 }
 
 fn review(edit state: State, edit tx: Tx, name: Str, limit: Size) {
+  spec was = (old state).history(name)
+  spec fates = plan.fates_of((old state).policy.rules, name, was.versions)
+  spec is_time = (old state).schedule.reviews.row(name) is some(time) and time <= (old tx).now
+
+  // It removes nothing that isn't due, and all that is, unless that's more than a batch.
+  claim every i, id in was.ids {
+    is_removed = state.versions.row((name, id)) is none
+    is_removed == fates[i].is_due(tx.now)
+      or (not is_removed and state.versions.size() == (old state).versions.size() - limit)
+  }
+
+  // If a version that the plan removes is left, there's another review in time for it.
+  claim every i, id in was.ids {
+    if fates[i].due is some(due) and state.versions.row((name, id)) is not none {
+      state.schedule.reviews.row(name) is some(next)
+        and if is_time { next <= max(due, tx.now + review_interval) }
+    }
+  }
+
+  // Other files keep their places in the schedule.
+  claim state.schedule.reviews.differs_only_at((old state).schedule.reviews, name)
+  claim identical(state.schedule.sweep, (old state).schedule.sweep)
+
   tx.allow_when_full()  // Cleanup is the only way to make room.
   planned = state.schedule.reviews.get(name) else panic("a review that's due is stored")
   cleaned = state.clean(name, tx.now, limit)
@@ -44,14 +68,52 @@ fn review(edit state: State, edit tx: Tx, name: Str, limit: Size) {
 }
 
 fn sweep(edit state: State, edit tx: Tx, from: Str, limit: Size) {
+  // It skips no file. Each gets a review now, or is left for a later batch.
+  claim every name: Text {
+    if name >= from and state.may_need_cleanup(name) {
+      state.schedule.reviews_soon(name, tx.now)
+        or any rest: Text { rest <= name and state.schedule.sweep.row(rest) == tx.now }
+    }
+  }
+
   tx.allow_when_full()
   state.schedule.sweep.remove(from)
   var next = state.first_name_from(from)
   for _ in 0..limit {
+    invariant identical(state.versions, (old state).versions)
+      and identical(state.policy, (old state).policy)
+    invariant every other: Text {
+      if other >= from and (old state).may_need_cleanup(other) {
+        state.schedule.reviews_soon(other, tx.now) or (next is some(first) and first <= other)
+      }
+    }
+
     name = next else return
+    prove every other: Text {
+      if other > name { other >= "{name}\0" }
+    } by {
+      nothing_sorts_between(name.bytes, other.bytes)
+    }
+
     if state.may_need_cleanup(name) { state.schedule.request_review(name, tx.now) }
-    next = state.first_name_from("{name}\0")  // Nothing sorts between a name and this.
+    next = state.first_name_from("{name}\0")
   }
 
   if next is some(name) { state.schedule.sweep.insert(name, tx.now) }
+}
+
+proof fn nothing_sorts_between(name: [u8], other: [u8]) {
+  claim if name.less(other) { not other.less(name + [0]) }
+
+  common = min(name.size, other.size)
+  if name[..common] == other[..common] {
+    less_past(name, other, common)
+    less_past(other, name + [0], common)
+    if other.size > common and other[common] == 0 and name.size == common {
+      less_past(other, name + [0], common + 1)
+    }
+  } else {
+    less_before(name, other, common)
+    less_before(other, name + [0], common)
+  }
 }

@@ -48,3 +48,13 @@ test "a stream of writes doesn't put a review off" {
   for second in 0..3 { _ = state.upload("a", content(), [], at(second)) }
   expect state.schedule.reviews.get("a") == at(1)
 }
+
+test "a sweep finds a marker that's alone, and skips a file that only has its content" {
+  var state = State(), tx = saved_state.fake_tx("", at(5))
+  for name in ["deleted", "plain"] { _ = state.upload(name, content(), [], at(0)) }
+  _ = state.delete("deleted", at(0))
+  state.enable(keep_nothing, at(0))
+  expect state.clean("deleted", at(0), 1).removed == 1
+  sweep(edit state, edit tx, "", 5)
+  expect state.schedule.reviews.all().keys() == ["deleted"]
+}

@@ -31,6 +31,16 @@ pub fn Schedule.reviews_soon(self, name: Str, now: Moment) -> Bool {
 }
 
 pub fn Schedule.request_review(edit self, name: Str, now: Moment) {
+  claim @reviews_soon(name, now)
+
+  // No review is dropped or put off.
+  claim identical(@sweep, old @sweep)
+  claim every other: Text {
+    if (old @reviews).row(other) is some(planned) {
+      @reviews.row(other) is some(time) and time <= planned
+    }
+  }
+
   soon = now + review_interval
   if @reviews.get(name) is some(planned) and planned <= soon { return }
   @reviews.put(name, soon)

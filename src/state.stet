@@ -99,6 +99,9 @@ pub spec fn State.has_history(self, name: Str, history: History) -> Bool {
 
 pub fn State.history(self, name: Str) -> History {
   claim @has_history(name, result)
+  claim if @is_valid() {
+    every i, version in result.versions { version.is_current() == (i == 0) }
+  }
 
   var history = History {}
   for row in @versions.all().under(name).reversed() {
@@ -175,8 +178,19 @@ pub fn State.enable(edit self, take rules: Rules, now: Moment) {
 // Rules out most files without reading their histories: those outside every rule's prefix, and
 // those that only have their current content.
 pub fn State.may_need_cleanup(self, name: Str) -> Bool {
+  claim result
+    == ((any rule in @policy.rules { name.starts_with(rule.prefix) }) and any id: VersionId {
+      @versions.row((name, id)) is some(version) and not version.is_visible()
+    })
+
   @policy.rules.any(rule => name.starts_with(rule.prefix))
-    and @versions.count_under(name) > @versions.count_by(it => it.visible_name, name)
+    and @versions.all().under(name).any(row => not row.value().is_visible())
+}
+
+// No file is ruled out if the forecast names one of its versions.
+pub proof fn ruled_out_has_nothing_due(state: State, name: Str) {
+  spec fates = plan.fates_of(state.policy.rules, name, state.history(name).versions)
+  claim state.may_need_cleanup(name) or every fate in fates { fate.due is none }
 }
 
 // What one cleanup of a file did, and when its next removal is due.
