@@ -49,24 +49,50 @@ fn forecast_proposed(
   database.read(request, state => page_of_forecast(state, proposal.rules, query, now))
 }
 
+// Whether an outlook is of a stored version, and gives the time and the reason that are in its
+// plan.
+spec fn is_planned(outlook: Outlook, state: State, rules: [Rule], now: Moment) -> Bool {
+  entry = outlook.entry.value
+  if state.history(entry.name) returns history {
+    if plan.fates_of(rules, entry.name, history.versions) returns fates {
+      any i, id in history.ids {
+        id == entry.version
+          and outlook.removed_at == fates[i].due.map(due => max(due, now))
+          and if explain(fates[i].reason, rules) returns why { outlook.why == why }
+      }
+    }
+  }
+}
+
 // A page has the same versions as a page of the listing, though each is planned along with the
 // whole of its file's history.
 pub fn page_of_forecast(state: State, rules: [Rule], query: PageQuery, now: Moment) -> Forecast {
+  claim every outlook in result.entries { is_planned(outlook, state, rules, now) }
+
   rows = state.versions.all().with_prefix(query.prefix)
   page = rows.page(query.cursor, query.limit, ((name, id), version) => Entry(name, id, version))
   var entries = List<Outlook>()
   for file in page.items.chunks_by(entry => entry.name) {
+    invariant every earlier in entries { is_planned(earlier, state, rules, now) }
+
     name = file[0].name
     history = state.history(name)
     fates = plan.fates_of(rules, name, history.versions)
     for entry in file {
-      fate = fates[history.ids.partition_point(id => id > entry.version)]
-      removed_at = fate.due.map(due => max(due, now))
-      entries.push(Outlook {
+      invariant every earlier in entries { is_planned(earlier, state, rules, now) }
+
+      prove entry.name == name and state.versions.row((name, entry.version)) is not none
+      position = history.ids.partition_point(id => id > entry.version)
+      prove position < history.ids.size and history.ids[position] == entry.version
+      fate = fates[position]
+      outlook = Outlook {
         entry: format.Flat(entry),
-        removed_at,
+        removed_at: fate.due.map(due => max(due, now)),
         why: explain(fate.reason, rules),
-      })
+      }
+
+      prove is_planned(outlook, state, rules, now)
+      entries.push(outlook)
     }
   }
 
