@@ -22,6 +22,11 @@ const storage = saved_state.Options {
 }
 
 fn add_routes(edit router: http.Router<Text>) {
+  // Every route needs a token, except for the health check.
+  claim before http.Router.adds(_, route, _) {
+    route.entry is :credential | :staff or route.text == "GET /healthz"
+  }
+
   objects.add_routes(edit router)
   listings.add_routes(edit router)
   forecast.add_routes(edit router)

@@ -244,6 +244,29 @@ test "enabled rules outlast a crash, and have the forecast that was proposed" {
   })
 }
 
+test "an edit to an older or a later revision is refused, and changes nothing" {
+  with_server(() => {
+    for age in [1h, 2h] { keep_for(age) }
+    enabled = admin().get("/rules").body
+    for revision in [0, 1, 3] {
+      reply = admin().put("/rules", "\{\"revision\":{revision},\"rules\":[]}")
+      expect reply.status() == 409 and reply.text_at("error") == "rules_changed"
+    }
+
+    expect admin().put("/rules", `{"rules":[]}`).status() == 400
+    expect admin().get("/rules").body == enabled
+  })
+}
+
+test "a token that was never issued is refused" {
+  with_server(() => {
+    for token in ["", "ada", "[REDACTED]", "[REDACTED]s"] {
+      client = as_user("eve").with_header("authorization", "Bearer {token}")
+      expect client.get("/objects").status() == 401
+    }
+  })
+}
+
 test "of two edits to the same revision, one is refused" {
   with_server(() => {
     statuses = simulate(
@@ -386,6 +409,22 @@ test "an upload that meets the cleanup of its deleted name is kept" {
 
     wait(5s)
     expect stored_ids() == [3] and download("a").body == "again"
+  })
+}
+
+test "rules that meet a removal either save the version, or find it gone" {
+  with_server(() => {
+    keep_for(0s)
+    _ = upload("a")
+    simulate(only: [], () => {
+      _ = upload("a")
+      wait(900ms + 10ms * Sim.below(20))
+      keep_for(day)
+    })
+
+    left = stored_ids()
+    wait(1h)
+    expect stored_ids() == left and (left == [1, 2] or left == [2])
   })
 }
 
