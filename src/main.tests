@@ -138,6 +138,19 @@ test "a listing hides deleted files, and its cursor outlasts a restart" {
   })
 }
 
+test "a cursor that isn't from the same listing gives the first page" {
+  with_server(() => {
+    for name in ["logs/a", "logs/b", "other/a", "other/b"] { _ = upload(name) }
+    foreign = member().get("/versions?prefix=other/&limit=1").text_at("next")
+    for path in ["/objects", "/versions", "/forecast"] {
+      for cursor in [foreign, foreign.first_bytes(3), "%00"] {
+        expect member().get("{path}?prefix=logs/&cursor={cursor}").body
+          == member().get("{path}?prefix=logs/").body
+      }
+    }
+  })
+}
+
 test "each upload has its own tags, and a marker has those of the version that it replaced" {
   with_server(() => {
     expect upload("a?tag=hold&tag=team%3Dops").json_at("tags") == `["hold","team=ops"]`
@@ -339,6 +352,31 @@ test "a forecast holds if the rules are enabled late, or the server is down for 
     if is_enabled_late { _ = admin().put("/rules", racing_rules) }
     wait(3s)
     expect stored_ids() == [3]
+  })
+}
+
+test "the longest age and the highest count keep a version, and don't stop other cleanup" {
+  with_server(() => {
+    for name in ["age", "age", "count", "count", "other", "other"] { _ = upload(name) }
+    enable([
+      Rule { name: "all", prefix: "", min_age_seconds: 0 },
+      Rule { name: "age", prefix: "age", min_age_seconds: 31_557_600_000 },
+      Rule { name: "count", prefix: "count", min_age_seconds: 0, min_newer_versions: 1 << 56 },
+    ])
+
+    expect member().get("/forecast").text_at("entries.0.removed_at").starts_with("3027-")
+    wait(day)
+    expect stored_ids() == [1, 2, 3, 4, 6]
+  })
+}
+
+test "removing a version leaves another that has the same content" {
+  with_server(() => {
+    keep_for(0s)
+    for name in ["a", "a", "b"] { _ = upload(name, "the same") }
+    _ = delete("b")
+    wait(day * 2)
+    expect stored_ids() == [2] and download("a").body == "the same"
   })
 }
 
