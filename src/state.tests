@@ -37,6 +37,9 @@ test "a version only changes by being replaced, once" {
   expect not allows(sample(), state => {
     _ = state.versions.update(("a", 1), version => { version.replaced_at = at(0) })
   })
+
+  // No other rule objects to this one.
+  expect not allows(sample(), state => state.mark_replaced("a", 1, at(10)))
 }
 
 fn State.insert_next(edit self, name: Str, created_at: Moment, replaced_at: Moment? = none) {
@@ -169,6 +172,32 @@ test "a newer version that goes in the same change only counts if its turn came 
   expect not allows(sample_with_counts(3, third_due), state => {
     for id in [1, 2, 3] { state.versions.remove(("a", id)) }
   })
+}
+
+test "a marker doesn't count as a newer version, even if it goes later in the same change" {
+  var before = State {}
+  _ = before.upload("a", content(), ["counted"], at(0))
+  _ = before.upload("a", content(), [], at(1))
+  _ = before.delete("a", at(2))
+  _ = before.upload("a", content(), [], at(3))
+  newer = each(2, 3)
+  rules = [
+    Rule { name: "all", prefix: "", min_age_seconds: 0 },
+    Rule {
+      name: "count",
+      prefix: "",
+      tags: ["counted"],
+      min_age_seconds: 0,
+      min_newer_versions: newer,
+    },
+  ]
+
+  before.enable(rules, at(3))
+  is_allowed = allows(before, state => {
+    for id in [1, 2, 3] { state.versions.remove(("a", id)) }
+  })
+
+  expect is_allowed == (newer == 2)
 }
 
 test "an older version doesn't count as a newer one" {
