@@ -50,7 +50,10 @@ fn review(edit state: State, edit tx: Tx, name: Str, limit: Size) {
   claim state.schedule.reviews.differs_only_at((old state).schedule.reviews, name)
   claim identical(state.schedule.sweep, (old state).schedule.sweep)
 
-  tx.allow_when_full()  // Cleanup is the only way to make room.
+  // Cleanup is the only way to make room. No test shows this, as a full fake disk has no reserve.
+  claim Tx.allow_when_full called
+
+  tx.allow_when_full()
   planned = state.schedule.reviews.get(name) else panic("a review that's due is stored")
   cleaned = state.clean(name, tx.now, limit)
   match cleaned.next_due {
@@ -75,6 +78,8 @@ fn sweep(edit state: State, edit tx: Tx, from: Str, limit: Size) {
         or any rest: Text { rest <= name and state.schedule.sweep.row(rest) == tx.now }
     }
   }
+
+  claim Tx.allow_when_full called
 
   tx.allow_when_full()
   state.schedule.sweep.remove(from)
