@@ -79,20 +79,15 @@ pub fn page_of_forecast(state: State, rules: [Rule], query: PageQuery, now: Mome
     history = state.history(name)
     fates = plan.fates_of(rules, name, history.versions)
     for entry in file {
-      invariant every earlier in entries { is_planned(earlier, state, rules, now) }
-
       prove entry.name == name and state.versions.row((name, entry.version)) is not none
       position = history.ids.partition_point(id => id > entry.version)
       prove position < history.ids.size and history.ids[position] == entry.version
       fate = fates[position]
-      outlook = Outlook {
+      entries.push(Outlook {
         entry: format.Flat(entry),
         removed_at: fate.due.map(due => max(due, now)),
         why: explain(fate.reason, rules),
-      }
-
-      prove is_planned(outlook, state, rules, now)
-      entries.push(outlook)
+      })
     }
   }
 

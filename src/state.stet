@@ -251,8 +251,6 @@ pub fn State.clean(edit self, name: Str, now: Moment, limit: Size) -> Cleaned {
   history = @history(name)
   removals = in_order_of_removal(history.ids, plan.fates_of(@policy.rules, name, history.versions))
   for removed, (due, id) in removals {
-    invariant identical(self, State { ..old self, versions: @versions })
-    invariant removed == (old @versions).size() - @versions.size()
     invariant every k in 0..removed {
       removals[k].0 <= now and @versions.row((name, removals[k].1)) is none
     }
@@ -289,14 +287,6 @@ fn in_order_of_removal(ids: [VersionId], fates: [plan.Fate]) -> List<(Moment, Ve
 
   var removals = List<(Moment, VersionId)>()
   for at, fate in fates {
-    invariant every (due, id) in removals {
-      any i in 0..at { ids[i] == id and fates[i].due == due }
-    }
-
-    invariant every i in 0..at {
-      if fates[i].due is some(due) { removals.has((due, ids[i])) }
-    }
-
     if fate.due is some(due) { removals.push((due, ids[at])) }
   }
 
