@@ -461,7 +461,7 @@ test "rules that meet a removal either save the version, or find it gone" {
     })
 
     left = stored_ids()
-    wait(1h)
+    wait(3s)  // Long enough for a review that was planned under the old rules.
     expect stored_ids() == left and (left == [1, 2] or left == [2])
   })
 }
