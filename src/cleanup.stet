@@ -6,8 +6,9 @@ import ./plan
 import ./schedule { review_interval }
 import ./state { State, database }
 
-// Other writers wait for a change, so long work is done in batches.
-const batch_size = 1000
+// Other writers wait for a change, so long work is done in batches. A change holds each key that it
+// edits, and a batch of the longest names has to fit in what a full server allows it.
+const batch_size = 250
 
 pub fn add_jobs(edit router: http.Router<Text>) {
   router.background(

@@ -53,14 +53,12 @@ fn forecast_proposed(
 // plan.
 spec fn is_planned(outlook: Outlook, state: State, rules: [Rule], now: Moment) -> Bool {
   entry = outlook.entry.value
-  if state.history(entry.name) returns history {
-    if plan.fates_of(rules, entry.name, history.versions) returns fates {
-      any i, id in history.ids {
-        id == entry.version
-          and outlook.removed_at == fates[i].due.map(due => max(due, now))
-          and if explain(fates[i].reason, rules) returns why { outlook.why == why }
-      }
-    }
+  history = state.history(entry.name)
+  fates = plan.fates_of(rules, entry.name, history.versions)
+  any i, id in history.ids {
+    id == entry.version
+      and outlook.removed_at == fates[i].due.map(due => max(due, now))
+      and if explain(fates[i].reason, rules) returns why { outlook.why == why }
   }
 }
 
@@ -76,13 +74,15 @@ pub fn page_of_forecast(state: State, rules: [Rule], query: PageQuery, now: Mome
     invariant every earlier in entries { is_planned(earlier, state, rules, now) }
 
     name = file[0].name
-    history = state.history(name)
-    fates = plan.fates_of(rules, name, history.versions)
+    wanted = Set.of(file.map(entry => entry.version))
+    fates = state.fates_for(rules, name, wanted)
     for entry in file {
+      invariant every earlier in entries { is_planned(earlier, state, rules, now) }
+
       prove entry.name == name and state.versions.row((name, entry.version)) is not none
-      position = history.ids.partition_point(id => id > entry.version)
-      prove position < history.ids.size and history.ids[position] == entry.version
-      fate = fates[position]
+      prove state.history(name).ids.has(entry.version)
+      prove wanted.has(entry.version)
+      fate = fates[entry.version]
       entries.push(Outlook {
         entry: format.Flat(entry),
         removed_at: fate.due.map(due => max(due, now)),

@@ -170,7 +170,8 @@ fn expect_cleanup_matches_forecast(writes: [Write], rules: Rules, runs: [Run]) {
 
   expect clean_within_rules(edit state, max(now, end), writes.size).next_due is none
   kept = forecast.filter(outlook => outlook.removed_at is none)
-  expect state.history("file").ids.reversed() == kept.map(outlook => outlook.entry.value.version)
+  expect state.versions.all().map(row => row.key().1)
+    == kept.map(outlook => outlook.entry.value.version)
 }
 
 test "the forecast matches the model and cleanup" (

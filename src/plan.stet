@@ -3,9 +3,9 @@
 //
 // A plan doesn't depend on the clock, and a removal may be due in the past. That's what keeps the
 // outcome the same however late the rules are enabled, or cleanup runs.
-part plan_holds
+part plan_holds, planner
 
-import ./rule { Rule, Strictest, is_strictest, strictest }
+import ./rule { Rule, Strictest, strictest }
 import ./version { Version }
 
 // A rule is named by its position. `newer` counts the newer versions with content that are still
@@ -61,6 +61,8 @@ fn Survivors.add(edit self, fate: Fate) {
     @left_at(time) == (old self).left_at(time) + Int(fate.counts_at(time))
   }
 
+  claim @kept + @dues.size <= old @kept + old @dues.size + 1
+
   if fate.is_marker { return }
   match fate.due {
     some(due) => @dues.insert(@dues.partition_point(other => other >= due), due)
@@ -109,13 +111,15 @@ spec fn is_explained(
 ) -> Bool {
   match fate.reason {
     :current => fate.due is none and version.replaced_at is none
-    :no_rule => fate.due is none and strictest(rules, name, version.tags) is none
+    :no_rule => fate.due is none
+      and version.replaced_at is not none
+      and strictest(rules, name, version.tags) is none
     :too_few_newer(rule, count) => fate.due is none
       and strictest(rules, name, version.tags) is some(found)
       and rule == found.by_count
       and is_count_at_turn(count, found, rules, version, newer)
       and count < rules[rule].min_newer_versions
-    :expired(found, count) => is_strictest(found, rules, name, version.tags)
+    :expired(found, count) => strictest(rules, name, version.tags) == found
       and is_count_at_turn(count, found, rules, version, newer)
       and count >= rules[found.by_count].min_newer_versions
       and version.replaced_at is some(replaced_at)
@@ -147,7 +151,7 @@ fn play(rules: [Rule], name: Str, history: [Version]) -> List<Fate> {
 
   var fates = List<Fate>(), survivors = Survivors {}
   for at, version in history {
-    invariant fates.size == at
+    invariant fates.size == at and survivors.kept + survivors.dues.size <= at
     invariant every time: Moment {
       survivors.left_at(time) == fates.count(fate => fate.counts_at(time))
     }
@@ -184,9 +188,12 @@ spec fn is_marker_explained(
 ) -> Bool {
   match fate.reason {
     :no_rule => fate.due is none and strictest(rules, name, marker.tags) is none
-    :hides_versions => fate.due is none and any hidden in older { hidden.due is none }
-    :hides_nothing(rule) =>
-      fate.due is not none and rule < rules.size and rules[rule].matches(name, marker.tags)
+    :hides_versions => fate.due is none
+      and strictest(rules, name, marker.tags) is not none
+      and any hidden in older { hidden.due is none }
+    :hides_nothing(rule) => fate.due is not none
+      and strictest(rules, name, marker.tags) is some(found)
+      and rule == found.by_age
     :current | :too_few_newer(_, _) | :expired(_, _) => false
   }
 }
@@ -207,8 +214,26 @@ fn fate_of_marker(rules: [Rule], name: Str, marker: Version, older: [Fate]) -> F
   Fate { is_marker: true, due, reason: :hides_nothing(found.by_age) }
 }
 
-// Returns the fate of each version in `history`, which is newest first.
+// Whether `fates` are those of the versions in `history`. It leaves no choice in any of them.
+pub spec fn is_plan(fates: [Fate], rules: [Rule], name: Str, history: [Version]) -> Bool {
+  fates.size == history.size and every i, fate in fates {
+    if i == 0 and history[0].replaced_at is none and history[0].content is none {
+      fate.is_marker
+        and is_marker_explained(fate, rules, name, history[0], fates[1..])
+        and (fate.due is not none) == can_clear(rules, name, history[0], fates[1..])
+        and if fate.due is some(due) { is_cleared_at(due, history[0], fates[1..]) }
+    } else {
+      is_right(fate, rules, name, history[i], fates[..i])
+        and is_explained(fate, rules, name, history[i], fates[..i])
+    }
+  }
+}
+
+// Returns the fate of each version in `history`, which is newest first. This is the plan that
+// claims speak of. The server gets the same fates from a `Planner`.
 pub fn fates_of(rules: [Rule], name: Str, history: [Version]) -> List<Fate> {
+  claim never panics
+  claim is_plan(result, rules, name, history)
   claim result.size == history.size
   claim every i, fate in result { fate.is_marker == (history[i].content is none) }
   claim every i in 1..result.size { is_right(result[i], rules, name, history[i], result[..i]) }

@@ -1,19 +1,18 @@
 // The stored data, and the ways to change it.
-part state_rules
+part state_history, state_plans, state_rules
 
 import error
 import server/saved_state { Tx }
 import server/store
-import ./plan
+import ./plan { Fate, Planner }
 import ./removals { had_enough_newer, is_old_enough }
-import ./rule { Policy, Rules }
+import ./rule { Policy, Rule, Rules }
 import ./schedule { Schedule }
 import ./version { Content, Name, Tags, Version, VersionId }
 
 pub const admin_role = 1
 
-// A plan reads a file's whole history, which has to fit in one request's memory even if every
-// version has the longest tags.
+// Each review reads a file's whole history, and other writers wait for it.
 const max_versions_per_name = 100_000
 
 pub type State {
@@ -78,59 +77,6 @@ pub fn State.first_name_from(self, start: Str) -> Text? {
   }
 
   none
-}
-
-// A file's versions and their ids, newest first.
-pub data History { ids: List<VersionId> = [], versions: List<Version> = [] }
-
-// Whether `history` has every version of a name, and nothing else.
-pub spec fn State.has_history(self, name: Str, history: History) -> Bool {
-  history.ids.size == history.versions.size
-    and (every i, id in history.ids {
-      identical(@versions.row((name, id)), some(history.versions[i]))
-    })
-    and (every i in 0..history.ids.size {
-      every j in i + 1..history.ids.size { history.ids[i] > history.ids[j] }
-    })
-    and every id: VersionId {
-      if @versions.row((name, id)) is not none { history.ids.has(id) }
-    }
-}
-
-pub fn State.history(self, name: Str) -> History {
-  claim @has_history(name, result)
-  claim if @is_valid() {
-    every i, version in result.versions { version.is_current() == (i == 0) }
-  }
-
-  var history = History {}
-  for row in @versions.all().under(name).reversed() {
-    invariant history.ids.size == history.versions.size
-    invariant every i, id in history.ids {
-      identical(@versions.row((name, id)), some(history.versions[i]))
-    }
-
-    invariant every i in 0..history.ids.size {
-      every j in i + 1..history.ids.size { history.ids[i] > history.ids[j] }
-    }
-
-    invariant every key: (Text, VersionId) {
-      if _rest.rows_left().has(key) {
-        key.0 == name and every id in history.ids { id > key.1 }
-      }
-    }
-
-    invariant every id: VersionId {
-      if @versions.row((name, id)) is not none {
-        history.ids.has(id) or _rest.rows_left().has((name, id))
-      }
-    }
-
-    history.ids.push(row.key().1)
-    history.versions.push(row.value())
-  }
-
-  history
 }
 
 pub fn State.upload(
@@ -248,8 +194,7 @@ pub fn State.clean(edit self, name: Str, now: Moment, limit: Size) -> Cleaned {
     }
   }
 
-  history = @history(name)
-  removals = in_order_of_removal(history.ids, plan.fates_of(@policy.rules, name, history.versions))
+  removals = @first_removals(name, limit + 1)  // The one after a full batch is the next due.
   for removed, (due, id) in removals {
     invariant every k in 0..removed {
       removals[k].0 <= now and @versions.row((name, removals[k].1)) is none
@@ -267,29 +212,4 @@ pub fn State.clean(edit self, name: Str, now: Moment, limit: Size) -> Cleaned {
   }
 
   Cleaned { removed: removals.size, next_due: none }
-}
-
-// In a tie, a marker comes after the versions that it hides.
-fn in_order_of_removal(ids: [VersionId], fates: [plan.Fate]) -> List<(Moment, VersionId)> {
-  require ids.size == fates.size
-  claim if ids.all_distinct(id => id) { result.all_distinct(removal => removal.1) }
-  claim every (due, id) in result {
-    any i, fate in fates { ids[i] == id and fate.due == due }
-  }
-
-  claim every i, fate in fates {
-    if fate.due is some(due) { result.has((due, ids[i])) }
-  }
-
-  claim every i in 0..result.size {
-    every j in i..result.size { result[i] <= result[j] }
-  }
-
-  var removals = List<(Moment, VersionId)>()
-  for at, fate in fates {
-    if fate.due is some(due) { removals.push((due, ids[at])) }
-  }
-
-  removals.sort()
-  removals
 }

@@ -1,6 +1,10 @@
 // Each test breaks a rule in `State.rules` on purpose, so that it's noticed if the rule is
 // weakened.
+import random
+import tasks
 import ./fixtures { at, content }
+import ./forecast { page_of_forecast }
+import ./listings { PageQuery }
 import ./rule { Rule, Seconds }
 
 // "a" has the versions 1 and 2. "b" has version 3, behind the marker 4.
@@ -234,4 +238,33 @@ test "a file with too many versions refuses an upload, and can still be deleted"
   expect state.upload("a", empty, [], at(0)) fails error.Error { status: 409, .. }
   expect state.delete("a", at(0)).0 == 100_001
   expect state.upload("a/b", empty, [], at(0)).0 == 100_002
+}
+
+// A server that's full stops any task that needs much memory, and only cleanup can make room.
+test "planning takes a few bytes a version, however large they are and whenever they're due" (
+  seed: u64,
+) {
+  set_time_limit(120s)
+  var rng = random.new(seed), state = State()
+  name = "n".repeat([1, 1024][rng.below(2)])
+  count = [500, 4000][rng.below(2)]
+  (tag_count, tag_size, file) = (rng.below(11), 1 + rng.below(128), content())
+  for second in 0..count {
+    tags: Tags = List.filled_by(tag_count, _ => "{rng.below(10)}".pad_start(tag_size, 't'))
+    _ = state.upload(name, file, tags, at(second))
+  }
+
+  if rng.below(2) == 0 { _ = state.delete(name, at(count)) }
+  rule = Rule {
+    name: "all",
+    prefix: "",
+    min_age_seconds: rng.below(2) * rng.below(count),
+    min_newer_versions: rng.below(2) * rng.below(count),
+  }
+
+  state.enable([rule], at(count))
+  tasks.isolated(limits: tasks.Limits { memory: 100_000 + 32 * count }, () => {
+    expect page_of_forecast(state, [rule], PageQuery { limit: 2 }, at(count)).entries.size == 2
+    expect state.first_removals(name, 3).size <= 3
+  })
 }

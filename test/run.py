@@ -16,8 +16,8 @@ from contextlib import contextmanager
 
 VERSIONS = int(os.environ.get("VERSIONS", 2500))
 UPLOAD_MIB = int(os.environ.get("UPLOAD_MIB", 64))
-MEMORY_MIB = int(os.environ.get("MEMORY_MIB", 64))
-TOKEN = "the-token-of-an-admin"
+MEMORY_MIB = int(os.environ.get("MEMORY_MIB", 128))
+ADMIN, MEMBER = "the-token-of-an-admin", "the-token-of-a-member"
 
 # The longest name, the most and longest tags, and the most rules.
 NAME = "n" * 1024
@@ -34,7 +34,7 @@ local = threading.local()
 @contextmanager
 def server(**settings):
     """Runs the server, and ends it as a crash would."""
-    tokens = {"TOKENS": "mo:the-token-of-a-member", "ADMIN_TOKENS": f"ada:{TOKEN}"}
+    tokens = {"TOKENS": f"mo:{MEMBER}", "ADMIN_TOKENS": f"ada:{ADMIN}"}
     env = os.environ | tokens | settings
     with subprocess.Popen([os.environ["PROGRAM"]], env=env, stdout=subprocess.PIPE) as child:
         try:
@@ -45,10 +45,10 @@ def server(**settings):
             child.kill()
 
 
-def send(method, path, body=None, statuses=(200, 201)):
+def send(method, path, body=None, statuses=(200, 201), token=ADMIN):
     if getattr(local, "connection", None) is None:
         local.connection = http.client.HTTPConnection("127.0.0.1", int(os.environ["PORT"]), timeout=120)
-    headers = {"authorization": f"Bearer {TOKEN}", "content-type": "application/json"}
+    headers = {"authorization": f"Bearer {token}", "content-type": "application/json"}
     local.connection.request(method, path, body, headers)
     reply = local.connection.getresponse()
     assert reply.status in statuses, f"{method} {path[:40]}: {reply.status} {reply.read()}"
@@ -99,7 +99,7 @@ def check_long_history():
 
 
 def upload_until_full(_):
-    while "version" in json.load(send("PUT", TARGET, "x", statuses=(201, 507))):
+    while "version" in json.load(send("PUT", TARGET, "x", statuses=(201, 507), token=MEMBER)):
         pass
 
 

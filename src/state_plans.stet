@@ -1,0 +1,145 @@
+// The parts of a file's plan that the forecast and cleanup need. Each reads the whole history, and
+// keeps only what it returns.
+part of state
+
+// Whether `rows` are the versions in a name's `history` from `position` on.
+spec fn are_left(
+  rows: SpecMap<(Text, VersionId), Version>,
+  name: Str,
+  history: History,
+  position: Int,
+) -> Bool {
+  0 <= position <= history.ids.size
+    and every i, id in history.ids { rows.has((name, id)) == (i >= position) }
+}
+
+// Returns the fates of those of a file's versions that are `wanted`.
+pub fn State.fates_for(
+  self,
+  rules: [Rule],
+  name: Str,
+  wanted: Set<VersionId>,
+) -> Map<VersionId, Fate> {
+  require @fits_a_list()
+  spec history = @history(name)
+  spec fates = plan.fates_of(rules, name, history.versions)
+  claim every i, id in history.ids {
+    if wanted.has(id) { result.get(id) == fates[i] }
+  }
+
+  var found = Map<VersionId, Fate>()
+  (newest_id, newest) = @current(name) else return found
+  prove history.ids.first() == newest_id and identical(history.versions.first(), some(newest))
+
+  var planner = Planner(rules, name, newest)
+  spec var done = 0
+  for row in @versions.all().under(name).reversed() {
+    invariant every key: (Text, VersionId) {
+      if _rest.rows_left().has(key) { key.0 == name }
+    }
+
+    invariant are_left(_rest.rows_left(), name, history, done)
+    invariant planner.has_reached(history.versions, fates, max(done, 1))
+    invariant every i in 1..done {
+      if wanted.has(history.ids[i]) { found.get(history.ids[i]) == fates[i] }
+    }
+
+    id = row.key().1
+    prove row.key().0 == name and identical(@versions.row((name, id)), some(row.value()))
+    prove history.ids.has(id)
+    prove done < history.ids.size and history.ids[done] <= id
+    prove history.ids.get(done) == id
+    prove identical(history.versions.get(done), some(row.value()))
+    prove (id == newest_id) == (done == 0)
+    spec done += 1
+    if id == newest_id { continue }  // The planner has it already.
+    fate = planner.next(row.value())
+    if wanted.has(id) { found[id] = fate }
+  }
+
+  prove done == history.ids.size
+  if wanted.has(newest_id) { found[newest_id] = planner.finish() }
+  found
+}
+
+// When a version is due, and its id. So in a tie, a marker sorts after the versions that it hides.
+type Removal = (Moment, VersionId)
+
+spec fn is_in_order(removals: [Removal]) -> Bool {
+  every i in 0..removals.size {
+    every j in i + 1..removals.size { removals[i] < removals[j] }
+  }
+}
+
+// Whether `removal` is among the `count` that are `earliest`, or comes after all of them.
+spec fn accounts_for(earliest: [Removal], count: Int, removal: Removal) -> Bool {
+  earliest.has(removal) or (earliest.size == count and every other in earliest { other < removal })
+}
+
+fn keep_earliest(edit earliest: List<Removal>, count: Size, removal: Removal) {
+  proved require is_in_order(earliest) and earliest.size <= count and not earliest.has(removal)
+  claim is_in_order(earliest) and earliest.size <= count
+  claim every kept in earliest { kept == removal or (old earliest).has(kept) }
+  claim every other: Removal {
+    if other == removal or accounts_for(old earliest, count, other) {
+      accounts_for(earliest, count, other)
+    }
+  }
+
+  earliest.insert(earliest.partition_point(other => other < removal), removal)
+  earliest.truncate(count)
+}
+
+// Returns the first `count` removals in a file's plan under the enabled rules, earliest first.
+fn State.first_removals(self, name: Str, count: Size) -> List<Removal> {
+  require @fits_a_list()
+  spec history = @history(name)
+  spec fates = plan.fates_of(@policy.rules, name, history.versions)
+  claim is_in_order(result) and result.size <= count
+  claim every (due, id) in result {
+    any i, fate in fates { history.ids[i] == id and fate.due == due }
+  }
+
+  claim every i, fate in fates {
+    if fate.due is some(due) { accounts_for(result, count, (due, history.ids[i])) }
+  }
+
+  var earliest = List<Removal>()
+  (newest_id, newest) = @current(name) else return earliest
+  prove history.ids.first() == newest_id and identical(history.versions.first(), some(newest))
+
+  var planner = Planner(@policy.rules, name, newest)
+  spec var done = 0
+  for row in @versions.all().under(name).reversed() {
+    invariant every key: (Text, VersionId) {
+      if _rest.rows_left().has(key) { key.0 == name }
+    }
+
+    invariant are_left(_rest.rows_left(), name, history, done)
+    invariant is_in_order(earliest) and earliest.size <= count
+    invariant every (_, id) in earliest { id < newest_id and not _rest.rows_left().has((name, id)) }
+    invariant planner.has_reached(history.versions, fates, max(done, 1))
+    invariant every (due, id) in earliest {
+      any i in 1..done { history.ids[i] == id and fates[i].due == due }
+    }
+
+    invariant every i in 1..done {
+      if fates[i].due is some(due) { accounts_for(earliest, count, (due, history.ids[i])) }
+    }
+
+    id = row.key().1
+    prove row.key().0 == name and identical(@versions.row((name, id)), some(row.value()))
+    prove history.ids.has(id)
+    prove done < history.ids.size and history.ids[done] <= id
+    prove history.ids.get(done) == id
+    prove identical(history.versions.get(done), some(row.value()))
+    prove (id == newest_id) == (done == 0)
+    spec done += 1
+    if id == newest_id { continue }  // The planner has it already.
+    if planner.next(row.value()).due is some(due) { keep_earliest(edit earliest, count, (due, id)) }
+  }
+
+  prove done == history.ids.size
+  if planner.finish().due is some(due) { keep_earliest(edit earliest, count, (due, newest_id)) }
+  earliest
+}
