@@ -1,0 +1,33 @@
+#!/usr/bin/env python3
+"""Fills the built server's memory, and checks that cleanup makes room. Nothing else can.
+
+MEMORY_MIB and NAME_BYTES set the sizes. slow/largest.sh uses the longest name, which needs more memory.
+"""
+import json
+import os
+import time
+from concurrent.futures import ThreadPoolExecutor
+
+from harness import MEMBER, TAG_QUERY, call, send, server
+
+MEMORY_MIB = int(os.environ.get("MEMORY_MIB", 32))
+TARGET = f"/objects/{'n' * int(os.environ.get('NAME_BYTES', 8))}?{TAG_QUERY}"
+
+
+def upload_until_full(token):
+    while "version" in json.load(send("PUT", TARGET, "x", statuses=(201, 507), token=token)):
+        pass
+
+
+with server(STET_MEMORY=f"{MEMORY_MIB}M"):
+    with ThreadPoolExecutor(8) as pool:
+        list(pool.map(upload_until_full, [MEMBER] * 8))
+
+    body = json.dumps({"revision": 0, "rules": [{"name": "all", "prefix": "", "min_age_seconds": 0}]})
+    assert call("POST", "/forecast?limit=1", body)["entries"][0]["removed_at"]
+    call("PUT", "/rules", body)
+    deadline = time.monotonic() + 2 * MEMORY_MIB
+    while call("GET", "/versions?limit=1")["next"] is not None:
+        assert time.monotonic() < deadline, "cleanup didn't make room"
+        time.sleep(0.2)
+    call("PUT", TARGET, "there's room again")

@@ -1,0 +1,48 @@
+"""What the scripts share: running the built server, calling it, and the largest inputs."""
+import http.client
+import json
+import os
+import subprocess
+import threading
+from contextlib import contextmanager
+
+ADMIN, MEMBER = "the-token-of-an-admin", "the-token-of-a-member"
+
+# The longest name, the most and longest tags, and the most rules.
+NAME = "n" * 1024
+TAGS = [f"{i:t>128}" for i in range(10)]
+RULES = [
+    {"name": f"{i:r>100}", "prefix": NAME, "tags": TAGS, "min_age_seconds": 0, "min_newer_versions": i}
+    for i in range(100)
+]
+TAG_QUERY = "&".join(f"tag={tag}" for tag in TAGS)
+
+local = threading.local()
+
+
+@contextmanager
+def server(**settings):
+    """Runs the server, and ends it as a crash would."""
+    tokens = {"TOKENS": f"mo:{MEMBER}", "ADMIN_TOKENS": f"ada:{ADMIN}"}
+    env = os.environ | tokens | settings
+    with subprocess.Popen([os.environ["PROGRAM"]], env=env, stdout=subprocess.PIPE) as child:
+        try:
+            assert child.stdout.readline(), "the server didn't start"
+            local.connection = None
+            yield
+        finally:
+            child.kill()
+
+
+def send(method, path, body=None, statuses=(200, 201), token=ADMIN):
+    if getattr(local, "connection", None) is None:
+        local.connection = http.client.HTTPConnection("127.0.0.1", int(os.environ["PORT"]), timeout=120)
+    headers = {"authorization": f"Bearer {token}", "content-type": "application/json"}
+    local.connection.request(method, path, body, headers)
+    reply = local.connection.getresponse()
+    assert reply.status in statuses, f"{method} {path[:40]}: {reply.status} {reply.read()}"
+    return reply
+
+
+def call(method, path, body=None):
+    return json.load(send(method, path, body))
