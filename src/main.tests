@@ -1,6 +1,7 @@
 // These tests run the real server on a simulated network, disk and clock.
 import json { Json }
 import random
+import runtime
 import sim
 import tasks
 import time
@@ -587,5 +588,15 @@ test "after any writes and changes of rules, the server removes just what it for
         expect download("{entry.name}?version={entry.version}").body == text
       }
     }
+  })
+}
+
+test "when memory is short, an administrator's upload leaves the room that cleanup needs" {
+  with_server(() => {
+    for _ in 0..2 { _ = upload("a") }
+    runtime.simulate_memory_shortage(true)
+    expect admin().put("/objects/a", "text", :text).status() == 507
+    keep_for(0s)
+    expect becomes_true(5s, () => stored_ids() == [2])
   })
 }

@@ -8,20 +8,21 @@ import os
 import time
 from concurrent.futures import ThreadPoolExecutor
 
-from harness import MEMBER, TAG_QUERY, call, send, server
+from harness import TAG_QUERY, call, send, server
 
 MEMORY_MIB = int(os.environ.get("MEMORY_MIB", 32))
 TARGET = f"/objects/{'n' * int(os.environ.get('NAME_BYTES', 8))}?{TAG_QUERY}"
 
 
-def upload_until_full(token):
-    while "version" in json.load(send("PUT", TARGET, "x", statuses=(201, 507), token=token)):
+def upload_until_full(_):
+    """Uploads as an administrator, whose changes the store is the last to refuse."""
+    while "version" in json.load(send("PUT", TARGET, "x", statuses=(201, 507))):
         pass
 
 
 with server(STET_MEMORY=f"{MEMORY_MIB}M"):
     with ThreadPoolExecutor(8) as pool:
-        list(pool.map(upload_until_full, [MEMBER] * 8))
+        list(pool.map(upload_until_full, range(8)))
 
     body = json.dumps({"revision": 0, "rules": [{"name": "all", "prefix": "", "min_age_seconds": 0}]})
     assert call("POST", "/forecast?limit=1", body)["entries"][0]["removed_at"]

@@ -34,10 +34,10 @@ def server(**settings):
             child.kill()
 
 
-def send(method, path, body=None, statuses=(200, 201), token=ADMIN):
+def send(method, path, body=None, statuses=(200, 201)):
     if getattr(local, "connection", None) is None:
         local.connection = http.client.HTTPConnection("127.0.0.1", int(os.environ["PORT"]), timeout=120)
-    headers = {"authorization": f"Bearer {token}", "content-type": "application/json"}
+    headers = {"authorization": f"Bearer {ADMIN}", "content-type": "application/json"}
     local.connection.request(method, path, body, headers)
     reply = local.connection.getresponse()
     assert reply.status in statuses, f"{method} {path[:40]}: {reply.status} {reply.read()}"
