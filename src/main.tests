@@ -600,3 +600,19 @@ test "when memory is short, an administrator's upload leaves the room that clean
     expect becomes_true(5s, () => stored_ids() == [2])
   })
 }
+
+test "the only writes that may use a full store's reserve are an administrator's that make room" {
+  is_admin = each(false, true)
+  client = if is_admin { admin() } else { member() }
+  with_server(() => {
+    for name in ["a", "rules"] { _ = upload(name) }
+    runtime.simulate_memory_shortage(true)
+    for target in ["/objects/a", "/objects/new?tag=x", "/objects/rules", "/%6fbjects/a"] {
+      expect client.put(target, "text", :text).status() == 507
+      expect client.with_header("idempotency-key", target).put(target, "", :text).status() == 507
+    }
+
+    expect client.delete("/objects/a").status() == if is_admin { 200 } else { 507 }
+    expect client.put("/rules", overlapping_rules).status() == if is_admin { 200 } else { 403 }
+  })
+}
