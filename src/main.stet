@@ -35,13 +35,19 @@ fn add_routes(edit router: http.Router<Text>) {
   router.health("/healthz", () => true)
 }
 
+// A full store keeps a reserve for cleanup, which any change with the administrator's role may use.
+// So that role is only for the calls that make room.
+fn role_of_admin(request: http.Request) -> Int {
+  if request.path == "/rules" or request.method == "DELETE" { admin_role } else { 0 }
+}
+
 fn sign_in(
   request: http.SignInRequest,
   admins: config.Tokens,
   members: config.Tokens,
 ) -> auth.SignIn<Text> {
   if auth.verify_token(request.bearer(), admins) is some(proof) {
-    return auth.by_proof(proof, admin_role)
+    return auth.by_proof(proof, role_of_admin(request.without_body()))
   }
 
   auth.by_token(request.bearer(), members)
