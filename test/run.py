@@ -35,12 +35,26 @@ def check_large_file():
         assert reply.read() == b"" and digest.hexdigest() == entry["content"]["sha256"]
 
 
+def planning_seconds(rules):
+    """Times a forecast of one version, which plans its whole file as each batch of cleanup does."""
+    body, times = json.dumps({"rules": rules}), {NAME: [], "nothing": []}
+    for prefix in list(times) * 5:
+        start = time.monotonic()
+        call("POST", f"/forecast?prefix={prefix}&limit=1", body)
+        times[prefix].append(time.monotonic() - start)
+    return min(times[NAME]) - min(times["nothing"])
+
+
 def check_long_history():
     target = f"/objects/{NAME}?{TAG_QUERY}"
     with server(), ThreadPoolExecutor(32) as pool:
         ids = sorted(pool.map(lambda i: call("PUT", target, str(i))["version"], range(VERSIONS)))
     with server():
         assert [entry["version"] for entry in all_pages("GET", "/versions")] == ids
+
+        # Other writers wait while cleanup plans a file, so the largest rules mustn't slow it much.
+        most, one = planning_seconds(RULES), planning_seconds(RULES[:1])
+        assert most < 8 * one, f"planning took {most:.3f} s under every rule, and {one:.3f} s under one"
 
         body = json.dumps({"revision": 0, "rules": RULES})
         kept = [entry["version"] for entry in all_pages("POST", "/forecast", body) if not entry["removed_at"]]
