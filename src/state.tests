@@ -1,6 +1,7 @@
 // Each test breaks a rule in `State.rules` on purpose, so that it's noticed if the rule is
 // weakened.
 import random
+import runtime
 import tasks
 import ./fixtures { at, content }
 import ./forecast { page_of_forecast }
@@ -267,4 +268,40 @@ test "planning takes a few bytes a version, however large they are and whenever 
     expect page_of_forecast(state, [rule], PageQuery { limit: 2 }, at(count)).entries.size == 2
     expect state.first_removals(name, 3).size <= 3
   })
+}
+
+// The steps that a test has run are the same on every machine.
+fn steps_to_plan(state: State, rules: [Rule]) -> Int {
+  start = runtime.read(:test_steps) else panic("a test counts its steps")
+  _ = page_of_forecast(state, rules, PageQuery { limit: 1 }, at(0))
+  (runtime.read(:test_steps) else panic("a test counts its steps")) - start
+}
+
+fn draw_tags(edit rng: random.Rng, count: Int, choices: Int) -> Tags {
+  var numbers = List.filled_by(choices, i => i)
+  rng.shuffle(edit numbers)
+  List.filled_by(count, i => "{numbers[i]}".pad_start(128, 't'))
+}
+
+// Other writers wait while cleanup plans a file.
+test "however tags overlap, a rule costs each version a few steps for each tag of its own" (
+  seed: u64,
+) {
+  set_time_limit(120s)
+  var rng = random.new(seed), state = State()
+  (name, choices) = ("n".repeat([1, 1024][rng.below(2)]), [10, 12, 1000][rng.below(3)])
+  for _ in 0..200 {
+    _ = state.upload(name, content(), draw_tags(edit rng, 10, choices), at(0))
+  }
+
+  tag_count = [0, 1, 5, 10][rng.below(4)]
+  rules = List.filled_by(100, i => Rule {
+    name: "rule {i}",
+    prefix: name,
+    tags: draw_tags(edit rng, tag_count, choices),
+    min_age_seconds: i,
+  })
+
+  added = steps_to_plan(state, rules) - steps_to_plan(state, [])
+  expect added / (200 * rules.size) < 60 + 15 * tag_count
 }
