@@ -5,6 +5,7 @@
 // outcome the same however late the rules are enabled, or cleanup runs.
 part plan_holds, planner
 
+import ./matcher { Matcher }
 import ./rule { Rule, Strictest, strictest }
 import ./version { Version }
 
@@ -128,10 +129,11 @@ spec fn is_explained(
   }
 }
 
-fn fate_of(rules: [Rule], name: Str, version: Version, survivors: Survivors) -> Fate {
+// `matched` is the strictest of the rules that match the version.
+fn fate_of(rules: [Rule], matched: Strictest?, version: Version, survivors: Survivors) -> Fate {
   is_marker = version.is_marker()
   replaced_at = version.replaced_at else return Fate { is_marker, reason: :current }
-  found = strictest(rules, name, version.tags) else return Fate { is_marker, reason: :no_rule }
+  found = matched else return Fate { is_marker, reason: :no_rule }
   due = replaced_at + Duration.from_seconds(rules[found.by_age].min_age_seconds)
 
   // With no further writes the count only falls, so if it's too low now, it always will be.
@@ -159,7 +161,7 @@ fn play(rules: [Rule], name: Str, history: [Version]) -> List<Fate> {
     invariant every i, fate in fates { is_right(fate, rules, name, history[i], fates[..i]) }
     invariant every i, fate in fates { is_explained(fate, rules, name, history[i], fates[..i]) }
 
-    fate = fate_of(rules, name, version, survivors)
+    fate = fate_of(rules, strictest(rules, name, version.tags), version, survivors)
     survivors.add(fate)
     fates.push(fate)
   }

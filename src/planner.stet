@@ -4,8 +4,7 @@ part of plan
 
 // Start with a file's newest version, pass each older one to `next`, and end with `finish`.
 pub type Planner {
-  rules: [Rule],
-  name: Str,
+  matcher: Matcher,
   newest: Version,
   survivors: Survivors,
   last_to_go: Fate? = none,  // of the older versions so far. One that's kept counts as the last.
@@ -14,7 +13,7 @@ pub type Planner {
 // Whether `fates` is the plan for `history`, and this has had the first `count` of its versions.
 pub spec fn Planner.has_reached(self, history: [Version], fates: [Fate], count: Int) -> Bool {
   opaque
-  is_plan(fates, @rules, @name, history)
+  is_plan(fates, @matcher.rules, @matcher.name, history)
     and 1 <= count <= history.size
     and identical(@newest, history[0])
     and (every time: Moment {
@@ -36,9 +35,10 @@ pub fn Planner.new(rules: [Rule], name: Str, take newest: Version) -> Planner {
     }
   }
 
+  matcher = Matcher(rules, name)
   var survivors = Survivors {}
-  survivors.add(fate_of(rules, name, newest, survivors))
-  Planner { rules, name, newest, survivors }
+  survivors.add(fate_of(rules, matcher.strictest(newest.tags), newest, survivors))
+  Planner { matcher, newest, survivors }
 }
 
 pub fn Planner.next(edit self, version: Version) -> Fate {
@@ -48,7 +48,7 @@ pub fn Planner.next(edit self, version: Version) -> Fate {
     }
   }
 
-  fate = fate_of(@rules, @name, version, @survivors)
+  fate = fate_of(@matcher.rules, @matcher.strictest(version.tags), version, @survivors)
   @survivors.add(fate)
   if not (@last_to_go is some(last) and last.goes_no_sooner_than(fate)) { @last_to_go = fate }
   fate
@@ -61,11 +61,11 @@ pub fn Planner.finish(self) -> Fate {
   }
 
   if not (@newest.is_current() and @newest.is_marker()) {
-    return fate_of(@rules, @name, @newest, Survivors {})
+    return fate_of(@matcher.rules, @matcher.strictest(@newest.tags), @newest, Survivors {})
   }
 
   match @last_to_go {
-    some(last) => fate_of_marker(@rules, @name, @newest, [last])
-    none => fate_of_marker(@rules, @name, @newest, [])
+    some(last) => fate_of_marker(@matcher.rules, @matcher.name, @newest, [last])
+    none => fate_of_marker(@matcher.rules, @matcher.name, @newest, [])
   }
 }

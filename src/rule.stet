@@ -38,14 +38,21 @@ pub fn Rule.matches(self, name: Str, tags: Tags) -> Bool {
 // The positions of the rules that ask the most of a version. It has to satisfy both.
 pub data Strictest { by_age: Size, by_count: Size }
 
-// Returns none if no rule matches. Of rules that ask the same, the first is named.
+// Returns none if no rule matches.
 pub fn strictest(rules: [Rule], name: Str, tags: Tags) -> Strictest? {
   claim (result is none) == every rule in rules { not rule.matches(name, tags) }
   claim if result is some(found) { is_strictest(found, rules, name, tags) }
 
+  strictest_of(rules, rules.map(rule => rule.matches(name, tags)))
+}
+
+// `matches` says which rules to compare. Of those that ask the same, the first is named.
+pub fn strictest_of(rules: [Rule], matches: [Bool]) -> Strictest? {
+  require matches.size == rules.size
+
   var best: Strictest? = none
   for at, rule in rules {
-    if not rule.matches(name, tags) { continue }
+    if not matches[at] { continue }
     var next = best else Strictest { by_age: at, by_count: at }
     if rule.min_age_seconds > rules[next.by_age].min_age_seconds { next.by_age = at }
     if rule.min_newer_versions > rules[next.by_count].min_newer_versions { next.by_count = at }

@@ -1,0 +1,91 @@
+// Finds the rules that match each version of one file. Comparing each of a version's tags with each
+// of every rule's would take seconds for a long history, so the rules' tags are numbered once.
+import ./rule { Rule, Strictest, strictest, strictest_of }
+import ./version { Tag, Tags }
+
+pub type Matcher {
+  pub readonly rules: [Rule],
+  pub readonly name: Str,
+  numbers: Map<Tag, Size>,
+  needs: List<List<Size>?>,  // Each rule's tags by number, or none if its prefix doesn't match.
+}
+  claim is_numbering(@numbers)
+  claim @needs.size == @rules.size
+  claim every at, rule in @rules { are_needs_of(@needs[at], rule, @name, @numbers) }
+
+// Whether each tag has a number of its own.
+spec fn is_numbering(numbers: Map<Tag, Size>) -> Bool {
+  every tag, number in numbers {
+    number < numbers.size and every other, other_number in numbers {
+      if other_number == number { other == tag }
+    }
+  }
+}
+
+spec fn are_needs_of(needs: List<Size>?, rule: Rule, name: Str, numbers: Map<Tag, Size>) -> Bool {
+  match needs {
+    some(needed) => name.starts_with(rule.prefix)
+      and needed.size == rule.tags.size
+      and every i, tag in rule.tags { numbers.get(tag) == needed[i] }
+    none => not name.starts_with(rule.prefix)
+  }
+}
+
+fn number_tags(edit numbers: Map<Tag, Size>, tags: Tags) -> List<Size> {
+  proved require is_numbering(numbers)
+  claim is_numbering(numbers) and result.size == tags.size
+  claim every i, tag in tags { numbers.get(tag) == result[i] }
+  claim every tag, number in old numbers { numbers.get(tag) == number }
+
+  var numbered = List<Size>()
+  for at, tag in tags {
+    invariant is_numbering(numbers) and numbered.size == at
+    invariant every i in 0..at { numbers.get(tags[i]) == numbered[i] }
+    invariant every known, number in old numbers { numbers.get(known) == number }
+
+    next = numbers.size
+    numbered.push(numbers.get_or_insert(tag, next))
+  }
+
+  numbered
+}
+
+pub fn Matcher.new(rules: [Rule], name: Str) -> Matcher {
+  claim result.rules == rules and result.name == name
+
+  var numbers = Map<Tag, Size>(), needs = List<List<Size>?>()
+  for at, rule in rules {
+    invariant is_numbering(numbers) and needs.size == at
+    invariant every i in 0..at { are_needs_of(needs[i], rules[i], name, numbers) }
+
+    needs.push(
+      if name.starts_with(rule.prefix) { number_tags(edit numbers, rule.tags) } else { none }
+    )
+  }
+
+  Matcher { rules, name, numbers, needs }
+}
+
+// Returns whether each rule matches a version that has these tags.
+fn Matcher.matches(self, tags: Tags) -> List<Bool> {
+  claim result.size == @rules.size
+  claim every at, rule in @rules { result[at] == rule.matches(@name, tags) }
+
+  var has = List.filled(@numbers.size, false)
+  for at, tag in tags {
+    invariant has.size == @numbers.size
+    invariant every known, number in @numbers { has[number] == tags[..at].has(known) }
+
+    if @numbers.get(tag) is some(number) { has[number] = true }
+  }
+
+  @needs.map(needs => needs is some(needed) and needed.all(number => has[number]))
+}
+
+pub fn Matcher.strictest(self, tags: Tags) -> Strictest? {
+  claim result == strictest(@rules, @name, tags)
+
+  matches = @matches(tags)
+  prove matches == @rules.map(rule => rule.matches(@name, tags))
+  strictest_of(@rules, matches)
+}
