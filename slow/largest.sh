@@ -8,5 +8,8 @@ SCRIPTS=$(dirname "$0")/../test
 FOLDER=$(mktemp -d)
 trap 'rm -rf "$FOLDER"' EXIT
 export PROGRAM PORT
-DATA=$FOLDER/full MEMORY_MIB=128 NAME_BYTES=1024 "$SCRIPTS/full_memory.py"
+# The least memory that NOTES.md asks for, and about the most that one file can fill.
+for MIB in 128 300; do
+  DATA=$FOLDER/full$MIB MEMORY_MIB=$MIB NAME_BYTES=1024 RULE_COUNT=100 "$SCRIPTS/full_memory.py"
+done
 DATA=$FOLDER/large VERSIONS=100000 UPLOAD_MIB=5120 "$SCRIPTS/run.py"
