@@ -10,8 +10,11 @@ import ./rule { Rule, Rules }
 import ./state { State, database }
 
 pub fn add_routes(edit router: http.Router<Text>) {
-  router.read("GET /forecast", forecast_enabled)
-  router.read("POST /forecast", forecast_proposed)
+  // Planning the longest history takes more than a request's usual share of the CPU.
+  router.with(http.Options { slow: :cut }, group => {
+    group.read("GET /forecast", forecast_enabled)
+    group.read("POST /forecast", forecast_proposed)
+  })
 }
 
 // The revision is ignored. It's allowed so that the same body can then be sent to enable the rules.
