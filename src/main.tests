@@ -10,6 +10,7 @@ import server/scenarios {
   move_clock, power_loss, set_disk_fault, start, wait,
 }
 import ./rule { Rule }
+import ./version { Tags }
 
 with scenarios
 
@@ -228,6 +229,25 @@ test "a rule that's incomplete, misspelled, out of range or named twice is refus
     ] {
       expect member().post("/forecast", "\{\"rules\":[{rules}]}").status() == 400
     }
+  })
+}
+
+test "the largest rules are accepted, even if every character in them is escaped" {
+  tags: Tags = List.filled_by(10, i => "{i}".pad_start(128, '<'))
+  rules = List.filled_by(100, i => Rule {
+    name: "{i}".pad_start(100, '<'),
+    prefix: "<".repeat(1024),
+    tags,
+    min_age_seconds: 31_557_600_000,
+    min_newer_versions: 1 << 56,
+  })
+
+  // Go's encoder escapes <, > and & like this.
+  body = json.object().put("revision", 0).put("rules", rules).finish().replace("<", `\u003c`)
+  with_server(() => {
+    expect admin().post("/forecast", body).status() == 200
+    expect admin().put("/rules", body).status() == 200
+    expect admin().get("/rules").text_at("rules.99.prefix") == rules[99].prefix
   })
 }
 
