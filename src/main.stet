@@ -60,7 +60,7 @@ fn main() {
   members = config.tokens_from_env("TOKENS")
   admins = config.tokens_from_env("ADMIN_TOKENS")
   http_config = http.Config {
-    max_body: 1 << 20,  // enough for the largest set of rules
+    max_body: 2 << 20,  // enough for the largest set of rules, with every character escaped
     staff_role: admin_role,
   }
 
