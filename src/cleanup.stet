@@ -47,6 +47,11 @@ fn review(edit state: State, edit tx: Tx, name: Str, limit: Size) {
     }
   }
 
+  // A step that leaves its time as it was isn't saved, so its removals would be undone.
+  claim if is_time {
+    state.schedule.reviews.row(name) != (old state).schedule.reviews.row(name)
+  }
+
   // Other files keep their places in the schedule.
   claim state.schedule.reviews.differs_only_at((old state).schedule.reviews, name)
   claim identical(state.schedule.sweep, (old state).schedule.sweep)
@@ -80,12 +85,27 @@ fn sweep(edit state: State, edit tx: Tx, from: Str, limit: Size) {
     }
   }
 
+  // The next batch starts further on.
+  claim every rest: Text {
+    if limit > 0 and rest <= from and state.schedule.sweep.row(rest) is not none {
+      rest != from and (old state).schedule.sweep.row(rest) is not none
+    }
+  }
+
+  // No review is dropped or put off, such as one that an earlier batch requested.
+  claim every name: Text {
+    if (old state).schedule.reviews.row(name) is some(planned) {
+      state.schedule.reviews.row(name) is some(time) and time <= planned
+    }
+  }
+
   claim Tx.allow_when_full called
 
   tx.allow_when_full()
   state.schedule.sweep.remove(from)
   var next = state.first_name_from(from)
-  for _ in 0..limit {
+  for done in 0..limit {
+    invariant if next is some(first) { first > from or (first == from and done == 0) }
     invariant every other: Text {
       if other >= from and (old state).may_need_cleanup(other) {
         state.schedule.reviews_soon(other, tx.now) or (next is some(first) and first <= other)
