@@ -376,6 +376,32 @@ test "a forecast holds if the rules are enabled late, or the server is down for 
   })
 }
 
+// See the open questions in NOTES.md.
+test "a forecast of new rules only holds if the old ones remove nothing before they're enabled" {
+  is_paused = each(true, false)
+  proposed = [("x", 5, 2), ("y", 3, 2), ("z", 4, 0)].map(((tag, hours, newer)) => Rule {
+    name: tag,
+    prefix: "",
+    tags: [tag],
+    min_age_seconds: hours * 3600,
+    min_newer_versions: newer,
+  })
+
+  with_server(() => {
+    for target in ["a?tag=x", "a?tag=y", "a?tag=z", "a"] { _ = upload(target) }
+    enable([Rule { name: "old", prefix: "", tags: ["z"], min_age_seconds: 60 }])
+    if is_paused { enable([]) }
+    forecast = admin().post("/forecast", json.object().put("rules", proposed).finish())
+    entries = json.decode<ForecastPage>(forecast.body).entries
+    expect entries.filter(entry => entry.removed_at is none).map(entry => entry.version) == [1, 4]
+
+    wait(2m)
+    enable(proposed)
+    wait(6h)
+    expect stored_ids() == if is_paused { [1, 4] } else { [2, 4] }
+  })
+}
+
 test "the longest age and the highest count keep a version, and don't stop other cleanup" {
   with_server(() => {
     for name in ["age", "age", "count", "count", "other", "other"] { _ = upload(name) }
