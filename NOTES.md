@@ -2,7 +2,13 @@
 
 ## Open questions
 
-SPEC.md leaves these open. Where an answer could lose data, it's the one that keeps more.
+SPEC.md leaves these open. The first three need the owner's decision.
+
+- **Should enabling rules be refused if cleanup has run since their forecast?** It isn't. A forecast supposes that its rules take over at once. If the old rules remove a version first, the new ones count differently, and can remove a version that the forecast showed as kept. Enabling an empty list before the forecast prevents that. The alternative is for the forecast to return a stamp that `PUT /rules` has to match, which a busy store would often refuse.
+- **Should `PUT /rules` refuse an unknown query parameter, as a file's routes do?** It ignores one. So `?dry_run=1` enables the rules, and the `?prefix=` of a forecast doesn't narrow them.
+- **Must a server whose memory is full always recover by itself?** It usually does, once rules are enabled that remove enough. But cleanup's schedule takes a row for each file with a removal ahead, and a delete adds a marker. Many of either can use up the store's reserve. Cleanup then waits for what it has scheduled, even under stricter rules, until the server is restarted with more `STET_MEMORY`. The alternative is to keep the tables on disk.
+
+Where an answer to one of these could lose data, it's the one that keeps more.
 
 - **Does a deletion marker count as a newer version?** No. Only stored content counts, so a rule that asks for three newer versions keeps a deleted file's last three for good.
 - **Does a newer version count once cleanup has removed it?** No, nor does one that's due at the same instant. So one removal can save an older version.
@@ -14,7 +20,7 @@ SPEC.md leaves these open. Where an answer could lose data, it's the one that ke
 1. Overwriting or deleting a file never loses or changes an older version. Only cleanup removes one, and only under an enabled rule that matches it.
 2. Cleanup never changes what a name shows: my current file stays, and my deleted file doesn't come back.
 3. When rules disagree about a version, the one that keeps it longer wins.
-4. With no further writes, cleanup removes exactly what the forecast named, and nothing before its time.
+4. With no further writes, cleanup removes exactly what the forecast named, and nothing before its time. A removal under other rules counts as a write.
 5. Paging through an unchanged listing returns every entry once, in order.
 6. Only an administrator changes the rules, and never over a change that they haven't seen.
 
@@ -23,14 +29,17 @@ SPEC.md leaves these open. Where an answer could lose data, it's the one that ke
 - A name has up to 1,024 bytes of UTF-8, with no ASCII control characters, and no segment that's empty, `.` or `..`.
 - Names, prefixes and tags are compared and sorted byte for byte. The prefix `logs` matches `logs2/a`, so write `logs/` for a folder.
 - A file may have 5 GiB. Only the disk and the memory limit the total, and every version's details are held in memory.
+- Once three quarters of `STET_MEMORY` is in use, everyone's uploads get 507, and so do a member's deletes. An administrator can still delete files and change the rules, and cleanup still runs if the limit is at least 128 MB. A forecast may then need a smaller `limit`.
 - A name that has 100,000 versions, counting markers, refuses uploads with 409 until cleanup removes some. It can still be deleted.
+- An upload is the file itself. A multipart form, or a body with a `content-encoding`, gets 415.
 - A version or a rule has up to 10 tags of up to 128 bytes. A version's are set by its upload, and aren't inherited by the next.
 - A marker has the tags of the version that it replaced. Once it's replaced itself, rules treat it like any other version.
 - Downloading or deleting a deleted file answers 404 `deleted`, and adds no second marker.
 - An upload, a download or a delete with an unknown query parameter answers 400.
-- A write that repeats an `idempotency-key` header gets the first response, and makes no second version.
+- A write that repeats an `idempotency-key` header within a day gets the first response, and makes no second version. A different write under the same key gets 409, and a caller may use 100,000 keys a day.
 - There may be 100 rules, each with its own name. An age may be up to a thousand years, which is how to hold versions for good.
 - Removals happen in the order that the versions became old enough, even if the rules were enabled later or the server was down. If one is already due, its `removed_at` is the time of the forecast.
 - Cleanup runs about a second after a removal is due, or later if it has a backlog. Until then the version can be read, and new rules can save it.
+- Other writes wait while cleanup plans a file, which it does again for every 250 removals. For the longest history, that can take about a second each time.
 - Versions are ordered by when they were written, and ages go by the server's clock.
 - A page may be shorter than its `limit` if its entries are large. A cursor that isn't from the same listing gives the first page.
