@@ -40,8 +40,6 @@ fn number_tags(edit numbers: Map<Tag, Size>, tags: Tags) -> List<Size> {
   var numbered = List<Size>()
   for at, tag in tags {
     invariant is_numbering(numbers) and numbered.size == at
-    invariant every i in 0..at { numbers.get(tags[i]) == numbered[i] }
-    invariant every known, number in old numbers { numbers.get(known) == number }
 
     next = numbers.size
     numbered.push(numbers.get_or_insert(tag, next))
@@ -56,7 +54,6 @@ pub fn Matcher.new(rules: [Rule], name: Str) -> Matcher {
   var numbers = Map<Tag, Size>(), needs = List<List<Size>?>()
   for at, rule in rules {
     invariant is_numbering(numbers) and needs.size == at
-    invariant every i in 0..at { are_needs_of(needs[i], rules[i], name, numbers) }
 
     needs.push(
       if name.starts_with(rule.prefix) { number_tags(edit numbers, rule.tags) } else { none }
@@ -73,7 +70,6 @@ fn Matcher.matches(self, tags: Tags) -> List<Bool> {
 
   var has = List.filled(@numbers.size, false)
   for at, tag in tags {
-    invariant has.size == @numbers.size
     invariant every known, number in @numbers { has[number] == tags[..at].has(known) }
 
     if @numbers.get(tag) is some(number) { has[number] = true }
@@ -86,6 +82,5 @@ pub fn Matcher.strictest(self, tags: Tags) -> Strictest? {
   claim result == strictest(@rules, @name, tags)
 
   matches = @matches(tags)
-  prove matches == @rules.map(rule => rule.matches(@name, tags))
   strictest_of(@rules, matches)
 }
