@@ -1,6 +1,6 @@
 #!/bin/sh
 # Runs the scripts in test/ with the largest file, the longest history and the longest name. It takes
-# about twelve minutes, and 7 GB of disk. Usage: slow/largest.sh PROGRAM [PORT]
+# about fifteen minutes, and 7 GB of disk. Usage: slow/largest.sh PROGRAM [PORT]
 set -e
 PROGRAM=$(realpath "$1")
 PORT=${2:-8099}
