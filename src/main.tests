@@ -662,3 +662,34 @@ test "the only writes that may use a full store's reserve are an administrator's
     expect client.put("/rules", overlapping_rules).status() == if is_admin { 200 } else { 403 }
   })
 }
+
+fn expect_unknown_parameter(reply: Reply, name: Str) {
+  expect reply.status() == 400 and reply.text_at("error") == "unknown_parameter"
+  expect reply.text_at("field") == name
+  expect reply.text_at("message").ends_with("This route doesn't take that query parameter.")
+}
+
+const keep_nothing = `{"revision":0,"rules":[{"name":"all","prefix":"","min_age_seconds":0}]}`
+
+test "rules that are sent with a query parameter aren't enabled" {
+  with_server(() => {
+    for name in ["logs/a", "logs/a", "exports/b", "exports/b"] { _ = upload(name) }
+    expect_unknown_parameter(admin().put("/rules?prefix=logs/", keep_nothing), "prefix")
+    expect_unknown_parameter(admin().put("/rules?dry_run=1", keep_nothing), "dry_run")
+    expect member().put("/rules?prefix=logs/", keep_nothing).status() == 403
+    wait(5s)
+    expect admin().get("/rules").int_at("revision") == 0 and stored_ids() == [3, 4, 1, 2]
+  })
+}
+
+test "a read names the first parameter that it doesn't take, unless it's the health check" {
+  with_server(() => {
+    for path in ["/objects", "/forecast", "/rules", "/objects/a"] {
+      expect_unknown_parameter(member().get("{path}?prefx=logs/"), "prefx")
+    }
+
+    expect_unknown_parameter(member().get("/versions?limit=5&prefx=logs/&b=1"), "prefx")
+    expect_unknown_parameter(member().post("/forecast?prefx=logs/", keep_nothing), "prefx")
+    expect anonymous().get("/healthz?x=1").status() == 200
+  })
+}
