@@ -21,6 +21,20 @@ const storage = saved_state.Options {
   files: attachments.Options { max_bytes_per_owner: system.no_limit },
 }
 
+// The library ignores a query parameter that a handler doesn't read. So a route has to refuse those
+// that it doesn't take before it reads or writes the store. A stream isn't inside `run_route`.
+claim before saved_state.Database.read(_, _, _) inside http.run_route, objects.download {
+  objects.refuse_parameters returned _
+}
+
+claim before saved_state.Database.write(_, _, _, _) inside http.run_route {
+  objects.refuse_parameters returned _
+}
+
+claim before attachments.receive(_, _, _, _, _, _, _, _) inside objects.upload {
+  objects.refuse_parameters returned _
+}
+
 fn add_routes(edit router: http.Router<Text>) {
   // Every route needs a token, except for the health check.
   claim before http.Router.adds(_, route, _) {
