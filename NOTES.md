@@ -2,10 +2,9 @@
 
 ## Open questions
 
-SPEC.md leaves these open. The first three need the owner's decision.
+SPEC.md leaves these open. The first two need the owner's decision.
 
 - **Should enabling rules be refused if cleanup has run since their forecast?** It isn't. A forecast supposes that its rules take over at once. If the old rules remove a version first, the new ones count differently, and can remove a version that the forecast showed as kept. Enabling an empty list before the forecast prevents that. The alternative is for the forecast to return a stamp that `PUT /rules` has to match, which a busy store would often refuse.
-- **Should `PUT /rules` refuse an unknown query parameter, as a file's routes do?** It ignores one. So `?dry_run=1` enables the rules, and the `?prefix=` of a forecast doesn't narrow them.
 - **Must a server whose memory is full always recover by itself?** It usually does, once rules are enabled that remove enough. But cleanup's schedule takes a row for each file with a removal ahead, and a delete adds a marker. Many of either can use up the store's reserve. Cleanup then waits for what it has scheduled, even under stricter rules, until the server is restarted with more `STET_MEMORY`. The alternative is to keep the tables on disk.
 
 Where an answer to one of these could lose data, it's the one that keeps more.
@@ -23,6 +22,7 @@ Where an answer to one of these could lose data, it's the one that keeps more.
 4. With no further writes, cleanup removes exactly what the forecast named, and nothing before its time. A removal under other rules counts as a write.
 5. Paging through an unchanged listing returns every entry once, in order.
 6. Only an administrator changes the rules, and never over a change that they haven't seen.
+7. A query parameter is obeyed or refused, and a refused request changes nothing.
 
 ## Other rules
 
@@ -35,7 +35,7 @@ Where an answer to one of these could lose data, it's the one that keeps more.
 - A version or a rule has up to 10 tags of up to 128 bytes. A version's are set by its upload, and aren't inherited by the next.
 - A marker has the tags of the version that it replaced. Once it's replaced itself, rules treat it like any other version.
 - Downloading or deleting a deleted file answers 404 `deleted`, and adds no second marker.
-- An upload, a download or a delete with an unknown query parameter answers 400.
+- A query parameter's name is compared, and named in a refusal, once its escapes are decoded. An unknown one is refused ahead of a bad value or a body that isn't valid.
 - A write that repeats an `idempotency-key` header within a day gets the first response, and makes no second version. A different write under the same key gets 409, and a caller may use 100,000 keys a day.
 - There may be 100 rules, each with its own name. An age may be up to a thousand years, which is how to hold versions for good.
 - Removals happen in the order that the versions became old enough, even if the rules were enabled later or the server was down. If one is already due, its `removed_at` is the time of the forecast.

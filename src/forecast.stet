@@ -1,10 +1,10 @@
 // The routes that say when and why each version will disappear.
 import format
 import json { Json }
-import server/http { Request, SignedIn }
+import server/http { Later, Request, SignedIn }
 import server/verbs { Verbs }
 import ./entry { Entry }
-import ./listings { PageQuery }
+import ./listings { PageQuery, read_page_query }
 import ./plan { Reason }
 import ./rule { Rule, Rules }
 import ./state { State, database }
@@ -37,7 +37,8 @@ Outlook is Json { writes_null = true }
 pub data Forecast { entries: List<Outlook>, next: Text? }
 Forecast is Json { writes_null = true }
 
-fn forecast_enabled(_: SignedIn<Text>, request: Request, query: PageQuery) -> Forecast {
+fn forecast_enabled(_: SignedIn<Text>, request: Request, sent: Later<PageQuery>) -> Forecast {
+  query = read_page_query(request, sent)
   now = Clock.now()
   database.read(request, state => page_of_forecast(state, state.policy.rules, query, now))
 }
@@ -45,9 +46,11 @@ fn forecast_enabled(_: SignedIn<Text>, request: Request, query: PageQuery) -> Fo
 fn forecast_proposed(
   _: SignedIn<Text>,
   request: Request,
-  query: PageQuery,
-  proposal: Proposal,
+  sent: Later<PageQuery>,
+  body: Later<Proposal>,
 ) -> Forecast {
+  query = read_page_query(request, sent)
+  proposal = body.read()
   now = Clock.now()
   database.read(request, state => page_of_forecast(state, proposal.rules, query, now))
 }

@@ -1,8 +1,9 @@
 // The routes that list files and versions by prefix.
 import json { Json }
-import server/http { Request, SignedIn }
+import server/http { Later, Request, SignedIn }
 import server/verbs { Verbs }
 import ./entry { Entry }
+import ./parameters
 import ./state { State, database }
 import ./version { Prefix }
 
@@ -15,14 +16,21 @@ pub type PageSize = Int where 1 <= it <= 1000
 
 pub data PageQuery is http.Query { prefix: Prefix = "", cursor: Text = "", limit: PageSize = 100 }
 
+pub fn read_page_query(request: Request, sent: Later<PageQuery>) -> PageQuery {
+  parameters.refuse_unknown(request, ["prefix", "cursor", "limit"])
+  sent.read()
+}
+
 data Listing { entries: List<Entry>, next: Text? }
 Listing is Json { writes_null = true }
 
-fn list_objects(_: SignedIn<Text>, request: Request, query: PageQuery) -> Listing {
+fn list_objects(_: SignedIn<Text>, request: Request, sent: Later<PageQuery>) -> Listing {
+  query = read_page_query(request, sent)
   database.read(request, state => page_of_objects(state, query))
 }
 
-fn list_versions(_: SignedIn<Text>, request: Request, query: PageQuery) -> Listing {
+fn list_versions(_: SignedIn<Text>, request: Request, sent: Later<PageQuery>) -> Listing {
+  query = read_page_query(request, sent)
   database.read(request, state => page_of_versions(state, query))
 }
 

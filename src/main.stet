@@ -13,6 +13,7 @@ import ./cleanup
 import ./forecast
 import ./listings
 import ./objects
+import ./parameters
 import ./policy
 import ./state { admin_role, database }
 
@@ -24,15 +25,15 @@ const storage = saved_state.Options {
 // The library ignores a query parameter that a handler doesn't read. So a route has to refuse those
 // that it doesn't take before it reads or writes the store. A stream isn't inside `run_route`.
 claim before saved_state.Database.read(_, _, _) inside http.run_route, objects.download {
-  objects.refuse_parameters returned _
+  parameters.refuse_unknown returned _
 }
 
 claim before saved_state.Database.write(_, _, _, _) inside http.run_route {
-  objects.refuse_parameters returned _
+  parameters.refuse_unknown returned _
 }
 
 claim before attachments.receive(_, _, _, _, _, _, _, _) inside objects.upload {
-  objects.refuse_parameters returned _
+  parameters.refuse_unknown returned _
 }
 
 fn add_routes(edit router: http.Router<Text>) {
@@ -87,7 +88,7 @@ fn main() {
         port,
         http_config,
         request => sign_in(request, admins, members),
-        http.coded_errors,
+        parameters.coded_errors,
         add_routes,
         store: database.upkeep(),
       )

@@ -666,7 +666,7 @@ test "the only writes that may use a full store's reserve are an administrator's
 fn expect_unknown_parameter(reply: Reply, name: Str) {
   expect reply.status() == 400 and reply.text_at("error") == "unknown_parameter"
   expect reply.text_at("field") == name
-  expect reply.text_at("message").ends_with("This route doesn't take that query parameter.")
+  expect reply.text_at("message") == "This route doesn't take that query parameter."
 }
 
 const keep_nothing = `{"revision":0,"rules":[{"name":"all","prefix":"","min_age_seconds":0}]}`

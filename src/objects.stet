@@ -2,10 +2,11 @@
 import codec
 import error
 import server/attachments
-import server/http { Created, Request, Response, SignedIn }
+import server/http { Created, Later, Request, Response, SignedIn }
 import server/rules
 import server/verbs { Verbs }
 import ./entry { Entry }
+import ./parameters
 import ./state { database }
 import ./version { Content, MediaType, Name, Tags, VersionId }
 
@@ -28,15 +29,6 @@ fn name_in(path: http.Rest) -> Name {
   )
 }
 
-// If it were ignored, `?tags=hold` would store a version without the tag that protects it, and
-// `?version=3` on a delete would hide the whole file.
-fn refuse_parameters(request: Request, except: Str? = none) {
-  query = request.target().cut('?').1 else return
-  if query.split('&').any(pair => not pair.is_empty() and pair.cut('=').0 != except) {
-    fail error.new(400, code: "unknown_parameter")
-  }
-}
-
 data UploadQuery is http.Query { tag: Tags = [] }
 data UploadHeaders is http.Header { content_type: MediaType = "application/octet-stream" }
 
@@ -45,10 +37,12 @@ fn upload(
   edit out: http.Stream,
   request: Request,
   path: http.Rest,
-  query: UploadQuery,
-  headers: UploadHeaders,
+  query: Later<UploadQuery>,
+  headers: Later<UploadHeaders>,
 ) {
-  refuse_parameters(request, except: "tag")
+  parameters.refuse_unknown(request, ["tag"])
+  tags = query.read().tag
+  media_type = headers.read().content_type
   name = name_in(path)
 
   // The library holds an upload back while its owner has files waiting to be freed, which would
@@ -63,8 +57,8 @@ fn upload(
     database,
     (_, _) => owner,
     (state, tx, file) => {
-      content = Content { file, media_type: headers.content_type }
-      (id, version) = state.upload(name, content, query.tag, tx.now)
+      content = Content { file, media_type }
+      (id, version) = state.upload(name, content, tags, tx.now)
       Created(Entry(name, id, version)).respond()
     },
   )
@@ -78,11 +72,12 @@ fn download(
   edit out: http.Stream,
   request: Request,
   path: http.Rest,
-  query: DownloadQuery,
+  query: Later<DownloadQuery>,
 ) {
-  refuse_parameters(request, except: "version")
+  parameters.refuse_unknown(request, ["version"])
+  wanted = query.read().version
   name = name_in(path)
-  version = database.read(request, state => match query.version {
+  version = database.read(request, state => match wanted {
     some(id) => error.found(state.versions.get((name, id)))
     none => error.found(state.current(name)).1
   })
@@ -100,7 +95,7 @@ fn download(
 }
 
 fn delete(caller: SignedIn<Text>, request: Request, path: http.Rest) -> Response {
-  refuse_parameters(request)
+  parameters.refuse_unknown(request)
   name = name_in(path)
   database.write(request, caller, (state, tx) => {
     (id, marker) = state.delete(name, tx.now)

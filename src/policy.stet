@@ -1,8 +1,9 @@
 // The routes that show and replace the enabled rules.
 import error
 import json { Json }
-import server/http { Request, Response, SignedIn, Staff }
+import server/http { Later, Request, Response, SignedIn, Staff }
 import server/verbs { Verbs }
+import ./parameters
 import ./rule { Policy, Rules }
 import ./state { database }
 
@@ -12,6 +13,7 @@ pub fn add_routes(edit router: http.Router<Text>) {
 }
 
 fn show(_: SignedIn<Text>, request: Request) -> Policy {
+  parameters.refuse_unknown(request)
   database.read(request, state => state.policy)
 }
 
@@ -20,7 +22,9 @@ data Edit is Json { revision: Int, rules: Rules }
 
 // The rules are replaced together. One at a time, a rule that removes a version could be in force
 // before the one that keeps it.
-fn enable(caller: Staff<Text>, request: Request, edited: Edit) -> Response {
+fn enable(caller: Staff<Text>, request: Request, body: Later<Edit>) -> Response {
+  parameters.refuse_unknown(request)
+  edited = body.read()
   database.write(request, caller, (state, tx) => {
     if edited.revision != state.policy.revision { fail error.conflict(code: "rules_changed") }
     state.enable(edited.rules, tx.now)
