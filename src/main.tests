@@ -765,3 +765,109 @@ test "every route obeys each parameter that it takes, even if the name is escape
     }
   })
 }
+
+// Under these, version 1 is only kept if version 3 is still there when version 2's turn comes.
+const new_rules: List<Rule> = [
+  Rule { name: "x", prefix: "", tags: ["x"], min_age_seconds: 9, min_newer_versions: 2 },
+  Rule { name: "y", prefix: "", tags: ["y"], min_age_seconds: 7, min_newer_versions: 2 },
+  Rule { name: "z", prefix: "", tags: ["z"], min_age_seconds: 8 },
+]
+
+// `stamp` is JSON, so that it needn't be a text.
+fn edit_with(rules: [Rule], revision: Int, stamp: Str) -> Text {
+  "\{\"revision\":{revision},\"rules\":{json.encode(rules)},\"stamp\":{stamp}}"
+}
+
+fn enable_new_rules(revision: Int, stamp: Str) -> Reply {
+  admin().put("/rules", edit_with(new_rules, revision, stamp))
+}
+
+// Checks the forecast's reasons, and returns its stamp as JSON.
+fn forecast_new_rules(reasons: Str) -> Text {
+  reply = admin().post("/forecast", json.object().put("rules", new_rules).finish())
+  found = List.filled_by(reply.int_at("entries.size"), i => reply.text_at("entries.{i}.why.reason"))
+  expect found.join(" ") == reasons
+  reply.json_at("stamp")
+}
+
+// Enables a rule that removes version 3 in 3 seconds, and returns the stamp of a forecast.
+fn forecast_ahead_of_old_rule() -> Text {
+  for target in ["a?tag=x", "a?tag=y", "a?tag=z", "a"] { _ = upload(target) }
+  enable([Rule { name: "old", prefix: "", tags: ["z"], min_age_seconds: 3 }])
+  forecast_new_rules("too_few_newer expired expired current")
+}
+
+fn expect_conflict(reply: Reply, code: Str) {
+  expect reply.status() == 409 and reply.text_at("error") == code
+  advice = if code == "rules_changed" { "Get /rules" } else { "Forecast the rules again" }
+  expect reply.text_at("message").contains(advice)
+}
+
+test "rules that are enabled with their forecast's stamp remove what it named" {
+  with_server(() => {
+    expect enable_new_rules(1, forecast_ahead_of_old_rule()).status() == 200
+    wait(12s)
+    expect stored_ids() == [1, 4]
+  })
+}
+
+test "a forecast that the old rules overtook is refused, and a new one isn't" {
+  with_server(() => {
+    stamp = forecast_ahead_of_old_rule()
+    wait(5s)
+    expect_conflict(enable_new_rules(1, stamp), "forecast_outdated")
+    expect_conflict(enable_new_rules(0, stamp), "rules_changed")
+    wait(7s)
+    expect admin().get("/rules").int_at("revision") == 1 and stored_ids() == [1, 2, 4]
+
+    fresh = forecast_new_rules("expired too_few_newer current")
+    expect fresh != stamp and enable_new_rules(1, fresh).status() == 200
+    wait(3s)
+    expect stored_ids() == [2, 4]
+  })
+}
+
+test "an outdated stamp stays so after a restart, and a stamp is a text or is left out" {
+  with_server(() => {
+    stamp = forecast_ahead_of_old_rule()
+    wait(5s)
+    kill()
+    start([])
+    for text in [stamp, `""`, `"null"`] {
+      expect_conflict(enable_new_rules(1, text), "forecast_outdated")
+    }
+
+    for other in ["null", "7", "1", "true", "[]"] {
+      expect enable_new_rules(1, other).status() == 400
+      expect admin().post("/forecast", edit_with(new_rules, 1, other)).status() == 400
+    }
+
+    expect admin().post("/forecast", `{"revision":null,"rules":[]}`).status() == 200
+    expect admin().get("/rules").int_at("revision") == 1
+    enable(new_rules)
+  })
+}
+
+test "writes, changes of rules, restarts and queries leave the stamp as it was" {
+  with_server(() => {
+    stamp = forecast_ahead_of_old_rule()
+    enable([])
+    _ = upload("b")
+    _ = delete("b")
+    wait(5s)
+    kill()
+    start([])
+    var cursor = ""
+    for i in 0..6 {
+      page = member().get("/forecast?limit=1&cursor={cursor}")
+      expect page.json_at("stamp") == stamp
+      if i < 5 { cursor = page.text_at("next") } else { expect page.json_at("next") == "null" }
+    }
+
+    empty = member().post("/forecast?prefix=nothing/", edit_with(new_rules, 2, `"stale"`))
+    expect empty.json_at("stamp") == stamp
+    expect enable_new_rules(2, stamp).status() == 200
+    wait(7s)
+    expect stored_ids() == [1, 4, 5, 6]
+  })
+}
