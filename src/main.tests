@@ -871,3 +871,87 @@ test "writes, changes of rules, restarts and queries leave the stamp as it was" 
     expect stored_ids() == [1, 4, 5, 6]
   })
 }
+
+// Returns the id of the version or marker that it wrote, if any.
+fn perform(action: Action) -> Int? {
+  match action {
+    :upload(name, tag) => return upload("{name}?tag={tag}").int_at("version")
+    :delete(name) => if download(name).status() == 200 { return delete(name).int_at("version") }
+    :enable(rules) => enable(rules)
+    :wait_an_hour => wait(1h)
+    :crash => {
+      kill()
+      start([])
+    }
+  }
+
+  none
+}
+
+test "two forecasts have the same stamp exactly if nothing was removed between them" (seed: u64) {
+  set_time_limit(120s)
+  var rng = random.new(seed)
+  with_server(() => {
+    var written = List<Int>(), seen = List<(Text, List<Int>)>()
+    enable(draw_rules(edit rng))
+    for _ in 0..16 {
+      if perform(draw_action(edit rng)) is some(id) { written.push(id) }
+      wait(3s)
+      stored = stored_ids()
+      gone = written.filter(id => not stored.has(id))
+      target = "/forecast?prefix={drawn_prefixes[rng.below(4)]}&limit={1 + rng.below(3)}"
+      proposal = json.object().put("rules", draw_rules(edit rng)).finish()
+      reply = if rng.below(2) == 0 { member().get(target) } else { member().post(target, proposal) }
+      stamp = reply.text_at("stamp")
+      for (earlier, gone_then) in seen { expect (earlier == stamp) == (gone_then == gone) }
+      seen.push((stamp, gone))
+    }
+  })
+}
+
+test "whatever cleanup does after a forecast, its rules are refused or remove just what it named" (
+  seed: u64,
+) {
+  set_time_limit(120s)
+  var rng = random.new(seed)
+  with_server(() => {
+    enable(draw_rules(edit rng))
+    for _ in 0..10 { _ = perform(draw_action(edit rng)) }
+    wait(3s)
+    proposed = draw_rules(edit rng)
+    forecast = admin().post("/forecast", json.object().put("rules", proposed).finish())
+    entries = json.decode<ForecastPage>(forecast.body).entries
+    for _ in 0..rng.below(6) {
+      action = draw_action(edit rng)
+      if action is not :upload(_, _) | :delete(_) { _ = perform(action) }
+    }
+
+    wait(3s)
+    is_overtaken = stored_ids().size < entries.size
+    enabled = admin().get("/rules")
+    body = edit_with(proposed, enabled.int_at("revision"), forecast.json_at("stamp"))
+    reply = admin().put("/rules", body)
+    if is_overtaken {
+      expect_conflict(reply, "forecast_outdated")
+      expect admin().get("/rules").body == enabled.body
+    } else {
+      expect reply.status() == 200
+      wait(3h)
+      kept = entries.filter(entry => entry.removed_at is none)
+      expect stored_ids() == kept.map(entry => entry.version)
+    }
+  })
+}
+
+test "stamped rules that meet a removal are enabled before it, or refused after it" {
+  with_server(() => {
+    stamp = forecast_ahead_of_old_rule()
+    status = simulate(only: [], () => {
+      wait(2850ms + 5ms * Sim.below(40))
+      enable_new_rules(1, stamp).status()
+    })
+
+    wait(12s)
+    expect (status, stored_ids()) == if status == 200 { (200, [1, 4]) } else { (409, [1, 2, 4]) }
+  })
+}
