@@ -2,9 +2,8 @@
 
 ## Open questions
 
-SPEC.md leaves these open. The first two need the owner's decision.
+SPEC.md leaves these open. The first needs the owner's decision.
 
-- **Should enabling rules be refused if cleanup has run since their forecast?** It isn't. A forecast supposes that its rules take over at once. If the old rules remove a version first, the new ones count differently, and can remove a version that the forecast showed as kept. Enabling an empty list before the forecast prevents that. The alternative is for the forecast to return a stamp that `PUT /rules` has to match, which a busy store would often refuse.
 - **Must a server whose memory is full always recover by itself?** It usually does, once rules are enabled that remove enough. But cleanup's schedule takes a row for each file with a removal ahead, and a delete adds a marker. Many of either can use up the store's reserve. Cleanup then waits for what it has scheduled, even under stricter rules, until the server is restarted with more `STET_MEMORY`. The alternative is to keep the tables on disk.
 
 Where an answer to one of these could lose data, it's the one that keeps more.
@@ -19,10 +18,11 @@ Where an answer to one of these could lose data, it's the one that keeps more.
 1. Overwriting or deleting a file never loses or changes an older version. Only cleanup removes one, and only under an enabled rule that matches it.
 2. Cleanup never changes what a name shows: my current file stays, and my deleted file doesn't come back.
 3. When rules disagree about a version, the one that keeps it longer wins.
-4. With no further writes, cleanup removes exactly what the forecast named, and nothing before its time. A removal under other rules counts as a write.
+4. With no further writes, cleanup removes exactly what the forecast named, and nothing before its time. If I enable rules with their forecast's stamp, and nobody has written since that forecast, that holds whatever the old rules were. Only for rules enabled without a stamp does a removal under other rules count as a write.
 5. Paging through an unchanged listing returns every entry once, in order.
 6. Only an administrator changes the rules, and never over a change that they haven't seen.
 7. A query parameter is obeyed or refused, and a refused request changes nothing.
+8. The stamp changes whenever cleanup removes a version or a marker, and at nothing else. It never goes back to an earlier value.
 
 ## Other rules
 
@@ -38,6 +38,8 @@ Where an answer to one of these could lose data, it's the one that keeps more.
 - A query parameter's name is compared, and named in a refusal, once its escapes are decoded. An unknown one is refused ahead of a bad value or a body that isn't valid.
 - A write that repeats an `idempotency-key` header within a day gets the first response, and makes no second version. A different write under the same key gets 409, and a caller may use 100,000 keys a day.
 - There may be 100 rules, each with its own name. An age may be up to a thousand years, which is how to hold versions for good.
+- `POST /forecast` ignores a stamp's value, but answers 400 if it isn't a text, as `PUT /rules` does.
+- A stamp only means something to the store that gave it. Restoring a backup takes the stamp back too, so forecast again afterwards.
 - Removals happen in the order that the versions became old enough, even if the rules were enabled later or the server was down. If one is already due, its `removed_at` is the time of the forecast.
 - Cleanup runs about a second after a removal is due, or later if it has a backlog. Until then the version can be read, and new rules can save it.
 - Other writes wait while cleanup plans a file, which it does again for every 250 removals. For the longest history, that can take about a second each time.

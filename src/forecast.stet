@@ -17,8 +17,10 @@ pub fn add_routes(edit router: http.Router<Text>) {
   })
 }
 
-// The revision is ignored. It's allowed so that the same body can then be sent to enable the rules.
-data Proposal is Json { revision: Int?, rules: Rules }
+// The revision and the stamp are ignored. They're allowed so that the same body can be sent to
+// enable the rules. The revision may be null here, but a stamp may not.
+data Proposal { revision: Int??, rules: Rules, stamp: Text? }
+Proposal is Json { null_is_none = false }
 
 pub data Explanation {
   reason: Text,
@@ -34,7 +36,7 @@ pub data Outlook {
 
 Outlook is Json { writes_null = true }
 
-pub data Forecast { entries: List<Outlook>, next: Text? }
+pub data Forecast { entries: List<Outlook>, next: Text?, stamp: Text }
 Forecast is Json { writes_null = true }
 
 fn forecast_enabled(_: SignedIn<Text>, request: Request, sent: Later<PageQuery>) -> Forecast {
@@ -72,6 +74,7 @@ spec fn is_planned(outlook: Outlook, state: State, rules: [Rule], now: Moment) -
 // whole of its file's history.
 pub fn page_of_forecast(state: State, rules: [Rule], query: PageQuery, now: Moment) -> Forecast {
   claim every outlook in result.entries { is_planned(outlook, state, rules, now) }
+  claim result.stamp == state.stamp()
 
   rows = state.versions.all().with_prefix(query.prefix)
   page = rows.page(query.cursor, query.limit, ((name, id), version) => Entry(name, id, version))
@@ -97,7 +100,7 @@ pub fn page_of_forecast(state: State, rules: [Rule], query: PageQuery, now: Mome
     }
   }
 
-  Forecast { entries, next: page.next }
+  Forecast { entries, next: page.next, stamp: state.stamp() }
 }
 
 fn explain(reason: Reason, rules: [Rule]) -> Explanation {

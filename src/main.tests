@@ -376,8 +376,7 @@ test "a forecast holds if the rules are enabled late, or the server is down for 
   })
 }
 
-// See the open questions in NOTES.md.
-test "a forecast of new rules only holds if the old ones remove nothing before they're enabled" {
+test "without a stamp, a forecast only holds if the old rules remove nothing before it's enabled" {
   is_paused = each(true, false)
   proposed = [("x", 5, 2), ("y", 3, 2), ("z", 4, 0)].map(((tag, hours, newer)) => Rule {
     name: tag,

@@ -38,6 +38,12 @@ pub VersionIndexes is store.Indexes<(Text, VersionId), Version> {
 
 pub fn State.new() -> State { State {} }
 
+// How many versions and markers have ever been removed, since each id was given to one of them.
+pub fn State.removed_count(self) -> Int { @last_id - @versions.size() }
+
+// Tells whether anything has been removed since a forecast. To a caller it's just a text.
+pub fn State.stamp(self) -> Text { "{@removed_count()}" }
+
 pub spec fn State.has_name(self, name: Str) -> Bool {
   any id: VersionId { @versions.row((name, id)) is not none }
 }
