@@ -44,6 +44,11 @@ pub fn State.removed_count(self) -> Int { @last_id - @versions.size() }
 // Tells whether anything has been removed since a forecast. To a caller it's just a text.
 pub fn State.stamp(self) -> Text { "{@removed_count()}" }
 
+// The count never falls, so a stamp that has changed never comes back.
+pub proof fn each_count_has_its_own_stamp(a: State, b: State) {
+  claim (a.stamp() == b.stamp()) == (a.removed_count() == b.removed_count())
+}
+
 pub spec fn State.has_name(self, name: Str) -> Bool {
   any id: VersionId { @versions.row((name, id)) is not none }
 }

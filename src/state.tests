@@ -32,6 +32,17 @@ test "an id is never reused" {
     content: none,
     created_at: at(10),
   }))
+
+  // The stamp's rule objects to those too, but not to these.
+  expect not allows(sample(), state => {
+    state.last_id += 1
+    state.versions.insert(("c", 4), Version { content: none, created_at: at(10) })
+  })
+
+  expect not allows(sample_under_rules([0]), state => {
+    _ = state.versions.remove_range(:under("b"))
+    state.last_id = 3
+  })
 }
 
 test "a version only changes by being replaced, once" {
@@ -230,6 +241,26 @@ test "a removal never changes what a name shows" {
   expect not allows(before, state => state.versions.remove(("b", 4)))
   expect not allows(before, state => { _ = state.versions.remove_range(:under("a")) })
   expect allows(before, state => { _ = state.versions.remove_range(:under("b")) })
+}
+
+// The stamp counts on each id being given to one version.
+fn State.give_an_id_twice(edit self) {
+  @insert_next("c", at(10))
+  @last_id -= 1
+  @insert_next("d", at(10))
+}
+
+test "every removal moves the stamp on" {
+  expect allows(sample_under_rules([0]), state => state.versions.remove(("a", 1)))
+  expect not allows(sample_under_rules([0]), state => {
+    state.versions.remove(("a", 1))
+    state.give_an_id_twice()
+  })
+}
+
+test "the stamp only changes when versions go, and never goes back" {
+  expect not allows(sample(), state => { state.last_id += 1 })
+  expect not allows(sample(), state => state.give_an_id_twice())
 }
 
 test "a file with too many versions refuses an upload, and can still be deleted" {

@@ -103,6 +103,23 @@ pub State is saved_state.Stored {
       had_enough_newer(before, after),
     )
 
+    stamp_moves = after.removed_count() > before.removed_count()
+    kept_stamp_moves = tx.keeps_rule(
+      "every removal moves the stamp on",
+      versions.all_changes(
+        before.versions,
+        (_, _, new_version) => new_version is not none or stamp_moves,
+      ),
+    )
+    proved require kept_stamp_moves
+
+    kept_stamp_stays = tx.keeps_rule(
+      "the stamp only changes when versions go, and never goes back",
+      after.removed_count() == before.removed_count()
+        or (stamp_moves and versions.size() < before.versions.size()),
+    )
+    proved require kept_stamp_stays
+
     shows_same = versions.all_changes(before.versions, ((name, _), old_version, new_version) => {
       was = old_version else return true
       new_version is not none
