@@ -1,18 +1,5 @@
 # Notes
 
-## Open questions
-
-SPEC.md leaves these open. The first needs the owner's decision.
-
-- **Must a server whose memory is full always recover by itself?** It usually does, once rules are enabled that remove enough. But cleanup's schedule takes a row for each file with a removal ahead, and a delete adds a marker. Many of either can use up the store's reserve. Cleanup then waits for what it has scheduled, even under stricter rules, until the server is restarted with more `STET_MEMORY`. The alternative is to keep the tables on disk.
-
-Where an answer to one of these could lose data, it's the one that keeps more.
-
-- **Does a deletion marker count as a newer version?** No. Only stored content counts, so a rule that asks for three newer versions keeps a deleted file's last three for good.
-- **Does a newer version count once cleanup has removed it?** No, nor does one that's due at the same instant. So one removal can save an older version.
-- **Does a rule disagree about a version that it doesn't match?** No, it has no say. A version that no rule matches is kept.
-- **Which deletions trigger others?** Removing the last version behind a deleted file's marker removes the marker too, if a rule matches the marker.
-
 ## Rules that must always hold
 
 1. Overwriting or deleting a file never loses or changes an older version. Only cleanup removes one, and only under an enabled rule that matches it.
@@ -30,9 +17,14 @@ Where an answer to one of these could lose data, it's the one that keeps more.
 - Names, prefixes and tags are compared and sorted byte for byte. The prefix `logs` matches `logs2/a`, so write `logs/` for a folder.
 - A file may have 5 GiB. Only the disk and the memory limit the total, and every version's details are held in memory.
 - Once three quarters of `STET_MEMORY` is in use, everyone's uploads get 507, and so do a member's deletes. An administrator can still delete files and change the rules, and cleanup still runs if the limit is at least 128 MB. A forecast may then need a smaller `limit`.
+- A full server needn't always recover by itself. It usually does, once rules are enabled that remove enough. But cleanup's schedule takes a row for each file with a removal ahead, and a delete adds a marker, and many of either can use up the store's reserve. Cleanup then waits for what it has scheduled, even under stricter rules. The remedy is to restart the server with more `STET_MEMORY`.
 - A name that has 100,000 versions, counting markers, refuses uploads with 409 until cleanup removes some. It can still be deleted.
 - An upload is the file itself. A multipart form, or a body with a `content-encoding`, gets 415.
 - A version or a rule has up to 10 tags of up to 128 bytes. A version's are set by its upload, and aren't inherited by the next.
+- A deletion marker doesn't count as a newer version. Only stored content does, so a rule that asks for three newer versions keeps a deleted file's last three for good.
+- A newer version doesn't count once cleanup has removed it, nor if it's due at the same instant. So one removal can save an older version.
+- A rule has no say about a version that it doesn't match. A version that no rule matches is kept.
+- Removing the last version behind a deleted file's marker removes the marker too, if a rule matches the marker.
 - A marker has the tags of the version that it replaced. Once it's replaced itself, rules treat it like any other version.
 - Downloading or deleting a deleted file answers 404 `deleted`, and adds no second marker.
 - A query parameter's name is compared, and named in a refusal, once its escapes are decoded. An unknown one is refused ahead of a bad value or a body that isn't valid.
