@@ -60,13 +60,17 @@ def check_long_history():
         kept = [entry["version"] for entry in all_pages("POST", "/forecast", body) if not entry["removed_at"]]
         assert kept == ids[-99:]
 
-        call("PUT", "/rules", body)
+        stamp = call("POST", "/forecast?limit=1", body)["stamp"]
+        call("PUT", "/rules", json.dumps({"revision": 0, "rules": RULES, "stamp": stamp}))
         deadline = time.monotonic() + 60 + VERSIONS / 200
         while call("GET", f"/versions?prefix={NAME}&limit=99")["next"] is not None:
             assert time.monotonic() < deadline, "cleanup didn't finish"
             call("PUT", "/objects/meanwhile", "uploads go on during cleanup")
             time.sleep(0.2)
         assert [entry["version"] for entry in all_pages("GET", "/versions")] == kept
+    with server():
+        outdated = json.dumps({"revision": 1, "rules": RULES, "stamp": stamp})
+        assert json.load(send("PUT", "/rules", outdated, statuses=(409,)))["error"] == "forecast_outdated"
 
 
 check_large_file()
