@@ -27,7 +27,7 @@
 - Removing the last version behind a deleted file's marker removes the marker too, if a rule matches the marker.
 - A marker has the tags of the version that it replaced. Once it's replaced itself, rules treat it like any other version.
 - Downloading or deleting a deleted file answers 404 `deleted`, and adds no second marker.
-- A query parameter's name is compared, and named in a refusal, once its escapes are decoded. An unknown one is refused ahead of a bad value or a body that isn't valid.
+- A query parameter's name is compared, and named in a refusal, once its escapes are decoded. An unknown one is refused ahead of a bad value or a body that isn't valid, but a body that's too large gets 413 first.
 - A write that repeats an `idempotency-key` header within a day gets the first response, and makes no second version. A different write under the same key gets 409, and a caller may use 100,000 keys a day.
 - There may be 100 rules, each with its own name. An age may be up to a thousand years, which is how to hold versions for good.
 - `POST /forecast` ignores a stamp's value, but answers 400 if it isn't a text, as `PUT /rules` does.
@@ -36,4 +36,4 @@
 - Cleanup runs about a second after a removal is due, or later if it has a backlog. Until then the version can be read, and new rules can save it.
 - Other writes wait while cleanup plans a file, which it does again for every 250 removals. For the longest history, that can take about a second each time.
 - Versions are ordered by when they were written, and ages go by the server's clock.
-- A page may be shorter than its `limit` if its entries are large. A cursor that isn't from the same listing gives the first page.
+- A page may be shorter than its `limit` if its entries are large. A cursor that isn't from the same listing gives the first page, and isn't refused.
