@@ -3,13 +3,14 @@
 ## Rules that must always hold
 
 1. Overwriting or deleting a file never loses or changes an older version. Only cleanup removes one, and only under an enabled rule that matches it.
-2. Cleanup never changes what a name shows: my current file stays, and my deleted file doesn't come back.
+2. Cleanup deletes my file only once every rule that matches it says that it's old enough, and changes what a name shows in no other way: any other current file stays, and my deleted file doesn't come back.
 3. When rules disagree about a version, the one that keeps it longer wins.
-4. With no further writes, cleanup removes exactly what the forecast named, and nothing before its time. If I enable rules with their forecast's stamp, and nobody has written since that forecast, that holds whatever the old rules were. Only for rules enabled without a stamp does a removal under other rules count as a write.
+4. With no further writes, cleanup deletes and removes exactly what the forecast named, however late it runs, and nothing before its time. If I enable rules with their forecast's stamp, and nobody has written since that forecast, that holds whatever the old rules were. Only for rules enabled without a stamp does a delete or a removal under other rules count as a write.
 5. Paging through an unchanged listing returns every entry once, in order.
 6. Only an administrator changes the rules, and never over a change that they haven't seen.
-7. A query parameter is obeyed or refused, and a refused request changes nothing.
-8. The stamp changes whenever cleanup removes a version or a marker, and at nothing else. It never goes back to an earlier value.
+7. A query parameter is obeyed or refused, and a refused request changes nothing. The one exception is a cursor that isn't from the same listing, which gives the first page.
+8. The stamp changes whenever cleanup deletes a file or removes a version or a marker, and at nothing else. It never goes back to an earlier value.
+9. A version's `created_at` is the time of its write, and its `replaced_at` is that of the next. The one exception is a rule's delete, where the marker's `created_at` and the hidden version's `replaced_at` are the moment that it was due.
 
 ## Other rules
 
@@ -18,7 +19,7 @@
 - A file may have 5 GiB. Only the disk and the memory limit the total, and every version's details are held in memory.
 - Once three quarters of `STET_MEMORY` is in use, everyone's uploads get 507, and so do a member's deletes. An administrator can still delete files and change the rules, and cleanup still runs if the limit is at least 128 MB. A forecast may then need a smaller `limit`.
 - A full server needn't always recover by itself. It usually does, once rules are enabled that remove enough. But cleanup's schedule takes a row for each file with a removal ahead, and a delete adds a marker, and many of either can use up the store's reserve. Cleanup then waits for what it has scheduled, even under stricter rules. The remedy is to restart the server with more `STET_MEMORY`.
-- A name that has 100,000 versions, counting markers, refuses uploads with 409 until cleanup removes some. It can still be deleted.
+- A name that has 100,000 versions, counting markers, refuses uploads with 409 until cleanup removes some. It can still be deleted, by a caller or by a rule.
 - An upload is the file itself. A multipart form, or a body with a `content-encoding`, gets 415.
 - A version or a rule has up to 10 tags of up to 128 bytes. A version's are set by its upload, and aren't inherited by the next.
 - A deletion marker doesn't count as a newer version. Only stored content does, so a rule that asks for three newer versions keeps a deleted file's last three for good.
@@ -26,14 +27,15 @@
 - A rule has no say about a version that it doesn't match. A version that no rule matches is kept.
 - Removing the last version behind a deleted file's marker removes the marker too, if a rule matches the marker.
 - A marker has the tags of the version that it replaced. Once it's replaced itself, rules treat it like any other version.
+- A marker's `deleted_by_rule` names the matching rule with the longest `delete_after_seconds`, or the first listed of equals. It never changes, even if that rule does, and changing the rules doesn't bring the file back.
 - Downloading or deleting a deleted file answers 404 `deleted`, and adds no second marker.
 - A query parameter's name is compared, and named in a refusal, once its escapes are decoded. An unknown one is refused ahead of a bad value or a body that isn't valid, but a body that's too large gets 413 first.
 - A write that repeats an `idempotency-key` header within a day gets the first response, and makes no second version. A different write under the same key gets 409, and a caller may use 100,000 keys a day.
-- There may be 100 rules, each with its own name. An age may be up to a thousand years, which is how to hold versions for good.
+- There may be 100 rules, each with its own name. An age may be up to a thousand years, which is how to hold versions for good. So may `delete_after_seconds`, which is at least 1. Null there is the same as leaving it out, and `/rules` shows it only where it's set.
 - `POST /forecast` ignores a stamp's value, but answers 400 if it isn't a text, as `PUT /rules` does.
 - A stamp only means something to the store that gave it. Restoring a backup takes the stamp back too, so forecast again afterwards.
-- Removals happen in the order that the versions became old enough, even if the rules were enabled later or the server was down. If one is already due, its `removed_at` is the time of the forecast.
-- Cleanup runs about a second after a removal is due, or later if it has a backlog. Until then the version can be read, and new rules can save it.
+- Removals happen in the order that the versions became old enough, even if the rules were enabled later or the server was down. If one is already due, its `removed_at` is the time of the forecast, and so are a `deletion`'s `at` and `marker_removed_at`.
+- Cleanup runs about a second after a delete or a removal is due, or later if it has a backlog. Until then the version can be read, and new rules can save it. An upload also saves a file from a delete, and starts the wait again.
 - Other writes wait while cleanup plans a file, which it does again for every 250 removals. For the longest history, that can take about a second each time.
 - Versions are ordered by when they were written, and ages go by the server's clock.
-- A page may be shorter than its `limit` if its entries are large. A cursor that isn't from the same listing gives the first page, and isn't refused.
+- A page may be shorter than its `limit` if its entries are large.
