@@ -954,3 +954,24 @@ test "stamped rules that meet a removal are enabled before it, or refused after 
     expect (status, stored_ids()) == if status == 200 { (200, [1, 4]) } else { (409, [1, 2, 4]) }
   })
 }
+
+test "a wait before a delete is a whole number of seconds, up to the longest age, or null" {
+  rule = `{"name":"r","prefix":"","tags":[],"min_age_seconds":0,"min_newer_versions":0`
+  with_server(() => {
+    for seconds in ["0", "-1", "1.5", `"30"`, "true", "31557600001"] {
+      body = "\{\"revision\":0,\"rules\":[{rule},\"delete_after_seconds\":{seconds}}]}"
+      expect admin().post("/forecast", body).status() == 400
+      expect admin().put("/rules", body).status() == 400
+    }
+
+    expect admin().get("/rules").int_at("revision") == 0
+    for revision, seconds in ["null", "1", "31557600000"] {
+      sent = "{rule},\"delete_after_seconds\":{seconds}}"
+      body = "\{\"revision\":{revision},\"rules\":[{sent}]}"
+      expect admin().post("/forecast", body).status() == 200
+      expect admin().put("/rules", body).status() == 200
+      expect admin().get("/rules").json_at("rules.0")
+        == if seconds == "null" { "{rule}}" } else { sent }
+    }
+  })
+}

@@ -6,6 +6,7 @@ pub type RuleName = Text where 1 <= it.size <= 100
 
 // Up to a thousand years, which is how a rule says "never".
 pub type Seconds = Int where 0 <= it <= 31_557_600_000
+pub type Lifetime = Seconds where it >= 1
 
 // A rule lets a version go once both of its minimums are met. The prefix and the age have no
 // default, so that leaving one out can't remove everything at once.
@@ -15,6 +16,7 @@ pub data Rule is Json {
   tags: Tags = [],
   min_age_seconds: Seconds,  // since the version was replaced
   min_newer_versions: Size = 0,
+  delete_after_seconds: Lifetime? = none,  // since the file's current version was written
 }
 
 // A forecast explains itself by the rules' names, so they have to differ.
