@@ -31,5 +31,13 @@ pub fn deletion_of(rules: [Rule], name: Str, version: Version) -> Deletion? {
 
 // If one matching rule would delete a file and others keep it current, returns the first of those.
 pub fn overruling_keeper(rules: [Rule], name: Str, version: Version) -> Size? {
-  if longest_wait(rules, name, version) is none { none } else { first_keeper(rules, name, version) }
+  if not version.is_visible() or longest_wait(rules, name, version) is none { return none }
+  first_keeper(rules, name, version)
 }
+
+// Like a caller's marker, it has the tags of the version that it hides.
+pub fn Deletion.marker_for(self, hidden: Version) -> Version {
+  Version { content: none, tags: hidden.tags, created_at: @at, deleted_by_rule: @rule }
+}
+
+pub fn Deletion.hide(self, version: Version) -> Version { Version { ..version, replaced_at: @at } }

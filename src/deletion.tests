@@ -27,6 +27,7 @@ test "a matching rule with no wait keeps a file, and is named if another would d
   expect overruling_keeper(rules, "logs/a", file()) == 0
   expect overruling_keeper(rules[1..], "logs/a", file()) == 1
   expect overruling_keeper(rules, "other", file()) is none
+  expect overruling_keeper(rules, "logs/a", Version { ..file(), content: none }) is none
 }
 
 test "only a file's current content is deleted, and only under a rule that matches it" {

@@ -12,6 +12,7 @@ pub data Entry {
   tags: Tags,
   created_at: Moment,
   replaced_at: Moment?,
+  deleted_by_rule: Text?,
 }
 
 pub Entry is Json { writes_null = true }
@@ -29,5 +30,6 @@ pub fn Entry.new(name: Str, id: VersionId, version: Version) -> Entry {
     tags: version.tags,
     created_at: version.created_at,
     replaced_at: version.replaced_at,
+    deleted_by_rule: version.deleted_by_rule,
   }
 }

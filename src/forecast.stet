@@ -7,7 +7,7 @@ import ./entry { Entry }
 import ./listings { PageQuery, read_page_query }
 import ./plan { Reason }
 import ./rule { Rule, Rules }
-import ./state { State, database }
+import ./state { Prospect, State, database }
 
 pub fn add_routes(edit router: http.Router<Text>) {
   // Planning the longest history takes more than a request's usual share of the CPU.
@@ -28,8 +28,15 @@ pub data Explanation {
   text: Text,
 }
 
+pub data PlannedDeletion {
+  at: Moment,
+  rule: Text,
+  marker_removed_at: Moment?,  // A marker that's kept has none.
+}
+
 pub data Outlook {
   entry: format.Flat<Entry>,
+  deletion: PlannedDeletion?,
   removed_at: Moment?,  // A version that's kept has none.
   why: Explanation,
 }
@@ -84,23 +91,47 @@ pub fn page_of_forecast(state: State, rules: [Rule], query: PageQuery, now: Mome
 
     name = file[0].name
     wanted = Set.of(file.map(entry => entry.version))
-    fates = state.fates_for(rules, name, wanted)
+    prospects = state.prospects_for(rules, name, wanted)
     for entry in file {
       invariant every earlier in entries { is_planned(earlier, state, rules, now) }
 
       prove entry.name == name and state.versions.row((name, entry.version)) is not none
       prove state.history(name).ids.has(entry.version)
       prove wanted.has(entry.version)
-      fate = fates[entry.version]
-      entries.push(Outlook {
-        entry: format.Flat(entry),
-        removed_at: fate.due.map(due => max(due, now)),
-        why: explain(fate.reason, rules),
-      })
+      entries.push(outlook_of(entry, prospects[entry.version], rules, now))
     }
   }
 
   Forecast { entries, next: page.next, stamp: state.stamp() }
+}
+
+fn outlook_of(entry: Entry, prospect: Prospect, rules: [Rule], now: Moment) -> Outlook {
+  Outlook {
+    entry: format.Flat(entry),
+    deletion: prospect.deletion.map(deletion => PlannedDeletion {
+      at: max(deletion.at, now),
+      rule: deletion.rule,
+      marker_removed_at: prospect.marker_due.map(due => max(due, now)),
+    }),
+    removed_at: prospect.fate.due.map(due => max(due, now)),
+    why: explain_prospect(prospect, entry.created_at, rules),
+  }
+}
+
+fn explain_prospect(prospect: Prospect, created_at: Moment, rules: [Rule]) -> Explanation {
+  var why = explain(prospect.fate.reason, rules)
+  if prospect.deletion is some(deletion) {
+    age = describe_age((deletion.at - created_at).seconds())
+    why.text =
+      "Rule '{deletion.rule}' deletes the file {age} after this version was written. {why.text}"
+  }
+
+  if prospect.keeper is some(keeper) {
+    why.rules = [rules[keeper].name]
+    why.text += " Rule '{rules[keeper].name}' keeps it current, though another would delete it."
+  }
+
+  why
 }
 
 fn explain(reason: Reason, rules: [Rule]) -> Explanation {

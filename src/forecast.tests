@@ -2,6 +2,7 @@
 import random
 import server/saved_state
 import ./fixtures { at, content }
+import ./rule { Lifetime }
 import ./state { Cleaned }
 import ./version { Tags }
 
@@ -11,7 +12,7 @@ type Age = Int where 0 <= it <= 12
 const tag_choices: List<Tags> = [[], ["x"], ["y"], ["x", "y"]]
 
 data Write { pause: Few, tags: Few, is_delete: Bool }
-data DrawnRule { tags: Few, age: Age, newer: Few }
+data DrawnRule { tags: Few, age: Age, newer: Few, delete: Age = 0 }  // 0 is no delete.
 data Run { pause: Age, limit: Few }
 
 fn rules_from(drawn: [DrawnRule]) -> Rules {
@@ -21,6 +22,7 @@ fn rules_from(drawn: [DrawnRule]) -> Rules {
     tags: tag_choices[drawn[i].tags],
     min_age_seconds: drawn[i].age,
     min_newer_versions: drawn[i].newer,
+    delete_after_seconds: Lifetime.of(drawn[i].delete),
   })
 }
 
@@ -37,7 +39,7 @@ fn state_from(writes: [Write]) -> (State, Int) {
     }
   }
 
-  (state, now + 12)
+  (state, now + 24)
 }
 
 fn forecast_of(state: State, rules: [Rule], now: Int) -> List<Outlook> {
@@ -63,6 +65,15 @@ fn model_removes(rules: [Rule], stored: [Entry], i: Int, now: Int) -> Bool {
   )
 }
 
+// Returns the rule that deletes a file at the second `now`, given its newest version.
+fn model_deletes(rules: [Rule], newest: Entry, now: Int) -> Rule? {
+  matching = model_matching(rules, newest)
+  age = now - newest.created_at.seconds()
+  is_old = matching.all(rule => rule.delete_after_seconds is some(wait) and age >= wait)
+  if newest.is_marker or not is_old { return none }
+  matching.first_where(rule => rule.delete_after_seconds == age)
+}
+
 // `phrases` are what the explanation's text has to contain.
 data ModelWhy { reason: Text, rules: List<Text> = [], phrases: List<Text> }
 
@@ -70,11 +81,14 @@ data ModelWhy { reason: Text, rules: List<Text> = [], phrases: List<Text> }
 fn model_explains(rules: [Rule], entries: [Entry], removed_at: Map<Int, Moment>) -> ModelWhy {
   entry = entries[0]
   is_removed = removed_at.has(entry.version)
+  matching = model_matching(rules, entry)
   if entry.replaced_at is none and not entry.is_marker {
-    return ModelWhy { reason: "current", phrases: ["current version"] }
+    keepers = matching.filter(rule => rule.delete_after_seconds is none).map(rule => rule.name)
+    named: List<Text> = if keepers.size < matching.size { [keepers[0]] } else { [] }
+    phrases = named.map(name => "'{name}' keeps it current") + ["current version"]
+    return ModelWhy { reason: "current", rules: named, phrases }
   }
 
-  matching = model_matching(rules, entry)
   if matching.is_empty() { return ModelWhy { reason: "no_rule", phrases: ["No rule"] } }
   by_age = matching.sorted_by(rule => -rule.min_age_seconds)[0]
   by_count = matching.sorted_by(rule => -rule.min_newer_versions)[0]
@@ -114,9 +128,17 @@ fn model_explains(rules: [Rule], entries: [Entry], removed_at: Map<Int, Moment>)
 
 // `forecast` is for one file, and was made at the second 0.
 fn expect_model_agrees(forecast: [Outlook], rules: [Rule], end: Int) {
-  entries = forecast.map(outlook => outlook.entry.value)
-  var stored = copy entries, removed_at = Map<Int, Moment>()
+  var entries = forecast.map(outlook => outlook.entry.value)
+  var stored = copy entries, removed_at = Map<Int, Moment>(), deleted: (Rule, Moment)? = none
   for now in 0..=end {
+    if stored.last() is some(newest) and model_deletes(rules, newest, now) is some(rule) {
+      deleted = (rule, at(now))
+      marker = Entry { ..newest, version: 0, is_marker: true, content: none, created_at: at(now) }
+      hidden = Entry { ..newest, replaced_at: at(now) }
+      entries = entries[..entries.size - 1] + [hidden, marker]
+      stored = stored[..stored.size - 1] + [hidden, marker]
+    }
+
     // Each removal starts the search again, from the newest.
     loop {
       positions = List.filled_by(stored.size, i => i)
@@ -130,6 +152,14 @@ fn expect_model_agrees(forecast: [Outlook], rules: [Rule], end: Int) {
     why = model_explains(rules, entries[i..], removed_at)
     expect outlook.why.reason == why.reason and outlook.why.rules == why.rules
     for phrase in why.phrases { expect outlook.why.text.contains(phrase) }
+    if i == forecast.size - 1 and deleted is some((rule, time)) {
+      expect outlook.deletion
+        == PlannedDeletion { at: time, rule: rule.name, marker_removed_at: removed_at.get(0) }
+      wait = (time - entries[i].created_at).seconds()
+      expect outlook.why.text.contains("'{rule.name}' deletes the file {wait} second")
+    } else {
+      expect outlook.deletion is none
+    }
   }
 }
 
@@ -180,7 +210,8 @@ test "the forecast matches the model and cleanup" (
   rule_count: Few,
   runs: List<Run>,
 ) {
-  rules = rules_from(drawn[..rule_count])
+  expect_forecast_matches_model(writes, rules_from(drawn[..rule_count]))
+  rules = rules_from(drawn[..rule_count].map(rule => DrawnRule { ..rule, delete: 0 }))
   expect_forecast_matches_model(writes, rules)
   expect_cleanup_matches_forecast(writes, rules, runs)
 }
@@ -204,6 +235,10 @@ test "they also match when rules for different tags race" {
     runs = List.filled_by(4, _ => Run { pause: rng.below(13), limit: rng.below(3) })
     expect_forecast_matches_model(writes, rules)
     expect_cleanup_matches_forecast(writes, rules, runs)
+
+    // Most of the same rules now delete too.
+    deleting = rules.map(rule => Rule { ..rule, delete_after_seconds: Lifetime.of(rng.below(6)) })
+    expect_forecast_matches_model(writes, deleting)
   }
 }
 
@@ -230,6 +265,7 @@ test "a forecast of several files matches the model, in pages of any size" (seed
     tags: tag_choices[rng.below(3)],
     min_age_seconds: rng.below(13),
     min_newer_versions: rng.below(3),
+    delete_after_seconds: if rng.below(3) == 0 { none } else { 1 + rng.below(12) },
   })
 
   var query = PageQuery { prefix: prefixes[rng.below(4)], limit: 1 + rng.below(6) }
@@ -243,6 +279,6 @@ test "a forecast of several files matches the model, in pages of any size" (seed
   listed = forecast.map(outlook => (outlook.entry.value.name, outlook.entry.value.version))
   expect listed == written.filter(((name, _)) => name.starts_with(query.prefix)).sorted()
   for file in forecast.chunks_by(outlook => outlook.entry.value.name) {
-    expect_model_agrees(file, rules, 16 + 12)
+    expect_model_agrees(file, rules, 16 + 24)
   }
 }

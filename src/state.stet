@@ -4,6 +4,7 @@ part state_history, state_plans, state_rules
 import error
 import server/saved_state { Tx }
 import server/store
+import ./deletion { Deletion, deletion_of, overruling_keeper }
 import ./plan { Fate, Planner }
 import ./removals { had_enough_newer, is_old_enough }
 import ./rule { Policy, Rule, Rules }
@@ -110,7 +111,7 @@ pub fn State.upload(
 pub fn State.delete(edit self, name: Name, now: Moment) -> (VersionId, Version) {
   (_, current) = error.found(@current(name))
   if current.is_marker() { fail error.new(404, code: "deleted") }
-  marker = Version { content: none, tags: current.tags, created_at: now }
+  marker = Version { content: none, tags: current.tags, created_at: now, deleted_by_rule: none }
   (@make_current(name, marker), marker)
 }
 

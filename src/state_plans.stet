@@ -13,25 +13,36 @@ spec fn are_left(
     and every i, id in history.ids { rows.has((name, id)) == (i >= position) }
 }
 
-// Returns the fates of those of a file's versions that are `wanted`.
-pub fn State.fates_for(
+// A version's fate. The other fields are only for a file's current content.
+pub data Prospect {
+  fate: Fate,
+  deletion: Deletion? = none,
+  marker_due: Moment? = none,  // for the marker that `deletion` adds
+  keeper: Size? = none,        // a rule that keeps it current, though another would delete it
+}
+
+// Returns the prospects of those of a file's versions that are `wanted`. If the rules will delete
+// the file, it's planned as it will be once they have.
+pub fn State.prospects_for(
   self,
   rules: [Rule],
   name: Str,
   wanted: Set<VersionId>,
-) -> Map<VersionId, Fate> {
+) -> Map<VersionId, Prospect> {
   require @fits_a_list()
   spec history = @history(name)
   spec fates = plan.fates_of(rules, name, history.versions)
   claim every i, id in history.ids {
-    if wanted.has(id) { result.get(id) == fates[i] }
+    if wanted.has(id) { result.get(id)?.fate == fates[i] }
   }
 
-  var found = Map<VersionId, Fate>()
+  var found = Map<VersionId, Prospect>()
   (newest_id, newest) = @current(name) else return found
   prove history.ids.first() == newest_id and identical(history.versions.first(), some(newest))
 
-  var planner = Planner(rules, name, newest)
+  deletion = deletion_of(rules, name, newest)
+  var planner = Planner(rules, name, deletion.map(it => it.marker_for(newest)) else newest)
+  hidden_fate = deletion.map(it => planner.next(it.hide(newest)))
   spec var done = 0
   for row in @versions.all().under(name).reversed() {
     invariant every key: (Text, VersionId) {
@@ -41,7 +52,7 @@ pub fn State.fates_for(
     invariant are_left(_rest.rows_left(), name, history, done)
     invariant planner.has_reached(history.versions, fates, max(done, 1))
     invariant every i in 1..done {
-      if wanted.has(history.ids[i]) { found.get(history.ids[i]) == fates[i] }
+      if wanted.has(history.ids[i]) { found.get(history.ids[i])?.fate == fates[i] }
     }
 
     id = row.key().1
@@ -54,11 +65,16 @@ pub fn State.fates_for(
     spec done += 1
     if id == newest_id { continue }  // The planner has it already.
     fate = planner.next(row.value())
-    if wanted.has(id) { found[id] = fate }
+    if wanted.has(id) { found[id] = Prospect { fate } }
   }
 
   prove done == history.ids.size
-  if wanted.has(newest_id) { found[newest_id] = planner.finish() }
+  if not wanted.has(newest_id) { return found }
+  found[newest_id] = match hidden_fate {
+    some(fate) => Prospect { fate, deletion, marker_due: planner.finish().due }
+    none => Prospect { fate: planner.finish(), keeper: overruling_keeper(rules, name, newest) }
+  }
+
   found
 }
 

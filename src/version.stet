@@ -1,5 +1,6 @@
 // What the store keeps about each version of a file.
 import server/attachments
+import ./rule { RuleName }
 
 const max_name_bytes = 1024
 
@@ -34,6 +35,7 @@ pub data Version {
   created_at: Moment,
   // This is stored, since the version that replaced this one may be removed first.
   replaced_at: Moment? = none,
+  deleted_by_rule: RuleName? = none,  // Only a marker that cleanup added has one.
 }
 
 pub fn Version.is_marker(self) -> Bool { @content is none }
