@@ -7,5 +7,7 @@ limits src/main.stet
   // `including` lets an operator link a subfolder to another disk, which they name in MORE_DATA.
   may edit ($DATA or data) including $MORE_DATA
   only src/cleanup may use src/state.State.clean
+  only src/cleanup may use src/state.State.delete_if_due
+  only src/objects may use src/state.State.upload, src/state.State.delete
   only src/policy may use src/state.State.enable
   nobody may use saved_state.Tx.skip_proof

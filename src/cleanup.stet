@@ -61,8 +61,20 @@ fn review(edit state: State, edit tx: Tx, name: Str, limit: Size) {
 
   tx.allow_when_full()
   planned = state.schedule.reviews.get(name) else panic("a review that's due is stored")
+
+  // A delete is a change of its own, so that the store's rules see the marker before it can go.
+  if state.delete_if_due(name, tx.now) is some(deletion) {
+    state.schedule.reviews.put(name, planned + 1ms)
+    tx.log_after_commit(
+      "cleanup deleted {name} by the rule {deletion.rule}, under revision {state.policy.revision}"
+    )
+    return
+  }
+
+  // A delete that's still ahead changes nothing that's due before it.
+  deletion = state.next_deletion(name)
   cleaned = state.clean(name, tx.now, limit)
-  match cleaned.next_due {
+  match earlier(cleaned.next_due, deletion?.at) {
     none => state.schedule.reviews.remove(name)
     // There's another batch. A step is only saved if it changes its time.
     some(due) if due <= tx.now => state.schedule.reviews.put(name, planned + 1ms)
@@ -75,6 +87,8 @@ fn review(edit state: State, edit tx: Tx, name: Str, limit: Size) {
     )
   }
 }
+
+fn earlier(a: Moment?, b: Moment?) -> Moment? { min(a else return b, b else return a) }
 
 fn sweep(edit state: State, edit tx: Tx, from: Str, limit: Size) {
   // It skips no file. Each gets a review now, or is left for a later batch.

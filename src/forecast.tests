@@ -169,16 +169,45 @@ fn expect_forecast_matches_model(writes: [Write], rules: Rules) {
 }
 
 // A removal that the store's rules refused would be tried for ever.
+fn expect_within_rules(before: State, after: State, now: Int) {
+  var tx = saved_state.fake_tx("", at(now))
+  saved_state.run_rules(before, after, edit tx)
+  expect tx.broken_rule is none
+}
+
 fn clean_within_rules(edit state: State, now: Int, limit: Size) -> Cleaned {
   before = copy state
+  _ = state.delete_if_due("file", at(now))
+  expect_within_rules(before, state, now)
+
+  deleted = copy state
   cleaned = state.clean("file", at(now), limit)
-  var tx = saved_state.fake_tx("", at(now))
-  saved_state.run_rules(before, state, edit tx)
-  expect tx.broken_rule is none
+  expect_within_rules(deleted, state, now)
   cleaned
 }
 
-// However late and in whatever batches cleanup runs, it removes what the forecast named.
+// Returns each version that a forecast speaks of, with its time of removal, as it's stored at the
+// second `now`. So that includes the marker of a delete that's due.
+fn named_by(forecast: [Outlook], now: Int) -> List<(Entry, Moment?)> {
+  named = forecast.map(outlook => (outlook.entry.value, outlook.removed_at))
+  last = forecast.last() else return named
+  deletion = last.deletion else return named
+  if deletion.at > at(now) { return named }
+  hidden = Entry { ..last.entry.value, replaced_at: deletion.at }
+  marker = Entry {
+    ..last.entry.value,
+    version: hidden.version + 1,
+    is_marker: true,
+    content: none,
+    created_at: deletion.at,
+    deleted_by_rule: deletion.rule,
+  }
+
+  named[..named.size - 1] + [(hidden, last.removed_at), (marker, deletion.marker_removed_at)]
+}
+
+// However late and in whatever batches cleanup runs, it deletes and removes what the forecast
+// named.
 fn expect_cleanup_matches_forecast(writes: [Write], rules: Rules, runs: [Run]) {
   (start, end) = state_from(writes)
   forecast = forecast_of(start, rules, 0)
@@ -188,9 +217,14 @@ fn expect_cleanup_matches_forecast(writes: [Write], rules: Rules, runs: [Run]) {
     now += run.pause
     cleaned = clean_within_rules(edit state, now, run.limit)
     later = forecast_of(state, rules, now)
-    for outlook in forecast {
-      time = outlook.removed_at.map(due => max(due, at(now)))
-      match later.first_where(other => other.entry.value == outlook.entry.value) {
+    named = named_by(forecast, now)
+    expect later.all(outlook => named.any(((entry, _)) => entry == outlook.entry.value))
+    planned = forecast.last()?.deletion
+    is_ahead = planned is some(deletion) and deletion.at > at(now)
+    expect later.last()?.deletion == if is_ahead { planned } else { none }
+    for (entry, removed_at) in named {
+      time = removed_at.map(due => max(due, at(now)))
+      match later.first_where(other => other.entry.value == entry) {
         some(left) =>
           expect left.removed_at == time and (time != at(now) or cleaned.removed == run.limit)
         none => expect time == at(now)
@@ -198,10 +232,10 @@ fn expect_cleanup_matches_forecast(writes: [Write], rules: Rules, runs: [Run]) {
     }
   }
 
-  expect clean_within_rules(edit state, max(now, end), writes.size).next_due is none
-  kept = forecast.filter(outlook => outlook.removed_at is none)
-  expect state.versions.all().map(row => row.key().1)
-    == kept.map(outlook => outlook.entry.value.version)
+  expect clean_within_rules(edit state, max(now, end), writes.size + 1).next_due is none
+  kept = named_by(forecast, end).filter(((_, removed_at)) => removed_at is none)
+  expect state.versions.all().map(row => Entry("file", row.key().1, row.value()))
+    == kept.map(((entry, _)) => entry)
 }
 
 test "the forecast matches the model and cleanup" (
@@ -210,10 +244,11 @@ test "the forecast matches the model and cleanup" (
   rule_count: Few,
   runs: List<Run>,
 ) {
-  expect_forecast_matches_model(writes, rules_from(drawn[..rule_count]))
-  rules = rules_from(drawn[..rule_count].map(rule => DrawnRule { ..rule, delete: 0 }))
-  expect_forecast_matches_model(writes, rules)
-  expect_cleanup_matches_forecast(writes, rules, runs)
+  deleting = rules_from(drawn[..rule_count])
+  for rules in [deleting, deleting.map(rule => Rule { ..rule, delete_after_seconds: none })] {
+    expect_forecast_matches_model(writes, rules)
+    expect_cleanup_matches_forecast(writes, rules, runs)
+  }
 }
 
 // Generated values are mostly small, and seldom have one rule remove a version that another counts.
@@ -239,6 +274,7 @@ test "they also match when rules for different tags race" {
     // Most of the same rules now delete too.
     deleting = rules.map(rule => Rule { ..rule, delete_after_seconds: Lifetime.of(rng.below(6)) })
     expect_forecast_matches_model(writes, deleting)
+    expect_cleanup_matches_forecast(writes, deleting, runs)
   }
 }
 

@@ -1,8 +1,29 @@
-// A second opinion on the versions that a change removes. It doesn't use the plan, so that a slip
-// there can't lose data.
+// A second opinion on the files that cleanup deletes, and the versions that a change removes. It
+// doesn't use the plan or `deletion_of`, so that a slip there can't lose data.
 import ./rule { Rule }
 import ./state { State }
 import ./version { Version, VersionId }
+
+// Whether every rule that matches `hidden` lets `marker` hide it by now. The marker has to name one
+// that made it wait until just that moment.
+pub fn is_due_delete(
+  rules: [Rule],
+  name: Str,
+  hidden: Version,
+  marker: Version,
+  now: Moment,
+) -> Bool {
+  if not hidden.is_visible() or not marker.is_marker() or marker.created_at > now { return false }
+  var is_named = false
+  for rule in rules {
+    if not rule.matches(name, hidden.tags) { continue }
+    due = hidden.created_at + Duration.from_seconds(rule.delete_after_seconds else return false)
+    if due > marker.created_at { return false }
+    if due == marker.created_at and marker.deleted_by_rule == rule.name { is_named = true }
+  }
+
+  is_named
+}
 
 pub fn is_old_enough(rules: [Rule], name: Str, version: Version, now: Moment) -> Bool {
   claim result

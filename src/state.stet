@@ -6,7 +6,7 @@ import server/saved_state { Tx }
 import server/store
 import ./deletion { Deletion, deletion_of, overruling_keeper }
 import ./plan { Fate, Planner }
-import ./removals { had_enough_newer, is_old_enough }
+import ./removals { had_enough_newer, is_due_delete, is_old_enough }
 import ./rule { Policy, Rule, Rules }
 import ./schedule { Schedule }
 import ./version { Content, Name, Tags, Version, VersionId }
@@ -21,6 +21,7 @@ pub type State {
   pub readonly versions: store.Table<(Text, VersionId), Version, store.InMemory, VersionIndexes> =
     store.Table(),
   last_id: VersionId = 0,
+  deleted_count: Int = 0,  // How many times a rule has deleted a file.
   pub readonly policy: Policy = Policy { revision: 0, rules: [] },
   pub schedule: Schedule = Schedule {},
 }
@@ -42,12 +43,14 @@ pub fn State.new() -> State { State {} }
 // How many versions and markers have ever been removed, since each id was given to one of them.
 pub fn State.removed_count(self) -> Int { @last_id - @versions.size() }
 
-// Tells whether anything has been removed since a forecast. To a caller it's just a text.
-pub fn State.stamp(self) -> Text { "{@removed_count()}" }
+pub fn State.cleanup_count(self) -> Int { @removed_count() + @deleted_count }
+
+// Tells whether cleanup has done anything since a forecast. To a caller it's just a text.
+pub fn State.stamp(self) -> Text { "{@cleanup_count()}" }
 
 // The count never falls, so a stamp that has changed never comes back.
 pub proof fn each_count_has_its_own_stamp(a: State, b: State) {
-  claim (a.stamp() == b.stamp()) == (a.removed_count() == b.removed_count())
+  claim (a.stamp() == b.stamp()) == (a.cleanup_count() == b.cleanup_count())
 }
 
 pub spec fn State.has_name(self, name: Str) -> Bool {
@@ -115,7 +118,23 @@ pub fn State.delete(edit self, name: Name, now: Moment) -> (VersionId, Version) 
   (@make_current(name, marker), marker)
 }
 
-fn State.make_current(edit self, name: Name, version: Version) -> VersionId {
+// Returns the delete that the enabled rules have ahead for a file, or overdue.
+pub fn State.next_deletion(self, name: Str) -> Deletion? {
+  (_, current) = try @current(name)
+  deletion_of(@policy.rules, name, current)
+}
+
+// Deletes a file if the enabled rules say that it's old enough, and returns what it did.
+pub fn State.delete_if_due(edit self, name: Str, now: Moment) -> Deletion? {
+  (_, current) = try @current(name)
+  deletion = try deletion_of(@policy.rules, name, current)
+  if deletion.at > now { return none }
+  _ = @make_current(name, deletion.marker_for(current))
+  @deleted_count += 1
+  deletion
+}
+
+fn State.make_current(edit self, name: Str, version: Version) -> VersionId {
   claim if (old self).is_valid() and version.is_current() { @is_valid() }
 
   if @current(name) is some((id, previous)) {
@@ -134,15 +153,17 @@ pub fn State.enable(edit self, take rules: Rules, now: Moment) {
 }
 
 // Rules out most files without reading their histories: those outside every rule's prefix, and
-// those that only have their current content.
+// those that only have their current content, if the rules won't delete it.
 pub fn State.may_need_cleanup(self, name: Str) -> Bool {
   claim result
-    == ((any rule in @policy.rules { name.starts_with(rule.prefix) }) and any id: VersionId {
-      @versions.row((name, id)) is some(version) and not version.is_visible()
-    })
+    == ((any rule in @policy.rules { name.starts_with(rule.prefix) })
+      and ((any id: VersionId {
+        @versions.row((name, id)) is some(version) and not version.is_visible()
+      }) or @next_deletion(name) is not none))
 
   @policy.rules.any(rule => name.starts_with(rule.prefix))
-    and @versions.all().under(name).any(row => not row.value().is_visible())
+    and (@versions.all().under(name).any(row => not row.value().is_visible())
+      or @next_deletion(name) is not none)
 }
 
 // No file is ruled out if the forecast names one of its versions.

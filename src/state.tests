@@ -6,7 +6,7 @@ import tasks
 import ./fixtures { at, content }
 import ./forecast { page_of_forecast }
 import ./listings { PageQuery }
-import ./rule { Rule, Seconds }
+import ./rule { Lifetime, Rule, RuleName, Seconds }
 
 // "a" has the versions 1 and 2. "b" has version 3, behind the marker 4.
 fn sample() -> State {
@@ -268,6 +268,14 @@ test "a file with too many versions refuses an upload, and can still be deleted"
   empty = content()
   for _ in 0..100_000 { _ = state.upload("a", empty, [], at(0)) }
   expect state.upload("a", empty, [], at(0)) fails error.Error { status: 409, .. }
+
+  var by_rule = copy state
+  by_rule.enable(
+    [Rule { name: "r", prefix: "", min_age_seconds: 0, delete_after_seconds: 1 }],
+    at(0),
+  )
+  expect by_rule.delete_if_due("a", at(1)) is not none and by_rule.versions.size() == 100_001
+
   expect state.delete("a", at(0)).0 == 100_001
   expect state.upload("a/b", empty, [], at(0)).0 == 100_002
 }
@@ -292,6 +300,7 @@ test "planning takes a few bytes a version, however large they are and whenever 
     prefix: "",
     min_age_seconds: rng.below(2) * rng.below(count),
     min_newer_versions: rng.below(2) * rng.below(count),
+    delete_after_seconds: Lifetime.of(rng.below(2) * count),
   }
 
   state.enable([rule], at(count))
@@ -335,4 +344,87 @@ test "however tags overlap, a rule costs each version a few steps for each tag o
 
   added = steps_to_plan(state, rules) - steps_to_plan(state, [])
   expect added / (200 * rules.size) < 60 + 15 * tag_count
+}
+
+// "a" was last written at the second 2, and `waits` are those of rules that all match it.
+fn sample_under_waits(waits: [Lifetime?]) -> State {
+  var state = sample()
+  rules = List.filled_by(waits.size, i => Rule {
+    name: "rule {i}",
+    prefix: "",
+    min_age_seconds: 100,
+    delete_after_seconds: waits[i],
+  })
+
+  state.enable(rules, at(5))
+  state
+}
+
+// Deletes a file as a rule would, whatever the rules say.
+fn State.force_delete(edit self, name: Str, time: Moment, rule: RuleName) {
+  _ = @make_current(name, Version { content: none, created_at: time, deleted_by_rule: rule })
+  @deleted_count += 1
+}
+
+test "a rule only deletes a file once it's old enough for every rule that matches it" {
+  expect allows(sample_under_waits([8, 1]), state => state.force_delete("a", at(10), "rule 0"))
+  expect not allows(sample_under_waits([9]), state => state.force_delete("a", at(11), "rule 0"))
+  expect not allows(sample_under_waits([]), state => state.force_delete("a", at(10), "rule 0"))
+  other: Lifetime? = each(none, some(9))
+  expect not allows(
+    sample_under_waits([8, other]),
+    state => state.force_delete("a", at(10), "rule 0"),
+  )
+}
+
+test "a rule's marker has the time that it was due, and names a rule with the longest wait" {
+  (time, rule) = (each(3, 6, 7, 8, 10), each(0, 1, 2))
+  is_allowed =
+    allows(sample_under_waits([1, 5]), state => state.force_delete("a", at(time), "rule {rule}"))
+  expect is_allowed == (time == 7 and rule == 1)
+}
+
+test "only the version that a rule's delete hides is replaced in the past, and just when it was due" {
+  replaced = each(6, 7, 10)
+  is_allowed = allows(sample_under_waits([5]), state => {
+    _ = state.delete_if_due("a", at(10))
+    state.mark_replaced("a", 2, at(replaced))
+  })
+
+  expect is_allowed == (replaced == 7)
+  expect not allows(sample_under_waits([5]), state => {
+    _ = state.upload("b", content(), [], at(10))
+    state.mark_replaced("b", 4, at(7))
+    _ = state.delete_if_due("a", at(10))
+  })
+}
+
+test "a rule's delete only puts a marker in front of content, which always names that rule" {
+  before = sample_under_waits([5])
+  expect not allows(before, state => state.force_delete(each("b", "c"), at(9), "rule 0"))
+  expect not allows(before, state => {
+    _ = state.delete_if_due("a", at(10))
+    _ = state.versions.update(("a", 5), marker => { marker.content = content("forged") })
+  })
+
+  var deleted = copy before
+  _ = deleted.delete_if_due("a", at(10))
+  expect not allows(deleted, state => {
+    _ = state.upload("a", content(), [], at(10))
+    _ = state.versions.update(("a", 5), marker => { marker.deleted_by_rule = none })
+  })
+}
+
+test "a rule's delete moves the stamp on, and a caller's doesn't" {
+  step = each(-1, 0, 1)
+  before = sample_under_waits([5])
+  expect (step == 1) == allows(before, state => {
+    _ = state.delete_if_due("a", at(10))
+    state.deleted_count = step
+  })
+
+  expect (step == 0) == allows(before, state => {
+    _ = state.delete("a", at(10))
+    state.deleted_count = step
+  })
 }

@@ -19,13 +19,25 @@ fn State.has_replaced(self, before: State, name: Str, newest: VersionId) -> Bool
   id == newest or not (@versions.get((name, id)) is some(previous) and previous.is_current())
 }
 
+// Whether the last version to be written since `before` is a rule's marker on a name, dated `time`.
+fn State.has_deleted_at(self, before: State, name: Str, time: Moment?) -> Bool {
+  @last_id > before.last_id
+    and @versions.get((name, @last_id)) is some(marker)
+    and marker.deleted_by_rule is not none
+    and time == marker.created_at
+}
+
+fn is_rule_delete(old_version: Version?, new_version: Version?) -> Bool {
+  old_version is none and new_version is some(marker) and marker.deleted_by_rule is not none
+}
+
 // Each of these is checked on every change. One that has a `proved require` is also proved of
 // every route and job.
 pub State is saved_state.Stored {
   keeps_files = true
 
   fn rules(before: State, after: State, edit tx: Tx) {
-    State { versions, last_id, policy, schedule } = after
+    State { versions, last_id, deleted_count: _, policy, schedule } = after
 
     // Changing the rules.
     is_same_policy = policy == before.policy
@@ -55,15 +67,39 @@ pub State is saved_state.Stored {
     kept_ids = tx.keeps_rule("an id is never reused", has_new_ids and before.last_id <= last_id)
     proved require kept_ids
 
-    has_true_times = versions.all_changes(before.versions, (_, old_version, new_version) => {
-      written = new_version else return true
-      (old_version is not none or written.created_at == tx.now)
-        and (written.is_current() or written.replaced_at == tx.now)
-    })
+    has_true_times = versions.all_changes(
+      before.versions,
+      ((name, _), old_version, new_version) => {
+        written = new_version else return true
+        (old_version is not none
+            or written.created_at == tx.now
+            or written.deleted_by_rule is not none)
+          and (written.is_current()
+            or written.replaced_at == tx.now
+            or (old_version is not none
+              and after.has_deleted_at(before, name, written.replaced_at)))
+      },
+    )
 
     kept_times =
       tx.keeps_rule("a version has the times of its write, and of the next", has_true_times)
     proved require kept_times
+
+    // The one exception to those is a rule's delete, which has the time that it was due.
+    deletes_when_due = versions.all_changes(
+      before.versions,
+      ((name, _), old_version, new_version) => {
+        marker = new_version else return true
+        if not is_rule_delete(old_version, new_version) { return true }
+        (id, hidden) = before.current(name) else return false
+        is_due_delete(before.policy.rules, name, hidden, marker, tx.now)
+          and versions.get((name, id))?.replaced_at == marker.created_at
+      },
+    )
+
+    kept_deletes =
+      tx.keeps_rule("a rule only deletes a file once it's old enough for all", deletes_when_due)
+    proved require kept_deletes
 
     is_reviewed = versions.all_changes(before.versions, ((name, _), _, new_version) => {
       new_version is none or schedule.reviews_soon(name, tx.now) or not after.may_need_cleanup(name)
@@ -103,20 +139,26 @@ pub State is saved_state.Stored {
       had_enough_newer(before, after),
     )
 
-    stamp_moves = after.removed_count() > before.removed_count()
+    stamp_moves = after.cleanup_count() > before.cleanup_count()
     kept_stamp_moves = tx.keeps_rule(
-      "every removal moves the stamp on",
+      "every removal and every rule's delete moves the stamp on",
       versions.all_changes(
         before.versions,
-        (_, _, new_version) => new_version is not none or stamp_moves,
+        (_, old_version, new_version) => stamp_moves
+          or (new_version is not none and not is_rule_delete(old_version, new_version)),
       ),
     )
     proved require kept_stamp_moves
 
+    has_no_rule_delete = versions.all_changes(
+      before.versions,
+      (_, old_version, new_version) => not is_rule_delete(old_version, new_version),
+    )
+
     kept_stamp_stays = tx.keeps_rule(
-      "the stamp only changes when versions go, and never goes back",
-      after.removed_count() == before.removed_count()
-        or (stamp_moves and versions.size() < before.versions.size()),
+      "the stamp only changes when versions go or a rule deletes, and never goes back",
+      after.cleanup_count() == before.cleanup_count()
+        or (stamp_moves and (versions.size() < before.versions.size() or not has_no_rule_delete)),
     )
     proved require kept_stamp_stays
 
