@@ -34,6 +34,8 @@ pub data PlannedDeletion {
   marker_removed_at: Moment?,  // A marker that's kept has none.
 }
 
+PlannedDeletion is Json { writes_null = true }
+
 pub data Outlook {
   entry: format.Flat<Entry>,
   deletion: PlannedDeletion?,

@@ -9,7 +9,7 @@ import server/scenarios {
   Reply, TestClient, anonymous, as_user, becomes_true, count_files_containing, day, kill,
   move_clock, power_loss, set_disk_fault, start, wait,
 }
-import ./rule { Rule }
+import ./rule { Lifetime, Rule, RuleName, Seconds }
 import ./version { Tags }
 
 with scenarios
@@ -973,5 +973,217 @@ test "a wait before a delete is a whole number of seconds, up to the longest age
       expect admin().get("/rules").json_at("rules.0")
         == if seconds == "null" { "{rule}}" } else { sent }
     }
+  })
+}
+
+fn deleting(name: RuleName, delete: Lifetime?, age: Seconds, tags: Tags = []) -> Rule {
+  Rule { name, prefix: "", tags, min_age_seconds: age, delete_after_seconds: delete }
+}
+
+fn forecast_of(rules: [Rule]) -> Reply {
+  admin().post("/forecast", json.object().put("rules", rules).finish())
+}
+
+fn time_at(reply: Reply, path: Str) -> Moment {
+  time.parse(reply.text_at(path)) else panic("not a time")
+}
+
+// How long after its upload a forecast's entry has the time in `field`.
+fn time_until(forecast: Reply, entry: Int, field: Str) -> Duration {
+  time_at(forecast, "entries.{entry}.{field}") - time_at(forecast, "entries.{entry}.created_at")
+}
+
+fn is_deleted(name: Str) -> Bool {
+  reply = download(name)
+  reply.status() == 404 and reply.text_at("error") == "deleted"
+}
+
+test "a rule deletes an old file, and then removes it and its marker, as the forecast said" {
+  rules = [Rule { ..deleting("logs", 3, age: 6), prefix: "logs/" }]
+  with_server(() => {
+    for name in ["logs/a", "exports/b"] { expect upload(name).json_at("deleted_by_rule") == "null" }
+
+    first = forecast_of(rules)
+    expect first.int_at("entries.size") == 2 and first.json_at("entries.0.deletion") == "null"
+    expect first.text_at("entries.0.why.reason") == "current"
+    expect first.text_at("entries.1.deletion.rule") == "logs"
+    expect time_until(first, 1, "deletion.at") == 3s
+    expect time_until(first, 1, "removed_at") == 9s
+    expect time_until(first, 1, "deletion.marker_removed_at") == 9s
+    expect first.json_at("entries.1.replaced_at") == "null"
+    expect first.text_at("entries.1.why.reason") == "expired"
+    expect first.text_at("entries.1.why.text")
+      == "Rule 'logs' deletes the file 3 seconds after this version was written. "
+        + "Rule 'logs' keeps it for 6 seconds after it was replaced, and no rule keeps it longer."
+
+    enable(rules)
+    wait(2s)
+    expect download("logs/a").status() == 200
+    wait(4s)
+    expect is_deleted("logs/a") and download("logs/a?version=1").status() == 200
+    listed = member().get("/objects")
+    expect listed.int_at("entries.size") == 1 and listed.text_at("entries.0.name") == "exports/b"
+
+    second = member().get("/forecast")
+    expect second.int_at("entries.2.version") == 3
+    expect second.text_at("entries.2.deleted_by_rule") == "logs"
+    expect second.json_at("entries.1.deleted_by_rule") == "null"
+    expect second.text_at("entries.2.why.reason") == "hides_nothing"
+    for path in ["entries.1.replaced_at", "entries.2.created_at"] {
+      expect second.text_at(path) == first.text_at("entries.1.deletion.at")
+    }
+
+    for i in 0..3 { expect second.json_at("entries.{i}.deletion") == "null" }
+    for i in 1..3 {
+      expect second.text_at("entries.{i}.removed_at") == first.text_at("entries.1.removed_at")
+    }
+
+    wait(6s)
+    expect stored_ids() == [2]
+  })
+}
+
+test "the longest wait wins, and a matching rule with none keeps a file current" {
+  with_server(() => {
+    for target in ["logs/a", "logs/b?tag=slow", "logs/c?tag=slow&tag=audit", "other?tag=audit"] {
+      _ = upload(target)
+    }
+
+    enable([
+      Rule { ..deleting("logs", 2, age: 0), prefix: "logs/" },
+      deleting("slow", 7, age: 0, tags: ["slow"]),
+      deleting("audit", none, age: 0, tags: ["audit"]),
+    ])
+
+    forecast = member().get("/forecast")
+    for i, (rule, after) in [("logs", 2s), ("slow", 7s)] {
+      expect forecast.text_at("entries.{i}.deletion.rule") == rule
+      expect time_until(forecast, i, "deletion.at") == after
+    }
+
+    for (i, rules) in [(2, `["audit"]`), (3, "[]")] {
+      expect forecast.text_at("entries.{i}.why.reason") == "current"
+      expect forecast.json_at("entries.{i}.why.rules") == rules
+      expect forecast.json_at("entries.{i}.deletion") == "null"
+    }
+
+    wait(5s)
+    expect stored_ids() == [2, 3, 4] and download("logs/b").status() == 200
+    wait(5s)
+    expect stored_ids() == [3, 4]
+    for name in ["logs/c", "other"] { expect download(name).status() == 200 }
+  })
+}
+
+test "an upload starts the wait again, and a deleted file gets no second marker" {
+  with_server(() => {
+    enable([deleting("r", 6, age: 100)])
+    for name in ["a", "b"] { _ = upload(name) }
+    expect delete("b").json_at("deleted_by_rule") == "null"
+    wait(4s)
+    second = upload("a")
+    wait(5s)
+    expect download("a").status() == 200 and stored_ids() == [1, 4, 2, 3]
+    wait(4s)
+    expect is_deleted("a") and stored_ids() == [1, 4, 5, 2, 3]
+    expect upload("a", "third").status() == 201 and download("a").body == "third"
+
+    versions = member().get("/versions")
+    expect time_at(versions, "entries.2.created_at") == time_at(second, "created_at") + 6s
+    expect versions.text_at("entries.2.deleted_by_rule") == "r"
+    expect versions.json_at("entries.5.deleted_by_rule") == "null"
+  })
+}
+
+test "a rule that needs newer versions keeps the last of a file that it deletes" {
+  with_server(() => {
+    for _ in 0..3 { _ = upload("a") }
+    enable([Rule { ..deleting("r", 2, age: 1), min_newer_versions: 2 }])
+    forecast = member().get("/forecast")
+    for i, reason in ["expired", "too_few_newer", "too_few_newer"] {
+      expect forecast.text_at("entries.{i}.why.reason") == reason
+      expect (forecast.json_at("entries.{i}.deletion") == "null") == (i < 2)
+    }
+
+    expect forecast.json_at("entries.2.deletion.marker_removed_at") == "null"
+    wait(6s)
+    expect is_deleted("a") and stored_ids() == [2, 3, 4]
+  })
+}
+
+test "a deleted version stops counting as newer when it's due, even under rules enabled late" {
+  age = each(1, 5)
+  rules = [
+    Rule { ..deleting("x", none, age: 4, tags: ["x"]), min_newer_versions: 1 },
+    deleting("y", 1, age, tags: ["y"]),
+  ]
+
+  with_server(() => {
+    _ = upload("a?tag=x")
+    second = upload("a?tag=y")
+    forecast = forecast_of(rules)
+    expect forecast.text_at("entries.1.why.reason") == "expired"
+    expect time_until(forecast, 1, "removed_at") == 1s + 1s * age
+    expect forecast.text_at("entries.0.why.reason")
+      == if age == 1 { "too_few_newer" } else { "expired" }
+    expect forecast.json_at("entries.1.deletion.marker_removed_at")
+      == if age == 1 { "null" } else { forecast.json_at("entries.1.removed_at") }
+
+    wait(7s)
+    before = Clock.now()
+    late = forecast_of(rules)
+    expect time_at(late, "entries.1.deletion.at") == time_at(late, "entries.1.removed_at")
+    expect before <= time_at(late, "entries.1.deletion.at") <= Clock.now()
+
+    expect admin().put("/rules", edit_with(rules, 0, forecast.json_at("stamp"))).status() == 200
+    wait(3s)
+    if age == 5 {
+      expect stored_ids() == []
+      return
+    }
+
+    versions = member().get("/versions")
+    expect stored_ids() == [1, 3] and versions.json_at("entries.1.tags") == `["y"]`
+    expect time_at(versions, "entries.1.created_at") == time_at(second, "created_at") + 1s
+  })
+}
+
+test "a rule's delete outdates a forecast, and new rules only save a file before it" {
+  is_in_time = each(true, false)
+  with_server(() => {
+    enable([deleting("r", 3, age: 100)])
+    _ = upload("a")
+    forecast = forecast_of([])
+    expect forecast.text_at("entries.0.why.reason") == "current"
+    stamped = edit_with([], 1, forecast.json_at("stamp"))
+    if is_in_time {
+      wait(1s)
+      expect admin().put("/rules", stamped).status() == 200
+      wait(5s)
+      expect download("a").status() == 200
+      return
+    }
+
+    wait(6s)
+    kill()
+    start([])
+    expect_conflict(admin().put("/rules", stamped), "forecast_outdated")
+    enable([])
+    wait(5s)
+    expect is_deleted("a") and stored_ids() == [1, 2]
+    expect member().get("/versions").text_at("entries.1.deleted_by_rule") == "r"
+  })
+}
+
+test "the longest wait and the longest age add up, and leave the file as it is" {
+  rules = [deleting("r", 31_557_600_000, age: 31_557_600_000)]
+  with_server(() => {
+    _ = upload("a")
+    forecast = forecast_of(rules)
+    expect time_until(forecast, 0, "deletion.at") == 1s * 31_557_600_000
+    expect time_until(forecast, 0, "removed_at") == 2s * 31_557_600_000
+    enable(rules)
+    wait(day)
+    expect download("a").status() == 200
   })
 }
