@@ -391,8 +391,8 @@ test "without a stamp, a forecast only holds if the old rules remove nothing bef
     enable([Rule { name: "old", prefix: "", tags: ["z"], min_age_seconds: 60 }])
     if is_paused { enable([]) }
     forecast = admin().post("/forecast", json.object().put("rules", proposed).finish())
-    entries = json.decode<ForecastPage>(forecast.body).entries
-    expect entries.filter(entry => entry.removed_at is none).map(entry => entry.version) == [1, 4]
+    kept = entries_of(forecast).filter(entry => entry.removed_at is none)
+    expect kept.filter_map(entry => entry.version) == [1, 4]
 
     wait(2m)
     enable(proposed)
@@ -577,19 +577,66 @@ fn draw_rules(edit rng: random.Rng) -> List<Rule> {
     tags: if rng.below(3) == 0 { ["x"] } else { [] },
     min_age_seconds: 3600 * rng.below(3),
     min_newer_versions: [0, 0, 0, 1, 2][rng.below(5)],
+    delete_after_seconds: Lifetime.of(3600 * rng.below(3)),
   })
 }
 
-data Forecasted { name: Text, version: Int, removed_at: Moment? }
+data Forecasted {
+  name: Text,
+  version: Int?,  // A marker that cleanup has yet to add has none.
+  created_at: Moment,
+  deleted_by_rule: Text?,
+  deletion: forecast.PlannedDeletion? = none,
+  removed_at: Moment? = none,
+}
+
 data ForecastPage is Json { entries: List<Forecasted> }
 
-// Lets `span` pass with no writes, and returns the versions that are left.
-fn expect_forecast_holds_for(span: Duration) -> List<Forecasted> {
-  var left = json.decode<ForecastPage>(member().get("/forecast").body).entries
-  wait(span)
+fn entries_of(reply: Reply) -> List<Forecasted> { json.decode<ForecastPage>(reply.body).entries }
+
+// Checks that what's stored is just what a forecast said would be by now, and returns that.
+fn expect_stored_as_in(entries: [Forecasted]) -> List<Forecasted> {
+  var left = List<Forecasted>()
+  for entry in entries {
+    left.push(entry)
+    if entry.deletion is some(deletion) and deletion.at <= Clock.now() {
+      left.push(Forecasted {
+        name: entry.name,
+        version: none,
+        created_at: deletion.at,
+        deleted_by_rule: deletion.rule,
+        removed_at: deletion.marker_removed_at,
+      })
+    }
+  }
+
   left.retain(entry => not (entry.removed_at is some(time) and time <= Clock.now()))
-  expect stored_ids() == left.map(entry => entry.version)
+  stored = entries_of(member().get("/versions"))
+  expect stored.size == left.size
+  for i, entry in left {
+    expect stored[i].name == entry.name and stored[i].deleted_by_rule == entry.deleted_by_rule
+    match entry.version {
+      some(id) => expect stored[i].version == id
+      // A forecast shows a time that's past as its own.
+      none => expect stored[i].created_at <= entry.created_at
+    }
+  }
+
   left
+}
+
+// Lets `span` pass with no writes, and returns the versions that are left. A file that the forecast
+// has deleted by then is taken out of `shown`.
+fn expect_forecast_holds_for(span: Duration, edit shown: Map<Text, Text>) -> List<Forecasted> {
+  entries = entries_of(member().get("/forecast"))
+  wait(span)
+  for entry in entries {
+    if entry.deletion is some(deletion) and deletion.at <= Clock.now() {
+      expect shown.swap_remove(entry.name) is not none
+    }
+  }
+
+  expect_stored_as_in(entries)
 }
 
 // Only the server's own jobs clean up here, so this also covers which files they look at, and when.
@@ -617,7 +664,7 @@ test "after any writes and changes of rules, the server removes just what it for
         }
       }
 
-      _ = expect_forecast_holds_for(span)
+      _ = expect_forecast_holds_for(span, edit shown)
       for name in drawn_names {
         reply = download(name)
         match shown.get(name) {
@@ -627,10 +674,10 @@ test "after any writes and changes of rules, the server removes just what it for
       }
     }
 
-    for entry in expect_forecast_holds_for(3h) {
+    for entry in expect_forecast_holds_for(5h, edit shown) {
       expect entry.removed_at is none
-      if bodies.get(entry.version) is some(text) {
-        expect download("{entry.name}?version={entry.version}").body == text
+      if entry.version is some(id) and bodies.get(id) is some(text) {
+        expect download("{entry.name}?version={id}").body == text
       }
     }
   })
@@ -887,23 +934,27 @@ fn perform(action: Action) -> Int? {
   none
 }
 
-test "two forecasts have the same stamp exactly if nothing was removed between them" (seed: u64) {
+test "two forecasts have the same stamp exactly if cleanup did nothing between them" (seed: u64) {
   set_time_limit(120s)
   var rng = random.new(seed)
   with_server(() => {
-    var written = List<Int>(), seen = List<(Text, List<Int>)>()
+    var written = List<Int>(), markers = List<Int>(), seen = List<(Text, List<Int>, List<Int>)>()
     enable(draw_rules(edit rng))
     for _ in 0..16 {
       if perform(draw_action(edit rng)) is some(id) { written.push(id) }
       wait(3s)
       stored = stored_ids()
-      gone = written.filter(id => not stored.has(id))
+      markers += stored.filter(id => not written.has(id) and not markers.has(id))
+      gone = (written + markers).filter(id => not stored.has(id)).sorted()
       target = "/forecast?prefix={drawn_prefixes[rng.below(4)]}&limit={1 + rng.below(3)}"
       proposal = json.object().put("rules", draw_rules(edit rng)).finish()
       reply = if rng.below(2) == 0 { member().get(target) } else { member().post(target, proposal) }
       stamp = reply.text_at("stamp")
-      for (earlier, gone_then) in seen { expect (earlier == stamp) == (gone_then == gone) }
-      seen.push((stamp, gone))
+      for (earlier, markers_then, gone_then) in seen {
+        expect (earlier == stamp) == (markers_then == markers and gone_then == gone)
+      }
+
+      seen.push((stamp, markers, gone))
     }
   })
 }
@@ -919,14 +970,14 @@ test "whatever cleanup does after a forecast, its rules are refused or remove ju
     wait(3s)
     proposed = draw_rules(edit rng)
     forecast = admin().post("/forecast", json.object().put("rules", proposed).finish())
-    entries = json.decode<ForecastPage>(forecast.body).entries
+    (entries, ids) = (entries_of(forecast), stored_ids())
     for _ in 0..rng.below(6) {
       action = draw_action(edit rng)
       if action is not :upload(_, _) | :delete(_) { _ = perform(action) }
     }
 
     wait(3s)
-    is_overtaken = stored_ids().size < entries.size
+    is_overtaken = stored_ids() != ids
     enabled = admin().get("/rules")
     body = edit_with(proposed, enabled.int_at("revision"), forecast.json_at("stamp"))
     reply = admin().put("/rules", body)
@@ -935,9 +986,8 @@ test "whatever cleanup does after a forecast, its rules are refused or remove ju
       expect admin().get("/rules").body == enabled.body
     } else {
       expect reply.status() == 200
-      wait(3h)
-      kept = entries.filter(entry => entry.removed_at is none)
-      expect stored_ids() == kept.map(entry => entry.version)
+      wait(5h)
+      expect expect_stored_as_in(entries).all(entry => entry.removed_at is none)
     }
   })
 }
@@ -1185,5 +1235,77 @@ test "the longest wait and the longest age add up, and leave the file as it is" 
     enable(rules)
     wait(day)
     expect download("a").status() == 200
+  })
+}
+
+test "an upload that meets a rule's delete is current, whichever comes first" {
+  with_server(() => {
+    enable([deleting("r", 60, age: 1000)])
+    _ = upload("a")
+    simulate(only: [], () => {
+      wait(59_900ms + 5ms * Sim.below(40))
+      expect upload("a", "again").status() == 201
+    })
+
+    wait(5s)
+    expect download("a").body == "again" and download("a?version=1").status() == 200
+  })
+}
+
+test "a caller's delete that meets a rule's leaves one marker" {
+  with_server(() => {
+    enable([deleting("r", 3, age: 1000)])
+    _ = upload("a")
+    status = simulate(only: [], () => {
+      wait(2900ms + 5ms * Sim.below(40))
+      delete("a").status()
+    })
+
+    wait(5s)
+    by_rule = member().get("/versions").json_at("entries.1.deleted_by_rule")
+    expect stored_ids() == [1, 2]
+    expect (status, by_rule) == if status == 200 { (200, "null") } else { (404, `"r"`) }
+  })
+}
+
+test "stamped rules that meet a rule's delete save the file, or are refused" {
+  with_server(() => {
+    enable([deleting("r", 3, age: 1000)])
+    _ = upload("a")
+    stamped = edit_with([], 1, forecast_of([]).json_at("stamp"))
+    status = simulate(only: [], () => {
+      wait(2900ms + 5ms * Sim.below(40))
+      admin().put("/rules", stamped).status()
+    })
+
+    wait(5s)
+    expect (status, stored_ids()) == if status == 200 { (200, [1]) } else { (409, [1, 2]) }
+  })
+}
+
+test "whatever fails while files are deleted, each gets one marker, dated when it was due" {
+  with_server(() => {
+    kept = upload("kept?tag=last")
+    _ = upload("gone")
+    move_clock(day * 4)
+    last = Rule { ..deleting("last", 120, age: 0, tags: ["last"]), min_newer_versions: 1 }
+    enable([deleting("r", 60, age: 60), last])
+    simulate(() => wait(3s))
+    expect becomes_true(2m, () => stored_ids().size == 2 and is_deleted("kept"))
+    expect time_at(member().get("/versions"), "entries.1.created_at")
+      == time_at(kept, "created_at") + 2m
+    expect download("kept?version=1").status() == 200 and download("gone").status() == 404
+  })
+}
+
+test "a clock that's set back puts a delete off" {
+  with_server(() => {
+    enable([deleting("r", 3600, age: 0)])
+    _ = upload("a")
+    move_clock(-day)
+    wait(day)
+    expect download("a").status() == 200
+    wait(2h)
+    expect stored_ids() == []
   })
 }
