@@ -19,6 +19,9 @@ pub fn add_jobs(edit router: http.Router<Text>) {
     )
   )
   router.background(
+    () => jobs.when_due(database, state => state.schedule.deletes.times(it => it.due), delete_file)
+  )
+  router.background(
     () => jobs.when_due(
       database,
       state => state.schedule.sweep.times(it => it.due),
@@ -62,23 +65,24 @@ fn review(edit state: State, edit tx: Tx, name: Str, limit: Size) {
   tx.allow_when_full()
   planned = state.schedule.reviews.get(name) else panic("a review that's due is stored")
 
-  // A delete is a change of its own, so that the store's rules see the marker before it can go.
-  if state.delete_if_due(name, tx.now) is some(deletion) {
-    state.schedule.reviews.put(name, planned + 1ms)
-    tx.log_after_commit(
-      "cleanup deleted {name} by the rule {deletion.rule}, under revision {state.policy.revision}"
-    )
-    return
+  // A delete changes nothing that's due before it, but it may change what's due from then on.
+  delete_at = state.next_deletion(name)?.at
+  if delete_at is some(time) and time <= tx.now {
+    return state.schedule.wait_for_delete(name, time)
   }
 
-  // A delete that's still ahead changes nothing that's due before it.
-  deletion = state.next_deletion(name)
   cleaned = state.clean(name, tx.now, limit)
-  match earlier(cleaned.next_due, deletion?.at) {
+  match cleaned.next_due {
     none => state.schedule.reviews.remove(name)
     // There's another batch. A step is only saved if it changes its time.
     some(due) if due <= tx.now => state.schedule.reviews.put(name, planned + 1ms)
     some(due) => state.schedule.reviews.put(name, max(due, tx.now + review_interval))
+  }
+
+  if delete_at is some(time) and not (cleaned.next_due is some(due) and due < time) {
+    state.schedule.wait_for_delete(name, time)
+  } else {
+    state.schedule.deletes.remove(name)
   }
 
   if cleaned.removed > 0 {
@@ -88,7 +92,18 @@ fn review(edit state: State, edit tx: Tx, name: Str, limit: Size) {
   }
 }
 
-fn earlier(a: Moment?, b: Moment?) -> Moment? { min(a else return b, b else return a) }
+// A review follows, and removes whatever the delete has made due.
+fn delete_file(edit state: State, edit tx: Tx, name: Str) {
+  tx.allow_when_full()
+  state.schedule.deletes.remove(name)
+  if state.delete_if_due(name, tx.now) is some(deletion) {
+    tx.log_after_commit(
+      "cleanup deleted {name} by the rule {deletion.rule}, under revision {state.policy.revision}"
+    )
+  }
+
+  if state.may_need_cleanup(name) { state.schedule.request_review(name, tx.now) }
+}
 
 fn sweep(edit state: State, edit tx: Tx, from: Str, limit: Size) {
   // It skips no file. Each gets a review now, or is left for a later batch.

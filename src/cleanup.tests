@@ -67,25 +67,51 @@ fn delete_after(seconds: Lifetime, age: Seconds) -> Rules {
   [Rule { name: "old", prefix: "a", min_age_seconds: age, delete_after_seconds: seconds }]
 }
 
-test "a review comes back for a removal or a delete, whichever is first" {
-  var state = State(), tx = saved_state.fake_tx("", at(5))
+// "a" was written twice at the second 0, and is due for a review.
+fn file_under(rules: Rules) -> State {
+  var state = State()
   for _ in 0..2 { _ = state.upload("a", content(), [], at(0)) }
-  age = each(10, 30)
-  state.enable(delete_after(20, age), at(0))
+  state.enable(rules, at(0))
   state.schedule.request_review("a", at(0))
-  review(edit state, edit tx, "a", 5)
-  expect state.ids_of("a") == [1, 2] and state.schedule.reviews.get("a") == at(min(age, 20))
+  state
 }
 
-test "a review that deletes a file goes on at once, to what that has made due" {
-  var state = State(), tx = saved_state.fake_tx("", at(50))
-  _ = state.upload("a", content(), [], at(0))
-  state.enable(delete_after(20, 30), at(48))
-  state.schedule.request_review("a", at(48))
+test "a review schedules a removal or a delete, whichever is first" {
+  age = each(19, 20, 21)
+  var state = file_under(delete_after(20, age)), tx = saved_state.fake_tx("", at(5))
   review(edit state, edit tx, "a", 5)
-  expect state.ids_of("a") == [1, 2] and state.schedule.reviews.get("a") == at(49) + 1ms
+  expect state.ids_of("a") == [1, 2]
+  expect state.schedule.reviews.get("a") == if age < 20 { at(age) } else { none }
+  expect state.schedule.deletes.get("a") == if age < 20 { none } else { at(20) }
+}
+
+test "a review waits for a delete that's overdue, and the next follows it at once" {
+  var state = file_under(delete_after(20, 30)), tx = saved_state.fake_tx("", at(50))
   review(edit state, edit tx, "a", 5)
-  expect state.ids_of("a") == [] and not state.schedule.reviews.has("a")
+  expect state.ids_of("a") == [1, 2] and state.schedule.deletes.get("a") == at(20)
+  delete_file(edit state, edit tx, "a")
+  expect state.ids_of("a") == [1, 2, 3] and state.schedule.reviews.get("a") == at(21)
+  review(edit state, edit tx, "a", 5)
+  expect state.ids_of("a") == []
+  expect state.schedule.reviews.size() == 0 and state.schedule.deletes.size() == 0
+}
+
+test "a scheduled delete is decided again when its time comes, and a review drops one that's off" {
+  var state = file_under(delete_after(20, 30)), tx = saved_state.fake_tx("", at(20))
+  review(edit state, edit tx, "a", 5)
+  match each(0, 1, 2) {
+    0 => _ = state.upload("a", content(), [], at(20))
+    1 => _ = state.delete("a", at(20))
+    else => state.enable(delete_after(40, 30), at(20))
+  }
+
+  ids = state.ids_of("a")
+  delete_file(edit state, edit tx, "a")
+  expect state.ids_of("a") == ids and state.schedule.reviews_soon("a", at(20))
+
+  state.schedule.deletes.put("a", at(1000))
+  review(edit state, edit tx, "a", 5)
+  expect not state.schedule.deletes.has("a")
 }
 
 test "a sweep finds a file that only has its content, if the rules will delete it" {

@@ -1309,3 +1309,26 @@ test "a clock that's set back puts a delete off" {
     expect stored_ids() == []
   })
 }
+
+test "when memory is short, new rules still delete a file, whether or not it's overdue" {
+  with_server(() => {
+    for _ in 0..2 { _ = upload("logs/a?tag=x") }
+    runtime.simulate_memory_shortage(true)
+    expect delete("logs/a").status() == 507
+    enable([deleting("r", each(1, 3), age: 60)])
+    expect becomes_true(5s, () => is_deleted("logs/a"))
+    expect becomes_true(2m, () => stored_ids() == [])
+  })
+}
+
+test "when memory is short, a rule deletes a file that has the longest name and tags" {
+  name = "n".repeat(1024)
+  tags = List.filled_by(10, i => "tag=" + "{i}".pad_start(128, 't'))
+  with_server(() => {
+    enable([deleting("r".repeat(100), 10, age: 60)])
+    _ = upload("{name}?{tags.join("&")}")
+    runtime.simulate_memory_shortage(true)
+    expect becomes_true(15s, () => is_deleted(name))
+    expect becomes_true(2m, () => stored_ids() == [])
+  })
+}

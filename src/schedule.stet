@@ -17,8 +17,17 @@ pub SweepIndexes is store.Indexes<Text, Moment> {
   fn add_keys(edit self, _from: Text, time: Moment) { @due.add(time) }
 }
 
+pub data DeleteIndexes { due: store.Due }
+
+pub DeleteIndexes is store.Indexes<Text, Moment> {
+  fn add_keys(edit self, _name: Text, time: Moment) { @due.add(time) }
+}
+
 pub data Schedule {
   reviews: store.Table<Text, Moment, store.InMemory, ReviewIndexes> = store.Table(),
+  // A file waits here instead if its next event is a delete. The delete then removes a row, and a
+  // full store lets a job use more of its reserve for that than for a change that only adds.
+  deletes: store.Table<Text, Moment, store.InMemory, DeleteIndexes> = store.Table(),
   // After the rules change, a sweep requests a review of every file. While that goes on, this has
   // one row, whose key is the name to go on from.
   sweep: store.Table<Text, Moment, store.InMemory, SweepIndexes> = store.Table(),
@@ -34,7 +43,7 @@ pub fn Schedule.request_review(edit self, name: Str, now: Moment) {
   claim @reviews_soon(name, now)
 
   // No review is dropped or put off.
-  claim identical(@sweep, old @sweep)
+  claim identical(@sweep, old @sweep) and identical(@deletes, old @deletes)
   claim every other: Text {
     if (old @reviews).row(other) is some(planned) {
       @reviews.row(other) is some(time) and time <= planned
@@ -44,6 +53,11 @@ pub fn Schedule.request_review(edit self, name: Str, now: Moment) {
   soon = now + review_interval
   if @reviews.get(name) is some(planned) and planned <= soon { return }
   @reviews.put(name, soon)
+}
+
+pub fn Schedule.wait_for_delete(edit self, name: Str, time: Moment) {
+  @reviews.remove(name)
+  @deletes.put(name, time)
 }
 
 pub fn Schedule.restart_sweep(edit self, now: Moment) {
