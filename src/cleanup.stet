@@ -2,9 +2,11 @@
 import server/http
 import server/jobs
 import server/saved_state { Tx }
+import ./deletion { deletion_of, once_deleted }
 import ./plan
 import ./schedule { review_interval }
 import ./state { State, database }
+import ./version { VersionId }
 
 // Other writers wait for a change, so long work is done in batches. A change holds each key that it
 // edits, and a batch of the longest names has to fit in what a full server allows it.
@@ -32,22 +34,43 @@ pub fn add_jobs(edit router: http.Router<Text>) {
 
 fn review(edit state: State, edit tx: Tx, name: Str, limit: Size) {
   spec was = (old state).history(name)
-  spec fates = plan.fates_of((old state).policy.rules, name, was.versions)
+  spec ahead = once_deleted((old state).policy.rules, name, was.versions)
+  spec added = ahead.size - was.versions.size
+  spec fates = plan.fates_of((old state).policy.rules, name, ahead)
+  spec deletion = (old state).next_deletion(name)
+  spec is_overdue = deletion is some(next) and next.at <= (old tx).now
   spec is_time = (old state).schedule.reviews.row(name) is some(time) and time <= (old tx).now
 
-  // It removes nothing that isn't due, and all that is, unless that's more than a batch.
+  // It removes nothing that isn't due, and all that is, unless that's more than a batch or a delete
+  // has to come first.
   claim every i, id in was.ids {
     is_removed = state.versions.row((name, id)) is none
-    is_removed == fates[i].is_due(tx.now)
-      or (not is_removed and state.versions.size() == (old state).versions.size() - limit)
+    is_removed == fates[i + added].is_due(tx.now)
+      or (not is_removed
+        and (is_overdue or state.versions.size() == (old state).versions.size() - limit))
   }
 
-  // If a version that the plan removes is left, there's another review in time for it.
+  // It writes no version, so it hides no file.
+  claim every key: (Text, VersionId) {
+    state.versions.row(key) is none
+      or identical(state.versions.row(key), (old state).versions.row(key))
+  }
+
+  // If a version that the plan removes is left, there's another review in time for it, or else a
+  // delete, which a review follows.
   claim every i, id in was.ids {
-    if fates[i].due is some(due) and state.versions.row((name, id)) is not none {
-      state.schedule.reviews.row(name) is some(next)
-        and if is_time { next <= max(due, tx.now + review_interval) }
+    if fates[i + added].due is some(due) and state.versions.row((name, id)) is not none {
+      (state.schedule.reviews.row(name) is some(next)
+          and if is_time { next <= max(due, tx.now + review_interval) })
+        or (state.schedule.deletes.row(name) is some(time) and time <= max(due, tx.now))
     }
+  }
+
+  // A delete that's ahead is scheduled, or else there's another review in time for it.
+  claim if deletion is some(planned) {
+    state.schedule.deletes.row(name) == planned.at
+      or (state.schedule.reviews.row(name) is some(next)
+        and if is_time { next <= max(planned.at, tx.now + review_interval) })
   }
 
   // A step that leaves its time as it was isn't saved, so its removals would be undone.
@@ -57,6 +80,7 @@ fn review(edit state: State, edit tx: Tx, name: Str, limit: Size) {
 
   // Other files keep their places in the schedule.
   claim state.schedule.reviews.differs_only_at((old state).schedule.reviews, name)
+  claim state.schedule.deletes.differs_only_at((old state).schedule.deletes, name)
   claim identical(state.schedule.sweep, (old state).schedule.sweep)
 
   // Cleanup is the only way to make room. No test shows this, as a full fake disk has no reserve.
@@ -66,7 +90,22 @@ fn review(edit state: State, edit tx: Tx, name: Str, limit: Size) {
   planned = state.schedule.reviews.get(name) else panic("a review that's due is stored")
 
   // A delete changes nothing that's due before it, but it may change what's due from then on.
+  proof plan.plans_agree_until_the_delete(state.policy.rules, name, was.versions)
   delete_at = state.next_deletion(name)?.at
+  spec stored = plan.fates_of(state.policy.rules, name, was.versions)
+  prove if was.ids.first() is some(newest) {
+    state.is_newest(name, newest)
+      and delete_at == deletion_of(state.policy.rules, name, was.versions[0])?.at
+  }
+
+  prove every i, fate in stored {
+    if fates[i + added].due is some(due) {
+      fate.is_due(due) or (delete_at is some(time) and time <= due)
+    }
+  } by {
+    cases deletion is none
+  }
+
   if delete_at is some(time) and time <= tx.now {
     return state.schedule.wait_for_delete(name, time)
   }
@@ -94,6 +133,24 @@ fn review(edit state: State, edit tx: Tx, name: Str, limit: Size) {
 
 // A review follows, and removes whatever the delete has made due.
 fn delete_file(edit state: State, edit tx: Tx, name: Str) {
+  // It deletes the file if that's due, and otherwise changes no version.
+  claim if (old state).next_deletion(name) is some(next) and next.at <= tx.now {
+    any id: VersionId {
+      (old state).versions.row((name, id)) is none
+        and state.versions.row((name, id)) is some(marker)
+        and marker.is_current()
+        and marker.deleted_by_rule == next.rule
+    }
+  } else {
+    identical(state.versions, (old state).versions)
+  }
+
+  claim state.schedule.reviews_soon(name, tx.now) or not state.may_need_cleanup(name)
+
+  // A step that leaves its row as it was isn't saved.
+  claim state.schedule.deletes.row(name) is none
+  claim Tx.allow_when_full called
+
   tx.allow_when_full()
   state.schedule.deletes.remove(name)
   if state.delete_if_due(name, tx.now) is some(deletion) {

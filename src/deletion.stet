@@ -5,10 +5,37 @@ import ./version { Version }
 // `at` is when the delete is due. Like a plan, it doesn't depend on the clock, and may be past.
 pub data Deletion { at: Moment, rule: RuleName }
 
+// Whether the rule at `at` matches and waits `seconds`, and no other that matches waits longer, or
+// as long if it's listed earlier.
+spec fn is_longest_wait(seconds: Int, at: Int, rules: [Rule], name: Str, version: Version) -> Bool {
+  rules.get(at) is some(rule)
+    and rule.matches(name, version.tags)
+    and rule.delete_after_seconds == seconds
+    and every i, other in rules {
+      if other.matches(name, version.tags) and other.delete_after_seconds is some(wait) {
+        wait < seconds or (wait == seconds and at <= i)
+      }
+    }
+}
+
 // Returns the longest wait that a matching rule asks for, and the first rule that asks for it.
 fn longest_wait(rules: [Rule], name: Str, version: Version) -> (Int, Size)? {
+  claim match result {
+    some((seconds, at)) => is_longest_wait(seconds, at, rules, name, version)
+    none => every rule in rules {
+      rule.delete_after_seconds is none or not rule.matches(name, version.tags)
+    }
+  }
+
   var best: (Int, Size)? = none
   for at, rule in rules {
+    invariant match best {
+      some((seconds, first)) => is_longest_wait(seconds, first, rules[..at], name, version)
+      none => every earlier in rules[..at] {
+        earlier.delete_after_seconds is none or not earlier.matches(name, version.tags)
+      }
+    }
+
     seconds = rule.delete_after_seconds else continue
     if best is some((longest, _)) and seconds <= longest { continue }
     if rule.matches(name, version.tags) { best = (seconds, at) }
@@ -23,6 +50,24 @@ fn first_keeper(rules: [Rule], name: Str, version: Version) -> Size? {
 
 // Returns none unless this is a file's current content, and the rules will delete it.
 pub fn deletion_of(rules: [Rule], name: Str, version: Version) -> Deletion? {
+  claim (result is not none)
+    == (version.content is not none
+      and version.replaced_at is none
+      and (any rule in rules { rule.matches(name, version.tags) })
+      and every rule in rules {
+        if rule.matches(name, version.tags) { rule.delete_after_seconds is not none }
+      })
+
+  // It's due after the longest wait, and names the first rule that asks for that.
+  claim if result is some(deletion) {
+    any at, rule in rules {
+      rule.name == deletion.rule
+        and rule.delete_after_seconds is some(seconds)
+        and is_longest_wait(seconds, at, rules, name, version)
+        and deletion.at == version.created_at + Duration.from_seconds(seconds)
+    }
+  }
+
   if not version.is_visible() { return none }
   (seconds, rule) = try longest_wait(rules, name, version)
   if first_keeper(rules, name, version) is not none { return none }
@@ -41,3 +86,11 @@ pub fn Deletion.marker_for(self, hidden: Version) -> Version {
 }
 
 pub fn Deletion.hide(self, version: Version) -> Version { Version { ..version, replaced_at: @at } }
+
+// A file's history, newest first, as it will be once the rules have deleted it. If they won't, it's
+// the same. The forecast shows the plan for this.
+pub spec fn once_deleted(rules: [Rule], name: Str, history: [Version]) -> [Version] {
+  newest = history.first() else return history
+  deletion = deletion_of(rules, name, newest) else return history
+  [deletion.marker_for(newest), deletion.hide(newest)] + history[1..]
+}

@@ -7,7 +7,7 @@ import ./entry { Entry }
 import ./listings { PageQuery, read_page_query }
 import ./plan { Reason }
 import ./rule { Rule, Rules }
-import ./state { Prospect, State, database }
+import ./state { Prospect, State, database, is_prospect }
 
 pub fn add_routes(edit router: http.Router<Text>) {
   // Planning the longest history takes more than a request's usual share of the CPU.
@@ -66,17 +66,29 @@ fn forecast_proposed(
   database.read(request, state => page_of_forecast(state, proposal.rules, query, now))
 }
 
-// Whether an outlook is of a stored version, and gives the time and the reason that are in its
+// Whether an outlook is of a stored version, and gives the times and the reason that are in its
 // plan.
 spec fn is_planned(outlook: Outlook, state: State, rules: [Rule], now: Moment) -> Bool {
   entry = outlook.entry.value
   history = state.history(entry.name)
-  fates = plan.fates_of(rules, entry.name, history.versions)
   any i, id in history.ids {
-    id == entry.version
-      and outlook.removed_at == fates[i].due.map(due => max(due, now))
-      and if explain(fates[i].reason, rules) returns why { outlook.why == why }
+    id == entry.version and any prospect: Prospect {
+      is_prospect(prospect, rules, entry.name, history.versions, i)
+        and shows(outlook, prospect, rules, now)
+    }
   }
+}
+
+spec fn shows(outlook: Outlook, prospect: Prospect, rules: [Rule], now: Moment) -> Bool {
+  outlook.removed_at == prospect.fate.due.map(due => max(due, now))
+    and outlook.deletion?.at == prospect.deletion.map(deletion => max(deletion.at, now))
+    and outlook.deletion?.rule == prospect.deletion?.rule
+    and (if outlook.deletion is some(deletion) {
+      deletion.marker_removed_at == prospect.marker_due.map(due => max(due, now))
+    })
+    and if explain_prospect(prospect, outlook.entry.value.created_at, rules) returns why {
+      outlook.why == why
+    }
 }
 
 // A page has the same versions as a page of the listing, though each is planned along with the
@@ -108,6 +120,8 @@ pub fn page_of_forecast(state: State, rules: [Rule], query: PageQuery, now: Mome
 }
 
 fn outlook_of(entry: Entry, prospect: Prospect, rules: [Rule], now: Moment) -> Outlook {
+  claim identical(result.entry.value, entry) and shows(result, prospect, rules, now)
+
   Outlook {
     entry: format.Flat(entry),
     deletion: prospect.deletion.map(deletion => PlannedDeletion {

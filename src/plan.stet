@@ -5,6 +5,7 @@
 // outcome the same however late the rules are enabled, or cleanup runs.
 part plan_holds, planner
 
+import ./deletion { deletion_of, once_deleted }
 import ./matcher { Matcher }
 import ./rule { Rule, Strictest, strictest }
 import ./version { Version }

@@ -77,3 +77,55 @@ proof fn newest_agree(
     newest_agree(rules, name, history, gone, before, after, n - 1)
   }
 }
+
+// Until a delete is due, cleanup plans a file as it's stored, and the forecast as it will be. They
+// have the same versions due by any time before the delete, and the marker isn't one of them.
+pub proof fn plans_agree_until_the_delete(rules: [Rule], name: Str, history: [Version]) {
+  require history.size < Size.max_items()
+
+  spec stored = fates_of(rules, name, history)
+  spec ahead = fates_of(rules, name, once_deleted(rules, name, history))
+  claim if history.first() is some(newest) and deletion_of(rules, name, newest) is some(deletion) {
+    every time: Moment {
+      if time < deletion.at {
+        not ahead[0].is_due(time)
+          and every i, fate in stored { fate.is_due(time) == ahead[i + 1].is_due(time) }
+      }
+    }
+  }
+
+  if history.first() is some(newest) and deletion_of(rules, name, newest) is some(deletion) {
+    newest_agree_until(deletion.at, rules, name, history, stored, ahead, stored.size)
+  }
+}
+
+// By induction, the newest `n` versions are due alike before `end`, and so count alike.
+proof fn newest_agree_until(
+  end: Moment,
+  rules: [Rule],
+  name: Str,
+  history: [Version],
+  stored: [Fate],
+  ahead: [Fate],
+  n: Int,
+) {
+  require stored.size == history.size == ahead.size - 1, 1 <= n <= stored.size
+  require ahead[0].is_marker and not ahead[1].is_marker and not stored[0].is_marker
+  require stored[0].due is none and if ahead[1].due is some(due) { due >= end }
+  require every i in 1..stored.size { is_right(stored[i], rules, name, history[i], stored[..i]) }
+  require every i in 1..stored.size {
+    is_right(ahead[i + 1], rules, name, history[i], ahead[..i + 1])
+  }
+
+  claim every time: Moment {
+    if time < end {
+      (every i in 0..n { stored[i].is_due(time) == ahead[i + 1].is_due(time) })
+        and stored[..n].count(fate => fate.counts_at(time))
+          == ahead[..n + 1].count(fate => fate.counts_at(time))
+    }
+  }
+
+  if n > 1 {
+    newest_agree_until(end, rules, name, history, stored, ahead, n - 1)
+  }
+}

@@ -13,6 +13,23 @@ pub fn is_due_delete(
   marker: Version,
   now: Moment,
 ) -> Bool {
+  claim result
+    == (hidden.is_visible()
+      and marker.is_marker()
+      and marker.created_at <= now
+      and (every rule in rules {
+        if rule.matches(name, hidden.tags) {
+          rule.delete_after_seconds is some(seconds)
+            and hidden.created_at + Duration.from_seconds(seconds) <= marker.created_at
+        }
+      })
+      and any rule in rules {
+        rule.matches(name, hidden.tags)
+          and marker.deleted_by_rule == rule.name
+          and rule.delete_after_seconds is some(seconds)
+          and hidden.created_at + Duration.from_seconds(seconds) == marker.created_at
+      })
+
   if not hidden.is_visible() or not marker.is_marker() or marker.created_at > now { return false }
   var is_named = false
   for rule in rules {

@@ -4,7 +4,7 @@ part state_history, state_plans, state_rules
 import error
 import server/saved_state { Tx }
 import server/store
-import ./deletion { Deletion, deletion_of, overruling_keeper }
+import ./deletion { Deletion, deletion_of, once_deleted, overruling_keeper }
 import ./plan { Fate, Planner }
 import ./removals { had_enough_newer, is_due_delete, is_old_enough }
 import ./rule { Policy, Rule, Rules }
@@ -58,7 +58,7 @@ pub spec fn State.has_name(self, name: Str) -> Bool {
 }
 
 // Whether no version of a name comes after `id`.
-spec fn State.is_newest(self, name: Str, id: VersionId) -> Bool {
+pub spec fn State.is_newest(self, name: Str, id: VersionId) -> Bool {
   every other: VersionId {
     if @versions.row((name, other)) is not none { other <= id }
   }
@@ -118,14 +118,61 @@ pub fn State.delete(edit self, name: Name, now: Moment) -> (VersionId, Version) 
   (@make_current(name, marker), marker)
 }
 
+pub spec fn will_delete(
+  rules: [Rule],
+  rows: SpecMap<(Text, VersionId), Version>,
+  name: Str,
+) -> Bool {
+  opaque
+  any id: VersionId {
+    rows.get((name, id)) is some(version)
+      and (every other: VersionId {
+        if rows.has((name, other)) { other <= id }
+      })
+      and deletion_of(rules, name, version) is not none
+  }
+}
+
 // Returns the delete that the enabled rules have ahead for a file, or overdue.
 pub fn State.next_deletion(self, name: Str) -> Deletion? {
+  claim (result is not none) == will_delete(@policy.rules, @versions.contents(), name)
+  claim every id: VersionId {
+    if @versions.row((name, id)) is some(version) and @is_newest(name, id) {
+      result == deletion_of(@policy.rules, name, version)
+    }
+  }
+
   (_, current) = try @current(name)
   deletion_of(@policy.rules, name, current)
 }
 
 // Deletes a file if the enabled rules say that it's old enough, and returns what it did.
 pub fn State.delete_if_due(edit self, name: Str, now: Moment) -> Deletion? {
+  spec was = (old self).history(name)
+  claim result
+    == if (old self).next_deletion(name) is some(next) and next.at <= now {
+      some(next)
+    } else {
+      none
+    }
+
+  claim if result is none { identical(self, old self) }
+
+  // It leaves the file just as the forecast planned it, and every other file as it was.
+  claim if result is not none and (old self).is_valid() and (old self).fits_a_list() {
+    every i, version in once_deleted(old @policy.rules, name, was.versions) {
+      identical(
+        @versions.row((name, if i == 0 { @last_id } else { was.ids[i - 1] })),
+        some(version),
+      )
+    }
+  }
+
+  claim every key: (Text, VersionId) {
+    identical(@versions.row(key), (old @versions).row(key))
+      or (key.0 == name and (key.1 == @last_id or (old @versions).row(key) is not none))
+  }
+
   (_, current) = try @current(name)
   deletion = try deletion_of(@policy.rules, name, current)
   if deletion.at > now { return none }
@@ -152,24 +199,54 @@ pub fn State.enable(edit self, take rules: Rules, now: Moment) {
   @schedule.restart_sweep(now)
 }
 
+// Whether a name has a marker or a version that's been replaced.
+fn State.has_more_than_content(self, name: Str) -> Bool {
+  claim result == any id: VersionId {
+    @versions.row((name, id)) is some(version) and not version.is_visible()
+  }
+
+  for row in @versions.all().under(name) {
+    prove identical(@versions.row((name, row.key().1)), some(row.value()))
+    if not row.value().is_visible() { return true }
+  }
+
+  false
+}
+
+pub spec fn may_have_work(
+  rules: [Rule],
+  rows: SpecMap<(Text, VersionId), Version>,
+  name: Str,
+) -> Bool {
+  opaque
+  (any rule in rules { name.starts_with(rule.prefix) }) and any id: VersionId {
+    rows.get((name, id)) is some(version)
+      and (not version.is_visible() or will_delete(rules, rows, name))
+  }
+}
+
 // Rules out most files without reading their histories: those outside every rule's prefix, and
 // those that only have their current content, if the rules won't delete it.
 pub fn State.may_need_cleanup(self, name: Str) -> Bool {
-  claim result
-    == ((any rule in @policy.rules { name.starts_with(rule.prefix) })
-      and ((any id: VersionId {
-        @versions.row((name, id)) is some(version) and not version.is_visible()
-      }) or @next_deletion(name) is not none))
+  claim result == may_have_work(@policy.rules, @versions.contents(), name)
+  claim not result or @has_name(name)
 
   @policy.rules.any(rule => name.starts_with(rule.prefix))
-    and (@versions.all().under(name).any(row => not row.value().is_visible())
-      or @next_deletion(name) is not none)
+    and (@has_more_than_content(name) or @next_deletion(name) is not none)
 }
 
-// No file is ruled out if the forecast names one of its versions.
+// No file is ruled out if the forecast deletes it, or removes one of its versions.
 pub proof fn ruled_out_has_nothing_due(state: State, name: Str) {
-  spec fates = plan.fates_of(state.policy.rules, name, state.history(name).versions)
-  claim state.may_need_cleanup(name) or every fate in fates { fate.due is none }
+  spec versions = state.history(name).versions
+  spec ahead = once_deleted(state.policy.rules, name, versions)
+  spec fates = plan.fates_of(state.policy.rules, name, ahead)
+  claim state.may_need_cleanup(name)
+    or (ahead.size == versions.size and every fate in fates { fate.due is none })
+
+  if state.history(name).ids.first() is some(newest) {
+    prove state.is_newest(name, newest)
+      and identical(state.versions.row((name, newest)), versions.first())
+  }
 }
 
 // What one cleanup of a file did, and when its next removal is due.

@@ -47,12 +47,12 @@ spec fn newest_first(rows: [Row], name: Str) -> [Row] {
   if last.0.0 == name { [last] + older } else { older }
 }
 
-// Whether a history would fit in a list, as every one in memory does.
-pub fn State.fits_a_list(self) -> Bool { @versions.size() <= Size.max_items() }
+// Whether a history would fit in a list, with a marker to spare, as every one in memory does.
+pub fn State.fits_a_list(self) -> Bool { @versions.size() < Size.max_items() }
 
 pub spec fn State.history(self, name: Str) -> History {
   claim if @fits_a_list() {
-    @has_history(name, result)
+    @has_history(name, result) and result.ids.size <= @versions.size()
   } else {
     result.ids.is_empty() and result.versions.is_empty()
   }

@@ -21,6 +21,23 @@ pub data Prospect {
   keeper: Size? = none,        // a rule that keeps it current, though another would delete it
 }
 
+// Whether `prospect` is that of the version at position `i` in a file's history.
+pub spec fn is_prospect(
+  prospect: Prospect,
+  rules: [Rule],
+  name: Str,
+  history: [Version],
+  i: Int,
+) -> Bool {
+  if not (0 <= i < history.size < Size.max_items()) { return false }
+  fates = plan.fates_of(rules, name, once_deleted(rules, name, history))
+  deletion = if i == 0 { deletion_of(rules, name, history[0]) } else { none }
+  prospect.fate == fates[i + fates.size - history.size]
+    and prospect.deletion == deletion
+    and prospect.marker_due == (if deletion is none { none } else { fates[0].due })
+    and prospect.keeper == if i == 0 { overruling_keeper(rules, name, history[0]) } else { none }
+}
+
 // Returns the prospects of those of a file's versions that are `wanted`. If the rules will delete
 // the file, it's planned as it will be once they have.
 pub fn State.prospects_for(
@@ -31,9 +48,13 @@ pub fn State.prospects_for(
 ) -> Map<VersionId, Prospect> {
   require @fits_a_list()
   spec history = @history(name)
-  spec fates = plan.fates_of(rules, name, history.versions)
+  spec ahead = once_deleted(rules, name, history.versions)
+  spec added = ahead.size - history.versions.size
+  spec fates = plan.fates_of(rules, name, ahead)
   claim every i, id in history.ids {
-    if wanted.has(id) { result.get(id)?.fate == fates[i] }
+    if wanted.has(id) {
+      result.get(id) is some(prospect) and is_prospect(prospect, rules, name, history.versions, i)
+    }
   }
 
   var found = Map<VersionId, Prospect>()
@@ -50,9 +71,11 @@ pub fn State.prospects_for(
     }
 
     invariant are_left(_rest.rows_left(), name, history, done)
-    invariant planner.has_reached(history.versions, fates, max(done, 1))
+    invariant planner.has_reached(ahead, fates, max(done, 1) + added)
     invariant every i in 1..done {
-      if wanted.has(history.ids[i]) { found.get(history.ids[i])?.fate == fates[i] }
+      if wanted.has(history.ids[i]) {
+        found.get(history.ids[i]) == Prospect { fate: fates[i + added] }
+      }
     }
 
     id = row.key().1
