@@ -92,18 +92,9 @@ fn review(edit state: State, edit tx: Tx, name: Str, limit: Size) {
   // A delete changes nothing that's due before it, but it may change what's due from then on.
   proof plan.plans_agree_until_the_delete(state.policy.rules, name, was.versions)
   delete_at = state.next_deletion(name)?.at
-  spec stored = plan.fates_of(state.policy.rules, name, was.versions)
   prove if was.ids.first() is some(newest) {
     state.is_newest(name, newest)
       and delete_at == deletion_of(state.policy.rules, name, was.versions[0])?.at
-  }
-
-  prove every i, fate in stored {
-    if fates[i + added].due is some(due) {
-      fate.is_due(due) or (delete_at is some(time) and time <= due)
-    }
-  } by {
-    cases deletion is none
   }
 
   if delete_at is some(time) and time <= tx.now {

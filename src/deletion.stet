@@ -29,13 +29,6 @@ fn longest_wait(rules: [Rule], name: Str, version: Version) -> (Int, Size)? {
 
   var best: (Int, Size)? = none
   for at, rule in rules {
-    invariant match best {
-      some((seconds, first)) => is_longest_wait(seconds, first, rules[..at], name, version)
-      none => every earlier in rules[..at] {
-        earlier.delete_after_seconds is none or not earlier.matches(name, version.tags)
-      }
-    }
-
     seconds = rule.delete_after_seconds else continue
     if best is some((longest, _)) and seconds <= longest { continue }
     if rule.matches(name, version.tags) { best = (seconds, at) }

@@ -173,7 +173,11 @@ pub fn State.delete_if_due(edit self, name: Str, now: Moment) -> Deletion? {
       or (key.0 == name and (key.1 == @last_id or (old @versions).row(key) is not none))
   }
 
-  (_, current) = try @current(name)
+  (id, current) = try @current(name)
+  prove if @fits_a_list() {
+    was.ids.first() == id and identical(was.versions.first(), some(current))
+  }
+
   deletion = try deletion_of(@policy.rules, name, current)
   if deletion.at > now { return none }
   _ = @make_current(name, deletion.marker_for(current))
