@@ -5,7 +5,7 @@ import server/saved_state { Tx }
 import ./deletion { deletion_of, once_deleted }
 import ./plan
 import ./schedule { review_interval }
-import ./state { State, database }
+import ./state { Cleaned, State, database }
 import ./version { VersionId }
 
 // Other writers wait for a change, so long work is done in batches. A change holds each key that it
@@ -21,7 +21,11 @@ pub fn add_jobs(edit router: http.Router<Text>) {
     )
   )
   router.background(
-    () => jobs.when_due(database, state => state.schedule.deletes.times(it => it.due), delete_file)
+    () => jobs.when_due(
+      database,
+      state => state.schedule.deletes.times(it => it.due),
+      (state, tx, name) => delete_file(edit state, edit tx, name, batch_size),
+    )
   )
   router.background(
     () => jobs.when_due(
@@ -115,18 +119,16 @@ fn review(edit state: State, edit tx: Tx, name: Str, limit: Size) {
     state.schedule.deletes.remove(name)
   }
 
-  if cleaned.removed > 0 {
-    tx.log_after_commit(
-      "cleanup removed {cleaned.removed} of the versions of {name}, under revision {state.policy.revision}"
-    )
-  }
+  log_removals(edit tx, name, cleaned, state.policy.revision)
 }
 
-// A review follows, and removes whatever the delete has made due.
-fn delete_file(edit state: State, edit tx: Tx, name: Str) {
-  // It deletes the file if that's due, and otherwise changes no version.
+// What a delete makes due goes in the same change. So a file that's past both waits needs no room
+// for its marker, which a full server may not have. A review follows for the rest.
+fn delete_file(edit state: State, edit tx: Tx, name: Str, limit: Size) {
+  // If the delete is due, the name is left with that rule's marker or with nothing. Otherwise no
+  // version changes.
   claim if (old state).next_deletion(name) is some(next) and next.at <= tx.now {
-    any id: VersionId {
+    not state.has_name(name) or any id: VersionId {
       (old state).versions.row((name, id)) is none
         and state.versions.row((name, id)) is some(marker)
         and marker.is_current()
@@ -148,9 +150,23 @@ fn delete_file(edit state: State, edit tx: Tx, name: Str) {
     tx.log_after_commit(
       "cleanup deleted {name} by the rule {deletion.rule}, under revision {state.policy.revision}"
     )
+    cleaned = state.clean(name, tx.now, limit)
+    log_removals(edit tx, name, cleaned, state.policy.revision)
   }
 
-  if state.may_need_cleanup(name) { state.schedule.request_review(name, tx.now) }
+  if state.may_need_cleanup(name) {
+    state.schedule.request_review(name, tx.now)
+  } else {
+    state.schedule.reviews.remove(name)
+  }
+}
+
+fn log_removals(edit tx: Tx, name: Str, cleaned: Cleaned, revision: Int) {
+  if cleaned.removed > 0 {
+    tx.log_after_commit(
+      "cleanup removed {cleaned.removed} of the versions of {name}, under revision {revision}"
+    )
+  }
 }
 
 fn sweep(edit state: State, edit tx: Tx, from: Str, limit: Size) {

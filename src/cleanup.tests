@@ -85,13 +85,17 @@ test "a review schedules a removal or a delete, whichever is first" {
   expect state.schedule.deletes.get("a") == if age < 20 { none } else { at(20) }
 }
 
-test "a review waits for a delete that's overdue, and the next follows it at once" {
+test "a review waits for a delete that's overdue, which also removes a batch of what's then due" {
   var state = file_under(delete_after(20, 30)), tx = saved_state.fake_tx("", at(50))
   review(edit state, edit tx, "a", 5)
   expect state.ids_of("a") == [1, 2] and state.schedule.deletes.get("a") == at(20)
-  delete_file(edit state, edit tx, "a")
-  expect state.ids_of("a") == [1, 2, 3] and state.schedule.reviews.get("a") == at(21)
-  review(edit state, edit tx, "a", 5)
+  is_batch_small = each(true, false)
+  delete_file(edit state, edit tx, "a", if is_batch_small { 1 } else { 5 })
+  if is_batch_small {
+    expect state.ids_of("a") == [2, 3] and state.schedule.reviews.get("a") == at(21)
+    review(edit state, edit tx, "a", 5)
+  }
+
   expect state.ids_of("a") == []
   expect state.schedule.reviews.size() == 0 and state.schedule.deletes.size() == 0
 }
@@ -106,7 +110,7 @@ test "a scheduled delete is decided again when its time comes, and a review drop
   }
 
   ids = state.ids_of("a")
-  delete_file(edit state, edit tx, "a")
+  delete_file(edit state, edit tx, "a", 5)
   expect state.ids_of("a") == ids and state.schedule.reviews_soon("a", at(20))
 
   state.schedule.deletes.put("a", at(1000))

@@ -183,6 +183,7 @@ fn clean_within_rules(edit state: State, now: Int, limit: Size) -> Cleaned {
   deleted = copy state
   cleaned = state.clean("file", at(now), limit)
   expect_within_rules(deleted, state, now)
+  expect_within_rules(before, state, now)
   cleaned
 }
 

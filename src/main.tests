@@ -1332,3 +1332,15 @@ test "when memory is short, a rule deletes a file that has the longest name and 
     expect becomes_true(2m, () => stored_ids() == [])
   })
 }
+
+// Its marker is too large for what a store that's this full lets a job add.
+test "when memory is short, a file that's past both waits goes without needing room" {
+  tags = List.filled_by(10, i => "tag=" + "{i}".pad_start(128, 't'))
+  with_server(() => {
+    _ = upload("a?{tags.join("&")}")
+    runtime.simulate_memory_shortage(true)
+    wait(2m)
+    enable([deleting("r", 60, age: 60)])
+    expect becomes_true(5s, () => stored_ids() == [])
+  })
+}

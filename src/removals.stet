@@ -4,8 +4,35 @@ import ./rule { Rule }
 import ./state { State }
 import ./version { Version, VersionId }
 
-// Whether every rule that matches `hidden` lets `marker` hide it by now. The marker has to name one
-// that made it wait until just that moment.
+spec fn allows_delete(rule: Rule, version: Version, time: Moment) -> Bool {
+  rule.delete_after_seconds is some(seconds)
+    and version.created_at + Duration.from_seconds(seconds) <= time
+}
+
+// Returns the first moment that every matching rule lets a file's content be deleted, if any does.
+pub fn delete_time(rules: [Rule], name: Str, version: Version) -> Moment? {
+  claim every time: Moment {
+    (result is some(first) and first <= time)
+      == (version.is_visible()
+        and (any rule in rules { rule.matches(name, version.tags) })
+        and every rule in rules {
+          if rule.matches(name, version.tags) { allows_delete(rule, version, time) }
+        })
+  }
+
+  if not version.is_visible() { return none }
+  var latest: Moment? = none
+  for rule in rules {
+    if not rule.matches(name, version.tags) { continue }
+    due = version.created_at + Duration.from_seconds(try rule.delete_after_seconds)
+    latest = max(due, latest else due)
+  }
+
+  latest
+}
+
+// Whether `marker` may hide `hidden` by now. It has to be dated when the delete was due, and name a
+// rule that made it wait until then.
 pub fn is_due_delete(
   rules: [Rule],
   name: Str,
@@ -13,33 +40,18 @@ pub fn is_due_delete(
   marker: Version,
   now: Moment,
 ) -> Bool {
-  claim result
-    == (hidden.is_visible()
-      and marker.is_marker()
-      and marker.created_at <= now
-      and (every rule in rules {
-        if rule.matches(name, hidden.tags) {
-          rule.delete_after_seconds is some(seconds)
-            and hidden.created_at + Duration.from_seconds(seconds) <= marker.created_at
-        }
-      })
-      and any rule in rules {
-        rule.matches(name, hidden.tags)
-          and marker.deleted_by_rule == rule.name
-          and rule.delete_after_seconds is some(seconds)
-          and hidden.created_at + Duration.from_seconds(seconds) == marker.created_at
-      })
+  marker.is_marker()
+    and marker.created_at <= now
+    and delete_time(rules, name, hidden) == marker.created_at
+    and rules.any(
+      rule => marker.deleted_by_rule == rule.name
+        and delete_time([rule], name, hidden) == marker.created_at
+    )
+}
 
-  if not hidden.is_visible() or not marker.is_marker() or marker.created_at > now { return false }
-  var is_named = false
-  for rule in rules {
-    if not rule.matches(name, hidden.tags) { continue }
-    due = hidden.created_at + Duration.from_seconds(rule.delete_after_seconds else return false)
-    if due > marker.created_at { return false }
-    if due == marker.created_at and marker.deleted_by_rule == rule.name { is_named = true }
-  }
-
-  is_named
+// One change may delete a file and remove its content. That counts as replaced when it was deleted.
+pub fn as_removed(rules: [Rule], name: Str, version: Version) -> Version {
+  Version { ..version, replaced_at: version.replaced_at else delete_time(rules, name, version) }
 }
 
 pub fn is_old_enough(rules: [Rule], name: Str, version: Version, now: Moment) -> Bool {
@@ -88,7 +100,9 @@ fn Removal.new(
 pub fn had_enough_newer(before: State, after: State) -> Bool {
   var by_name = Map<Text, List<Removal>>()
   _ = after.versions.all_changes(before.versions, ((name, id), old_version, new_version) => {
-    if new_version is none and old_version is some(was) and was.replaced_at is some(time) {
+    if new_version is none
+        and old_version is some(was)
+        and as_removed(before.policy.rules, name, was).replaced_at is some(time) {
       by_name.get_or_insert(name, []).push(Removal(before.policy.rules, name, id, was, time))
     }
 

@@ -6,7 +6,7 @@ import server/saved_state { Tx }
 import server/store
 import ./deletion { Deletion, deletion_of, once_deleted, overruling_keeper }
 import ./plan { Fate, Planner }
-import ./removals { had_enough_newer, is_due_delete, is_old_enough }
+import ./removals { as_removed, delete_time, had_enough_newer, is_due_delete, is_old_enough }
 import ./rule { Policy, Rule, Rules }
 import ./schedule { Schedule }
 import ./version { Content, Name, Tags, Version, VersionId }

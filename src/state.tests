@@ -428,3 +428,34 @@ test "a rule's delete moves the stamp on, and a caller's doesn't" {
     state.deleted_count = step
   })
 }
+
+// "a" was last written at the second 2.
+fn sample_under_one_rule(delete: Lifetime, age: Seconds, newer: Size = 0) -> State {
+  var state = sample()
+  rule = Rule {
+    name: "r",
+    prefix: "",
+    min_age_seconds: age,
+    min_newer_versions: newer,
+    delete_after_seconds: delete,
+  }
+
+  state.enable([rule], at(5))
+  state
+}
+
+test "a file's content only goes along with its delete if it's past both waits, and may go" {
+  (delete, age, newer) = (each(5, 8, 9), each(0, 3, 4), each(0, 1))
+  keeps_marker = each(true, false)
+  is_allowed = allows(sample_under_one_rule(delete, age, newer), state => {
+    state.force_delete("a", at(2 + delete), "r")
+    state.versions.remove(("a", 2))
+    if not keeps_marker { _ = state.versions.remove_range(:under("a")) }
+  })
+
+  expect is_allowed == (2 + delete + age <= 10 and newer == 0)
+}
+
+test "a file's content doesn't go and leave an older version with no marker" {
+  expect not allows(sample_under_one_rule(1, 0), state => state.versions.remove(("a", 2)))
+}

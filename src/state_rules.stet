@@ -27,6 +27,10 @@ fn State.has_deleted_at(self, before: State, name: Str, time: Moment?) -> Bool {
     and time == marker.created_at
 }
 
+fn is_cleanup(old_version: Version?, new_version: Version?) -> Bool {
+  new_version is none or is_rule_delete(old_version, new_version)
+}
+
 fn is_rule_delete(old_version: Version?, new_version: Version?) -> Bool {
   old_version is none and new_version is some(marker) and marker.deleted_by_rule is not none
 }
@@ -93,7 +97,7 @@ pub State is saved_state.Stored {
         if not is_rule_delete(old_version, new_version) { return true }
         (id, hidden) = before.current(name) else return false
         is_due_delete(before.policy.rules, name, hidden, marker, tx.now)
-          and versions.get((name, id))?.replaced_at == marker.created_at
+          and not (versions.get((name, id)) is some(left) and left.replaced_at != marker.created_at)
       },
     )
 
@@ -127,7 +131,13 @@ pub State is saved_state.Stored {
     // Removing versions.
     follows_rules = versions.all_changes(before.versions, ((name, _), old_version, new_version) => {
       was = old_version else return true
-      new_version is not none or is_old_enough(before.policy.rules, name, was, tx.now)
+      new_version is not none
+        or is_old_enough(
+          before.policy.rules,
+          name,
+          as_removed(before.policy.rules, name, was),
+          tx.now,
+        )
     })
 
     kept_age =
@@ -144,21 +154,20 @@ pub State is saved_state.Stored {
       "every removal and every rule's delete moves the stamp on",
       versions.all_changes(
         before.versions,
-        (_, old_version, new_version) => stamp_moves
-          or (new_version is not none and not is_rule_delete(old_version, new_version)),
+        (_, old_version, new_version) => stamp_moves or not is_cleanup(old_version, new_version),
       ),
     )
     proved require kept_stamp_moves
 
-    has_no_rule_delete = versions.all_changes(
+    has_no_cleanup = versions.all_changes(
       before.versions,
-      (_, old_version, new_version) => not is_rule_delete(old_version, new_version),
+      (_, old_version, new_version) => not is_cleanup(old_version, new_version),
     )
 
     kept_stamp_stays = tx.keeps_rule(
       "the stamp only changes when versions go or a rule deletes, and never goes back",
       after.cleanup_count() == before.cleanup_count()
-        or (stamp_moves and (versions.size() < before.versions.size() or not has_no_rule_delete)),
+        or (stamp_moves and (versions.size() < before.versions.size() or not has_no_cleanup)),
     )
     proved require kept_stamp_stays
 
@@ -167,9 +176,12 @@ pub State is saved_state.Stored {
       new_version is not none
         or not was.is_current()
         or (was.is_marker() and after.current(name) is none)
+        or (delete_time(before.policy.rules, name, was) is some(time)
+          and time <= tx.now
+          and (after.current(name) is none or after.has_deleted_at(before, name, time)))
     })
 
-    tx.guard_rule("a removal never changes what a name shows", shows_same)
+    tx.guard_rule("a removal never changes what a name shows, unless a delete was due", shows_same)
 
     // A new store is valid, so by induction every store is.
     if not tx.skips_proof {
