@@ -128,14 +128,17 @@ fn delete_file(edit state: State, edit tx: Tx, name: Str, limit: Size) {
   // If the delete is due, the name is left with that rule's marker or with nothing. Otherwise no
   // version changes.
   claim if (old state).next_deletion(name) is some(next) and next.at <= tx.now {
-    not state.has_name(name) or any id: VersionId {
-      (old state).versions.row((name, id)) is none
-        and state.versions.row((name, id)) is some(marker)
-        and marker.is_current()
-        and marker.deleted_by_rule == next.rule
+    match state.versions.row((name, state.last_id)) {
+      some(marker) => marker.is_current() and marker.deleted_by_rule == next.rule
+      none => not state.has_name(name)
     }
   } else {
     identical(state.versions, (old state).versions)
+  }
+
+  // The store's rule for the stamp needs this.
+  claim if state.cleanup_count() != (old state).cleanup_count() {
+    state.cleanup_count() > (old state).cleanup_count() and state.has_cleaned_since(old state)
   }
 
   claim state.schedule.reviews_soon(name, tx.now) or not state.may_need_cleanup(name)
@@ -150,7 +153,15 @@ fn delete_file(edit state: State, edit tx: Tx, name: Str, limit: Size) {
     tx.log_after_commit(
       "cleanup deleted {name} by the rule {deletion.rule}, under revision {state.policy.revision}"
     )
+    spec deleted = state
     cleaned = state.clean(name, tx.now, limit)
+    prove state.cleanup_count() >= deleted.cleanup_count() > (old state).cleanup_count()
+    prove state.versions.has_same_origin((old state).versions)
+    prove (old state).versions.row((name, state.last_id)) is none
+    prove (old state).current(name) is some((id, _))
+      and (state.versions.row((name, id)) is none
+        or state.versions.row((name, state.last_id))?.deleted_by_rule is not none)
+    prove state.has_cleaned_since(old state)
     log_removals(edit tx, name, cleaned, state.policy.revision)
   }
 

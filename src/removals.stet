@@ -1,5 +1,6 @@
 // A second opinion on the files that cleanup deletes, and the versions that a change removes. It
 // doesn't use the plan or `deletion_of`, so that a slip there can't lose data.
+import ./deletion { deletion_of }
 import ./rule { Rule }
 import ./state { State }
 import ./version { Version, VersionId }
@@ -22,7 +23,15 @@ pub fn delete_time(rules: [Rule], name: Str, version: Version) -> Moment? {
 
   if not version.is_visible() { return none }
   var latest: Moment? = none
-  for rule in rules {
+  for at, rule in rules {
+    invariant (latest is none)
+      == every earlier in rules[..at] { not earlier.matches(name, version.tags) }
+    invariant every time: Moment {
+      (if latest is some(first) { first <= time }) == every earlier in rules[..at] {
+        if earlier.matches(name, version.tags) { allows_delete(earlier, version, time) }
+      }
+    }
+
     if not rule.matches(name, version.tags) { continue }
     due = version.created_at + Duration.from_seconds(try rule.delete_after_seconds)
     latest = max(due, latest else due)
@@ -47,6 +56,27 @@ pub fn is_due_delete(
       rule => marker.deleted_by_rule == rule.name
         and delete_time([rule], name, hidden) == marker.created_at
     )
+}
+
+pub proof fn opinions_on_a_delete_agree(rules: [Rule], name: Str, version: Version) {
+  claim delete_time(rules, name, version) == deletion_of(rules, name, version)?.at
+  claim every now: Moment {
+    if deletion_of(rules, name, version) is some(deletion) and deletion.at <= now {
+      is_due_delete(rules, name, version, deletion.marker_for(version), now)
+    }
+  }
+
+  if deletion_of(rules, name, version) is some(deletion) {
+    prove delete_time(rules, name, version) is some(first) and first <= deletion.at
+  }
+
+  if delete_time(rules, name, version) is some(first) {
+    prove every rule in rules {
+      if rule.matches(name, version.tags) { allows_delete(rule, version, first) }
+    }
+
+    prove deletion_of(rules, name, version) is some(deletion) and deletion.at <= first
+  }
 }
 
 // One change may delete a file and remove its content. That counts as replaced when it was deleted.

@@ -20,7 +20,7 @@ pub type State {
   // By name and id, so that a file's history is together, oldest first.
   pub readonly versions: store.Table<(Text, VersionId), Version, store.InMemory, VersionIndexes> =
     store.Table(),
-  last_id: VersionId = 0,
+  pub readonly last_id: VersionId = 0,
   deleted_count: Int = 0,  // How many times a rule has deleted a file.
   pub readonly policy: Policy = Policy { revision: 0, rules: [] },
   pub schedule: Schedule = Schedule {},
@@ -146,6 +146,29 @@ pub fn State.next_deletion(self, name: Str) -> Deletion? {
   deletion_of(@policy.rules, name, current)
 }
 
+// Whether a delete that was due is all that has happened to the versions since `before`.
+spec fn State.has_just_deleted(self, before: State, name: Str, now: Moment) -> Bool {
+  before.current(name) is some((id, was))
+    and @versions.row((name, @last_id)) is some(marker)
+    and before.versions.row((name, @last_id)) is none
+    and is_due_delete(@policy.rules, name, was, marker, now)
+    and marker.is_current()
+    and marker.deleted_by_rule is not none
+    and identical(
+      @versions.row((name, id)),
+      some(Version { ..was, replaced_at: marker.created_at }),
+    )
+    and (every key: (Text, VersionId) {
+      key == (name, id)
+        or key == (name, @last_id)
+        or identical(@versions.row(key), before.versions.row(key))
+    })
+    and @versions.size() == before.versions.size() + 1
+    and @last_id == before.last_id + 1
+    and @deleted_count == before.deleted_count + 1
+    and identical(@policy, before.policy)
+}
+
 // Deletes a file if the enabled rules say that it's old enough, and returns what it did.
 pub fn State.delete_if_due(edit self, name: Str, now: Moment) -> Deletion? {
   spec was = (old self).history(name)
@@ -156,7 +179,10 @@ pub fn State.delete_if_due(edit self, name: Str, now: Moment) -> Deletion? {
       none
     }
 
-  claim if result is none { identical(self, old self) }
+  claim match result {
+    some(deletion) => @versions.row((name, @last_id))?.deleted_by_rule == deletion.rule
+    none => identical(self, old self)
+  }
 
   // It leaves the file just as the forecast planned it, and every other file as it was.
   claim if result is not none and (old self).is_valid() and (old self).fits_a_list() {
@@ -173,7 +199,13 @@ pub fn State.delete_if_due(edit self, name: Str, now: Moment) -> Deletion? {
       or (key.0 == name and (key.1 == @last_id or (old @versions).row(key) is not none))
   }
 
+  // The store's rules need these.
+  claim if (old self).is_valid() { @is_valid() }
+  claim @versions.has_same_origin(old @versions)
+  claim if result is not none { @has_just_deleted(old self, name, now) }
+
   (id, current) = try @current(name)
+  proof removals.opinions_on_a_delete_agree(@policy.rules, name, current)
   prove if @fits_a_list() {
     was.ids.first() == id and identical(was.versions.first(), some(current))
   }
@@ -299,6 +331,7 @@ pub fn State.clean(edit self, name: Str, now: Moment, limit: Size) -> Cleaned {
 
   // The store's rules need these.
   claim if (old self).is_valid() { @is_valid() }
+  claim @versions.has_same_origin(old @versions)
   claim every id: VersionId {
     if (old @versions).row((name, id)) is some(version) and @versions.row((name, id)) is none {
       is_old_enough(old @policy.rules, name, version, now)
@@ -310,6 +343,7 @@ pub fn State.clean(edit self, name: Str, now: Moment, limit: Size) -> Cleaned {
 
   removals = @first_removals(name, limit + 1)  // The one after a full batch is the next due.
   for removed, (due, id) in removals {
+    invariant @versions.has_same_origin(old @versions)
     invariant every k in 0..removed {
       removals[k].0 <= now and @versions.row((name, removals[k].1)) is none
     }

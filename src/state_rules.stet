@@ -35,6 +35,22 @@ fn is_rule_delete(old_version: Version?, new_version: Version?) -> Bool {
   old_version is none and new_version is some(marker) and marker.deleted_by_rule is not none
 }
 
+// Whether a version has gone since `before`, or a rule has added a marker.
+pub fn State.has_cleaned_since(self, before: State) -> Bool {
+  claim every key: (Text, VersionId) {
+    if @versions.has_same_origin(before.versions)
+        and (before.versions.row(key) is none) != (@versions.row(key) is none)
+        and is_cleanup(before.versions.row(key), @versions.row(key)) {
+      result
+    }
+  }
+
+  not @versions.all_changes(
+    before.versions,
+    (_, old_version, new_version) => not is_cleanup(old_version, new_version),
+  )
+}
+
 // Each of these is checked on every change. One that has a `proved require` is also proved of
 // every route and job.
 pub State is saved_state.Stored {
@@ -159,15 +175,11 @@ pub State is saved_state.Stored {
     )
     proved require kept_stamp_moves
 
-    has_no_cleanup = versions.all_changes(
-      before.versions,
-      (_, old_version, new_version) => not is_cleanup(old_version, new_version),
-    )
-
     kept_stamp_stays = tx.keeps_rule(
       "the stamp only changes when versions go or a rule deletes, and never goes back",
       after.cleanup_count() == before.cleanup_count()
-        or (stamp_moves and (versions.size() < before.versions.size() or not has_no_cleanup)),
+        or (stamp_moves
+          and (versions.size() < before.versions.size() or after.has_cleaned_since(before))),
     )
     proved require kept_stamp_stays
 
@@ -186,7 +198,9 @@ pub State is saved_state.Stored {
     // A new store is valid, so by induction every store is.
     if not tx.skips_proof {
       proved require if before.is_valid() { after.is_valid() }
-      proved require if before.is_valid() { is_unchanged and has_one_current and shows_same }
+      proved require if before.is_valid() { is_unchanged }
+      proved require if before.is_valid() { has_one_current }
+      proved require if before.is_valid() { shows_same }
     }
   }
 }
