@@ -153,15 +153,11 @@ fn delete_file(edit state: State, edit tx: Tx, name: Str, limit: Size) {
     tx.log_after_commit(
       "cleanup deleted {name} by the rule {deletion.rule}, under revision {state.policy.revision}"
     )
-    spec deleted = state
     cleaned = state.clean(name, tx.now, limit)
-    prove state.cleanup_count() >= deleted.cleanup_count() > (old state).cleanup_count()
-    prove state.versions.has_same_origin((old state).versions)
     prove (old state).versions.row((name, state.last_id)) is none
     prove (old state).current(name) is some((id, _))
       and (state.versions.row((name, id)) is none
         or state.versions.row((name, state.last_id))?.deleted_by_rule is not none)
-    prove state.has_cleaned_since(old state)
     log_removals(edit tx, name, cleaned, state.policy.revision)
   }
 

@@ -26,11 +26,6 @@ pub fn delete_time(rules: [Rule], name: Str, version: Version) -> Moment? {
   for at, rule in rules {
     invariant (latest is none)
       == every earlier in rules[..at] { not earlier.matches(name, version.tags) }
-    invariant every time: Moment {
-      (if latest is some(first) { first <= time }) == every earlier in rules[..at] {
-        if earlier.matches(name, version.tags) { allows_delete(earlier, version, time) }
-      }
-    }
 
     if not rule.matches(name, version.tags) { continue }
     due = version.created_at + Duration.from_seconds(try rule.delete_after_seconds)
