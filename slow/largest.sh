@@ -1,6 +1,7 @@
 #!/bin/sh
-# Runs the scripts in test/ with the largest file, the longest history and the longest name. It takes
-# about fifteen minutes, and 7 GB of disk. Usage: slow/largest.sh PROGRAM [PORT]
+# Runs the scripts in test/ with the largest file, the longest history, the longest name and a
+# year's logs. It takes about fifteen minutes, and 7 GB of disk.
+# Usage: slow/largest.sh PROGRAM [PORT]
 set -e
 PROGRAM=$(realpath "$1")
 PORT=${2:-8099}
@@ -12,4 +13,8 @@ export PROGRAM PORT
 for MIB in 128 300; do
   DATA=$FOLDER/full$MIB MEMORY_MIB=$MIB NAME_BYTES=1024 RULE_COUNT=100 "$SCRIPTS/full_memory.py"
 done
-DATA=$FOLDER/large VERSIONS=100000 UPLOAD_MIB=5120 "$SCRIPTS/run.py"
+# With a short name, a marker that has the longest tags is more than a full store lets a job add.
+for BYTES in 8 1024; do
+  DATA=$FOLDER/dated$BYTES DATED=1 MEMORY_MIB=128 NAME_BYTES=$BYTES RULE_COUNT=100 "$SCRIPTS/full_memory.py"
+done
+DATA=$FOLDER/large VERSIONS=100000 LOGS=14600 UPLOAD_MIB=5120 "$SCRIPTS/run.py"

@@ -2,7 +2,9 @@
 """Fills the built server's memory, and checks that cleanup makes room. Nothing else can.
 
 MEMORY_MIB, NAME_BYTES and RULE_COUNT set the sizes. slow/largest.sh sets them to the limits.
+It fills one file's history, or with DATED set, files that are written once and that the rules delete.
 """
+import itertools
 import json
 import os
 import time
@@ -11,14 +13,22 @@ from concurrent.futures import ThreadPoolExecutor
 from harness import TAG_QUERY, TAGS, call, send, server
 
 MEMORY_MIB = int(os.environ.get("MEMORY_MIB", 32))
-TARGET = f"/objects/{'n' * int(os.environ.get('NAME_BYTES', 8))}?{TAG_QUERY}"
+NAME_BYTES = int(os.environ.get("NAME_BYTES", 8))
 RULE_COUNT = int(os.environ.get("RULE_COUNT", 1))
 RULES = [{"name": f"rule {i}", "prefix": "", "tags": TAGS, "min_age_seconds": 0} for i in range(RULE_COUNT)]
+NAMES = itertools.repeat("n")
+if "DATED" in os.environ:
+    NAMES = itertools.count()
+    RULES = [rule | {"delete_after_seconds": 1} for rule in RULES]
+
+
+def next_target():
+    return f"/objects/{next(NAMES):n>{NAME_BYTES}}?{TAG_QUERY}"
 
 
 def upload_until_full(_):
     """Uploads as an administrator, whose changes the store is the last to refuse."""
-    while "version" in json.load(send("PUT", TARGET, "x", statuses=(201, 507))):
+    while "version" in json.load(send("PUT", next_target(), "x", statuses=(201, 507))):
         pass
 
 
@@ -33,4 +43,4 @@ with server(STET_MEMORY=f"{MEMORY_MIB}M"):
     while call("GET", "/versions?limit=1")["next"] is not None:
         assert time.monotonic() < deadline, "cleanup didn't make room"
         time.sleep(0.2)
-    call("PUT", TARGET, "there's room again")
+    call("PUT", next_target(), "there's room again")

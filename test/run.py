@@ -1,7 +1,7 @@
 #!/usr/bin/env python3
 """Checks the built server for what a simulation can't show: real files, sizes and load.
 
-VERSIONS and UPLOAD_MIB set the sizes. slow/largest.sh sets them to the limits.
+VERSIONS, LOGS and UPLOAD_MIB set the sizes. slow/largest.sh sets them to the limits.
 """
 import hashlib
 import json
@@ -12,13 +12,14 @@ from concurrent.futures import ThreadPoolExecutor
 from harness import NAME, RULES, TAG_QUERY, call, send, server
 
 VERSIONS = int(os.environ.get("VERSIONS", 2500))
+LOGS = int(os.environ.get("LOGS", 1200))
 UPLOAD_MIB = int(os.environ.get("UPLOAD_MIB", 64))
 
 
-def all_pages(method, path, body=None):
+def all_pages(method, path, body=None, prefix=NAME):
     cursor = ""
     while cursor is not None:
-        page = call(method, f"{path}?prefix={NAME}&limit=1000&cursor={cursor}", body)
+        page = call(method, f"{path}?prefix={prefix}&limit=1000&cursor={cursor}", body)
         yield from page["entries"]
         cursor = page["next"]
 
@@ -53,8 +54,10 @@ def check_long_history():
         assert [entry["version"] for entry in all_pages("GET", "/versions")] == ids
 
         # Other writers wait while cleanup plans a file, so the largest rules mustn't slow it much.
-        most, one = planning_seconds(RULES), planning_seconds(RULES[:1])
-        assert most < 8 * one, f"planning took {most:.3f} s under every rule, and {one:.3f} s under one"
+        one = planning_seconds(RULES[:1])
+        for rules in RULES, [rule | {"delete_after_seconds": 1} for rule in RULES]:
+            most = planning_seconds(rules)
+            assert most < 8 * one, f"planning took {most:.3f} s under every rule, and {one:.3f} s under one"
 
         body = json.dumps({"revision": 0, "rules": RULES})
         kept = [entry["version"] for entry in all_pages("POST", "/forecast", body) if not entry["removed_at"]]
@@ -73,5 +76,26 @@ def check_long_history():
         assert json.load(send("PUT", "/rules", outdated, statuses=(409,)))["error"] == "forecast_outdated"
 
 
+def wait_until_empty(prefix, seconds):
+    deadline = time.monotonic() + seconds
+    while call("GET", f"/versions?prefix={prefix}&limit=1")["entries"]:
+        assert time.monotonic() < deadline, "cleanup didn't finish"
+        time.sleep(0.2)
+
+
+def check_dated_logs():
+    with server(), ThreadPoolExecutor(32) as pool:
+        list(pool.map(lambda i: call("PUT", f"/objects/logs/{i:05}.log", str(i)), range(LOGS)))
+    with server():
+        rule = {"name": "logs", "prefix": "logs/", "min_age_seconds": 1, "delete_after_seconds": 1}
+        body = json.dumps({"revision": call("GET", "/rules")["revision"], "rules": [rule]})
+        entries = list(all_pages("POST", "/forecast", body, "logs/"))
+        assert len(entries) == LOGS and all(entry["deletion"]["marker_removed_at"] for entry in entries)
+        call("PUT", "/rules", body)
+        wait_until_empty("logs/", 60 + LOGS / 100)
+        assert call("GET", "/objects?prefix=exports/")["entries"]
+
+
 check_large_file()
 check_long_history()
+check_dated_logs()
