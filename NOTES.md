@@ -18,7 +18,8 @@
 - Names, prefixes and tags are compared and sorted byte for byte. The prefix `logs` matches `logs2/a`, so write `logs/` for a folder.
 - A file may have 5 GiB. Only the disk and the memory limit the total, and every version's details are held in memory.
 - Once three quarters of `STET_MEMORY` is in use, everyone's uploads get 507, and so do a member's deletes. An administrator can still delete files and change the rules, and cleanup still runs if the limit is at least 128 MB. A forecast may then need a smaller `limit`.
-- A full server needn't always recover by itself. It usually does, once rules are enabled that remove enough. But cleanup's schedule takes a row for each file with a removal ahead, and a delete adds a marker, and many of either can use up the store's reserve. Cleanup then waits for what it has scheduled, even under stricter rules. The remedy is to restart the server with more `STET_MEMORY`.
+- A full server needn't always recover by itself. It usually does, once rules are enabled that remove enough. But cleanup's schedule takes a row for each file with a delete or a removal ahead, and a delete adds a marker, and many of either can use up the store's reserve. Cleanup then waits for what it has scheduled, even under stricter rules. The remedy is to restart the server with more `STET_MEMORY`.
+- A rule deletes a file on a full server too, out of that reserve. The store gives cleanup a little less of it than an administrator, so as it runs out, a delete may wait where one by hand would work, above all if the file has long tags. A file that's past both waits goes in one step, which needs no room for its marker.
 - A name that has 100,000 versions, counting markers, refuses uploads with 409 until cleanup removes some. It can still be deleted, by a caller or by a rule.
 - An upload is the file itself. A multipart form, or a body with a `content-encoding`, gets 415.
 - A version or a rule has up to 10 tags of up to 128 bytes. A version's are set by its upload, and aren't inherited by the next.
@@ -36,6 +37,7 @@
 - A stamp only means something to the store that gave it. Restoring a backup takes the stamp back too, so forecast again afterwards.
 - Removals happen in the order that the versions became old enough, even if the rules were enabled later or the server was down. If one is already due, its `removed_at` is the time of the forecast, and so are a `deletion`'s `at` and `marker_removed_at`.
 - Cleanup runs about a second after a delete or a removal is due, or later if it has a backlog. Until then the version can be read, and new rules can save it. An upload also saves a file from a delete, and starts the wait again.
+- The forecast's `why.rules` for a file that will be deleted are those that decide its removal. The rule that deletes it is in `deletion` and `why.text`.
 - Other writes wait while cleanup plans a file, which it does again for every 250 removals. For the longest history, that can take about a second each time.
 - Versions are ordered by when they were written, and ages go by the server's clock.
 - A page may be shorter than its `limit` if its entries are large.
