@@ -922,7 +922,16 @@ test "writes, changes of rules, restarts and queries leave the stamp as it was" 
 fn perform(action: Action) -> Int? {
   match action {
     :upload(name, tag) => return upload("{name}?tag={tag}").int_at("version")
-    :delete(name) => if download(name).status() == 200 { return delete(name).int_at("version") }
+    :delete(name) => {
+      planned =
+        entries_of(member().get("/forecast")).last_where(entry => entry.name == name)?.deletion
+      if download(name).status() != 200 { return none }
+      reply = delete(name)
+
+      // A rule's delete can get in between, but only if it's due.
+      is_due = planned is some(deletion) and deletion.at <= Clock.now()
+      if not (is_due and reply.status() == 404) { return reply.int_at("version") }
+    }
     :enable(rules) => enable(rules)
     :wait_an_hour => wait(1h)
     :crash => {
