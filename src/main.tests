@@ -1249,14 +1249,14 @@ test "the longest wait and the longest age add up, and leave the file as it is" 
 
 test "an upload that meets a rule's delete is current, whichever comes first" {
   with_server(() => {
-    enable([deleting("r", 60, age: 1000)])
+    enable([deleting("r", 3, age: 1000)])
     _ = upload("a")
     simulate(only: [], () => {
-      wait(59_900ms + 5ms * Sim.below(40))
+      wait(2900ms + 5ms * Sim.below(40))
       expect upload("a", "again").status() == 201
     })
 
-    wait(5s)
+    wait(2s)  // The new version's own wait is 3.
     expect download("a").body == "again" and download("a?version=1").status() == 200
   })
 }
