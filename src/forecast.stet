@@ -99,24 +99,36 @@ pub fn page_of_forecast(state: State, rules: [Rule], query: PageQuery, now: Mome
 
   rows = state.versions.all().with_prefix(query.prefix)
   page = rows.page(query.cursor, query.limit, ((name, id), version) => Entry(name, id, version))
-  var entries = List<Outlook>()
-  for file in page.items.chunks_by(entry => entry.name) {
-    invariant every earlier in entries { is_planned(earlier, state, rules, now) }
+  entries = outlooks_of(state, rules, page.items, now)
+  Forecast { entries, next: page.next, stamp: state.stamp() }
+}
+
+// A file is planned once for each run of its entries, so they should be in order of name.
+fn outlooks_of(state: State, rules: [Rule], entries: [Entry], now: Moment) -> List<Outlook> {
+  proved require every entry in entries {
+    state.versions.row((entry.name, entry.version)) is not none
+  }
+
+  claim every outlook in result { is_planned(outlook, state, rules, now) }
+
+  var outlooks = List<Outlook>()
+  for file in entries.chunks_by(entry => entry.name) {
+    invariant every earlier in outlooks { is_planned(earlier, state, rules, now) }
 
     name = file[0].name
     wanted = Set.of(file.map(entry => entry.version))
     prospects = state.prospects_for(rules, name, wanted)
     for entry in file {
-      invariant every earlier in entries { is_planned(earlier, state, rules, now) }
+      invariant every earlier in outlooks { is_planned(earlier, state, rules, now) }
 
       prove entry.name == name and state.versions.row((name, entry.version)) is not none
       prove state.history(name).ids.has(entry.version)
       prove wanted.has(entry.version)
-      entries.push(outlook_of(entry, prospects[entry.version], rules, now))
+      outlooks.push(outlook_of(entry, prospects[entry.version], rules, now))
     }
   }
 
-  Forecast { entries, next: page.next, stamp: state.stamp() }
+  outlooks
 }
 
 fn outlook_of(entry: Entry, prospect: Prospect, rules: [Rule], now: Moment) -> Outlook {
