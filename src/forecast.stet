@@ -7,6 +7,7 @@ import ./entry { Entry }
 import ./listings { PageQuery, read_page_query }
 import ./plan { Reason }
 import ./rule { Rule, Rules }
+import ./soonest
 import ./state { Prospect, State, database, is_prospect }
 
 pub fn add_routes(edit router: http.Router<Text>) {
@@ -44,6 +45,8 @@ pub data Outlook {
 }
 
 Outlook is Json { writes_null = true }
+
+fn Outlook.time(self) -> Moment? { @deletion?.at else @removed_at }
 
 pub data Forecast { entries: List<Outlook>, next: Text?, stamp: Text }
 Forecast is Json { writes_null = true }
@@ -100,6 +103,16 @@ pub fn page_of_forecast(state: State, rules: [Rule], query: PageQuery, now: Mome
   rows = state.versions.all().with_prefix(query.prefix)
   page = rows.page(query.cursor, query.limit, ((name, id), version) => Entry(name, id, version))
   entries = outlooks_of(state, rules, page.items, now)
+  Forecast { entries, next: page.next, stamp: state.stamp() }
+}
+
+// A page has the versions that the rules will take soonest.
+fn page_of_soonest(state: State, rules: [Rule], query: PageQuery, now: Moment) -> Forecast {
+  page = soonest.page(state, rules, query, now)
+  var entries = outlooks_of(state, rules, page.items, now)
+
+  // Those that show the same time stay in order of name.
+  entries.sort_by(outlook => outlook.time() else panic("an entry that has a place has a time"))
   Forecast { entries, next: page.next, stamp: state.stamp() }
 }
 

@@ -282,8 +282,9 @@ test "they also match when rules for different tags race" {
 const names: List<Text> = ["exports/a", "logs/a", "logs/a/b"]
 const prefixes: List<Text> = ["", "exports/", "logs/", "logs/a/"]
 
-test "a forecast of several files matches the model, in pages of any size" (seed: u64) {
-  var rng = random.new(seed), state = State(), written = List<(Text, Int)>()
+// Returns a store that was written over 16 seconds, and each version's name and id.
+fn draw_files(edit rng: random.Rng) -> (State, List<(Text, Int)>) {
+  var state = State(), written = List<(Text, Int)>()
   for now in 0..16 {
     name = names[rng.below(3)]
     is_visible = state.current(name) is some((_, current)) and current.is_visible()
@@ -296,7 +297,11 @@ test "a forecast of several files matches the model, in pages of any size" (seed
     written.push((name, id))
   }
 
-  rules = List.filled_by(4, i => Rule {
+  (state, written)
+}
+
+fn draw_rules(edit rng: random.Rng) -> List<Rule> {
+  List.filled_by(4, i => Rule {
     name: "rule {i}",
     prefix: prefixes[rng.below(4)],
     tags: tag_choices[rng.below(3)],
@@ -304,7 +309,12 @@ test "a forecast of several files matches the model, in pages of any size" (seed
     min_newer_versions: rng.below(3),
     delete_after_seconds: if rng.below(3) == 0 { none } else { 1 + rng.below(12) },
   })
+}
 
+test "a forecast of several files matches the model, in pages of any size" (seed: u64) {
+  var rng = random.new(seed)
+  (state, written) = draw_files(edit rng)
+  rules = draw_rules(edit rng)
   var query = PageQuery { prefix: prefixes[rng.below(4)], limit: 1 + rng.below(6) }
   var forecast = List<Outlook>()
   loop {
@@ -317,5 +327,53 @@ test "a forecast of several files matches the model, in pages of any size" (seed
   expect listed == written.filter(((name, _)) => name.starts_with(query.prefix)).sorted()
   for file in forecast.chunks_by(outlook => outlook.entry.value.name) {
     expect_model_agrees(file, rules, 16 + 24)
+  }
+}
+
+// Where the ticket puts an entry. One that has no time isn't listed.
+fn model_place(outlook: Outlook) -> (Moment, Text, Int)? {
+  time = if outlook.deletion is some(deletion) { deletion.at } else { try outlook.removed_at }
+  (time, outlook.entry.value.name, outlook.entry.value.version)
+}
+
+// Sorts a whole forecast by hand.
+fn model_soonest(state: State, rules: [Rule], prefix: Str, now: Int) -> List<Outlook> {
+  forecast_of(state, rules, now)
+    .filter(outlook => outlook.entry.value.name.starts_with(prefix))
+    .filter(outlook => model_place(outlook) is not none)
+    .sorted_by(outlook => model_place(outlook) else panic("it has a time"))
+}
+
+// Between pages, the clock moves by one of `steps`, in seconds. Returns what the pages listed.
+fn expect_soonest_matches_model(edit rng: random.Rng, steps: [Int]) -> List<Outlook> {
+  (state, _) = draw_files(edit rng)
+  rules = draw_rules(edit rng)
+  var query = PageQuery { prefix: prefixes[rng.below(4)] }, now = rng.below(30)
+  var left = model_soonest(state, rules, query.prefix, now), listed = List<Outlook>()
+  loop {
+    query.limit = 1 + rng.below(6)
+    page = page_of_soonest(state, rules, query, at(now))
+
+    // A page has the entries that were next at the first, as they're shown and sorted by now.
+    ids = left.first_items(query.limit).map(outlook => outlook.entry.value.version)
+    left.remove_range(0, ids.size)
+    expect page.entries == model_soonest(state, rules, query.prefix, now)
+      .filter(outlook => ids.has(outlook.entry.value.version))
+    expect (page.next is none) == left.is_empty()
+    listed += page.entries
+    query.cursor = page.next else return listed
+    now += steps[rng.below(steps.size)]
+  }
+}
+
+test "soonest first, the pages are the forecast sorted by time, however the clock moves" {
+  set_time_limit(120s)
+  var rng = random.new(1)
+  for _ in 0..500 {
+    expect expect_soonest_matches_model(edit rng, [0]).filter_map(model_place).is_sorted()
+    expect expect_soonest_matches_model(edit rng, [1, 2, 6]).filter_map(model_place).is_sorted()
+
+    // Times can't keep rising if the clock is set back, but each entry still comes once.
+    _ = expect_soonest_matches_model(edit rng, [-6, -1, 0, 1, 6])
   }
 }

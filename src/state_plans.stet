@@ -104,28 +104,28 @@ pub fn State.prospects_for(
 // When a version is due, and its id. So in a tie, a marker sorts after the versions that it hides.
 type Removal = (Moment, VersionId)
 
-spec fn is_in_order(removals: [Removal]) -> Bool {
-  every i in 0..removals.size {
-    every j in i + 1..removals.size { removals[i] < removals[j] }
+spec fn is_in_order<T: Ordered + Exact>(items: [T]) -> Bool {
+  every i in 0..items.size {
+    every j in i + 1..items.size { items[i] < items[j] }
   }
 }
 
-// Whether `removal` is among the `count` that are `earliest`, or comes after all of them.
-spec fn accounts_for(earliest: [Removal], count: Int, removal: Removal) -> Bool {
-  earliest.has(removal) or (earliest.size == count and every other in earliest { other < removal })
+// Whether `item` is among the `count` that are `earliest`, or comes after all of them.
+spec fn accounts_for<T: Ordered + Exact>(earliest: [T], count: Int, item: T) -> Bool {
+  earliest.has(item) or (earliest.size == count and every other in earliest { other < item })
 }
 
-fn keep_earliest(edit earliest: List<Removal>, count: Size, removal: Removal) {
-  proved require is_in_order(earliest) and earliest.size <= count and not earliest.has(removal)
+fn keep_earliest<T: Ordered + Copy + Owned>(edit earliest: List<T>, count: Size, item: T) {
+  proved require is_in_order(earliest) and earliest.size <= count and not earliest.has(item)
   claim is_in_order(earliest) and earliest.size <= count
-  claim every kept in earliest { kept == removal or (old earliest).has(kept) }
-  claim every other: Removal {
-    if other == removal or accounts_for(old earliest, count, other) {
+  claim every kept in earliest { kept == item or (old earliest).has(kept) }
+  claim every other: T {
+    if other == item or accounts_for(old earliest, count, other) {
       accounts_for(earliest, count, other)
     }
   }
 
-  earliest.insert(earliest.partition_point(other => other < removal), removal)
+  earliest.insert(earliest.partition_point(other => other < item), item)
   earliest.truncate(count)
 }
 
