@@ -51,22 +51,41 @@ fn Outlook.time(self) -> Moment? { @deletion?.at else @removed_at }
 pub data Forecast { entries: List<Outlook>, next: Text?, stamp: Text }
 Forecast is Json { writes_null = true }
 
-fn forecast_enabled(_: SignedIn<Text>, request: Request, sent: Later<PageQuery>) -> Forecast {
-  query = read_page_query(request, sent)
+type Order = name | soonest
+
+data OrderQuery is http.Query { order: Order = :name }
+
+fn forecast_enabled(
+  _: SignedIn<Text>,
+  request: Request,
+  sent: Later<PageQuery>,
+  sorting: Later<OrderQuery>,
+) -> Forecast {
+  query = read_page_query(request, sent, ["order"])
+  order = sorting.read().order
   now = Clock.now()
-  database.read(request, state => page_of_forecast(state, state.policy.rules, query, now))
+  database.read(request, state => page_in(order, state, state.policy.rules, query, now))
 }
 
 fn forecast_proposed(
   _: SignedIn<Text>,
   request: Request,
   sent: Later<PageQuery>,
+  sorting: Later<OrderQuery>,
   body: Later<Proposal>,
 ) -> Forecast {
-  query = read_page_query(request, sent)
+  query = read_page_query(request, sent, ["order"])
+  order = sorting.read().order
   proposal = body.read()
   now = Clock.now()
-  database.read(request, state => page_of_forecast(state, proposal.rules, query, now))
+  database.read(request, state => page_in(order, state, proposal.rules, query, now))
+}
+
+fn page_in(order: Order, state: State, rules: [Rule], query: PageQuery, now: Moment) -> Forecast {
+  match order {
+    :name => page_of_forecast(state, rules, query, now)
+    :soonest => page_of_soonest(state, rules, query, now)
+  }
 }
 
 // Whether an outlook is of a stored version, and gives the times and the reason that are in its

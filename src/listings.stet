@@ -16,8 +16,9 @@ pub type PageSize = Int where 1 <= it <= 1000
 
 pub data PageQuery is http.Query { prefix: Prefix = "", cursor: Text = "", limit: PageSize = 100 }
 
-pub fn read_page_query(request: Request, sent: Later<PageQuery>) -> PageQuery {
-  parameters.refuse_unknown(request, ["prefix", "cursor", "limit"])
+// `others` are any other parameters that the route takes.
+pub fn read_page_query(request: Request, sent: Later<PageQuery>, others: [Str] = []) -> PageQuery {
+  parameters.refuse_unknown(request, ["prefix", "cursor", "limit"] + others)
   sent.read()
 }
 

@@ -750,13 +750,14 @@ const routes: List<Route> = [
   Route { method: "DELETE", path: "/objects/a" },
   Route { method: "GET", path: "/objects", takes: paging },
   Route { method: "GET", path: "/versions", takes: paging },
-  Route { method: "GET", path: "/forecast", takes: paging },
-  Route { method: "POST", path: "/forecast", takes: paging },
+  Route { method: "GET", path: "/forecast", takes: paging + ["order"] },
+  Route { method: "POST", path: "/forecast", takes: paging + ["order"] },
   Route { method: "GET", path: "/rules" },
   Route { method: "PUT", path: "/rules" },
 ]
 
 const parameter_names: List<Text> = paging
+  + ["order"]
   + ["tag", "version", "revision", "tags", "Prefix", "pre", "tag[]", "a b", "a&tag=", "é", ""]
 
 // Returns a name and a value, as a client may spell them.
@@ -801,7 +802,7 @@ test "every route obeys each parameter that it takes, even if the name is escape
     expect upload("a?{spell_t}ag=x&&").json_at("tags") == `["x"]`
     for name in ["b", "b2", "a"] { _ = upload(name, "newer") }
     expect download("a?versio%6E=1").body == "some text"
-    for route in routes.filter(route => route.takes == paging) {
+    for route in routes.filter(route => route.takes.has("cursor")) {
       body = if route.method == "POST" { keep_nothing } else { "" }
       target = "{route.path}?prefix=b&limi{spell_t}=1"
       first = member().call(route.method, target, body)
@@ -1351,5 +1352,152 @@ test "when memory is short, a file that's past both waits goes without needing r
     wait(2m)
     enable([deleting("r", 60, age: 60)])
     expect becomes_true(5s, () => stored_ids() == [])
+  })
+}
+
+fn forecast_with(query: Str, rules: [Rule]) -> Reply {
+  member().post("/forecast?{query}", json.object().put("rules", rules).finish())
+}
+
+fn ids_in(reply: Reply) -> List<Int> { entries_of(reply).filter_map(entry => entry.version) }
+
+// A rule that's named for its prefix.
+fn aging(prefix: RuleName, age: Seconds) -> Rule {
+  Rule { name: prefix, prefix, min_age_seconds: age }
+}
+
+// Under the rules that it returns, version 3 goes before version 1, and the other three are kept.
+fn write_two_histories() -> List<Rule> {
+  for name in ["a", "a", "b", "b", "c"] { _ = upload(name) }
+  [aging("a", 2000), aging("b", 1000)]
+}
+
+test "soonest first, a forecast lists just what goes, with the same fates and stamp" {
+  with_server(() => {
+    rules = write_two_histories()
+    soonest = forecast_with("order=soonest", rules)
+    expect ids_in(soonest) == [3, 1] and soonest.json_at("next") == "null"
+    for by_name in [forecast_with("order=name", rules), forecast_of(rules)] {
+      expect ids_in(by_name) == [1, 2, 3, 4, 5]
+      expect by_name.json_at("entries.0") == soonest.json_at("entries.1")
+      expect by_name.json_at("entries.2") == soonest.json_at("entries.0")
+      expect by_name.json_at("stamp") == soonest.json_at("stamp")
+    }
+  })
+}
+
+test "an entry's time is that of its delete, if it has one" {
+  logs = Rule { ..aging("logs/", 5000), name: "logs", delete_after_seconds: 1000 }
+  with_server(() => {
+    for name in ["a", "a", "logs/x"] { _ = upload(name) }
+    early = forecast_with("order=soonest", [aging("a", 2000), logs])
+    expect ids_in(early) == [3, 1]
+    expect time_at(early, "entries.0.removed_at") > time_at(early, "entries.1.removed_at")
+
+    late = [aging("a", 2000), Rule { ..logs, delete_after_seconds: 3000 }]
+    expect ids_in(forecast_with("order=soonest", late)) == [1, 3]
+
+    keeping = [aging("a", 2000), Rule { ..logs, min_newer_versions: 1 }]
+    kept = forecast_with("order=soonest", keeping)
+    expect ids_in(kept) == [3, 1] and kept.json_at("entries.0.removed_at") == "null"
+  })
+}
+
+test "soonest first, a marker follows what it hides, by page, by prefix and under enabled rules" {
+  rules = [aging("a", 1000), aging("b", 500)]
+  with_server(() => {
+    _ = upload("a")
+    _ = delete("a")
+    for _ in 0..2 { _ = upload("b") }
+    whole = forecast_with("order=soonest", rules)
+    expect ids_in(whole) == [3, 1, 2]
+    expect whole.text_at("entries.1.removed_at") == whole.text_at("entries.2.removed_at")
+
+    first = forecast_with("order=soonest&limit=2", rules)
+    second = forecast_with("order=soonest&limit=2&cursor={first.text_at("next")}", rules)
+    expect ids_in(first) == [3, 1] and ids_in(second) == [2] and second.json_at("next") == "null"
+    expect ids_in(forecast_with("order=soonest&prefix=a", rules)) == [1, 2]
+
+    enable(rules)
+    expect member().get("/forecast?order=soonest").body == whole.body
+  })
+}
+
+test "soonest first, a forecast that takes nothing is empty" {
+  held: List<Rule> = [
+    deleting("r", 100, age: 100),
+    Rule { ..deleting("hold", none, age: 0, tags: ["hold"]), min_newer_versions: 5 },
+  ]
+
+  with_server(() => {
+    for _ in 0..2 { _ = upload("a?tag=hold") }
+    for rules in [held, []] {
+      reply = forecast_with("order=soonest", rules)
+      expect reply.status() == 200 and ids_in(reply) == [] and reply.json_at("next") == "null"
+      expect reply.json_at("stamp") == forecast_with("order=name", rules).json_at("stamp")
+    }
+  })
+}
+
+test "a forecast refuses any other order, and a listing refuses every order" {
+  with_server(() => {
+    for query in ["order=time", "order=Soonest", "order=", "order", "order=name&order=soonest"] {
+      for reply in [member().get("/forecast?{query}"), forecast_with(query, [])] {
+        expect reply.status() == 400 and reply.text_at("field") == "order"
+      }
+    }
+
+    expect_unknown_parameter(member().get("/versions?order=name"), "order")
+    expect_unknown_parameter(member().get("/objects?order=soonest"), "order")
+  })
+}
+
+test "a cursor from the other order or another prefix gives the first page" {
+  with_server(() => {
+    rules = write_two_histories()
+    by_name = forecast_with("order=name&limit=2", rules).text_at("next")
+    soonest = forecast_with("order=soonest&limit=1", rules).text_at("next")
+    for cursor in [by_name, soonest.first_bytes(soonest.size - 1), "{soonest}AA", "%00"] {
+      expect ids_in(forecast_with("order=soonest&cursor={cursor}", rules)) == [3, 1]
+    }
+
+    expect ids_in(forecast_with("order=name&cursor={soonest}", rules)) == [1, 2, 3, 4, 5]
+    expect ids_in(member().get("/versions?cursor={soonest}")) == [1, 2, 3, 4, 5]
+    expect ids_in(forecast_with("order=soonest&prefix=b&cursor={soonest}", rules)) == [3]
+    expect ids_in(forecast_with("order=soonest&cursor={soonest}", rules)) == [1]
+  })
+}
+
+test "overdue entries come by name, and one that falls due between pages isn't skipped" {
+  rules = [aging("a", 90), aging("b", 60), aging("y", 2), aging("z", 1)]
+  with_server(() => {
+    for name in ["a", "a", "b", "b", "y", "y", "z", "z"] { _ = upload(name) }
+    wait(10s)
+    first = forecast_with("order=soonest&limit=1", rules)
+    expect ids_in(first) == [5]
+
+    kill()
+    wait(2m)
+    start([])
+    before = Clock.now()
+    second = forecast_with("order=soonest&cursor={first.text_at("next")}", rules)
+    expect ids_in(second) == [1, 3, 7] and second.json_at("next") == "null"
+    for i in 0..3 {
+      expect before <= time_at(second, "entries.{i}.removed_at") <= Clock.now()
+    }
+  })
+}
+
+test "soonest first, a cursor can be sent back with the longest name and prefix" {
+  name = `"`.repeat(1024).percent_encode()
+  rules = [deleting("r", 31_557_600_000, age: 31_557_600_000)]
+  with_server(() => {
+    for _ in 0..3 { _ = upload(name) }
+    var cursor = ""
+    for id in 1..=3 {
+      page = forecast_with("order=soonest&limit=1&prefix={name}&cursor={cursor}", rules)
+      expect ids_in(page) == [id]
+      if id < 3 { cursor = page.text_at("next") } else { expect page.json_at("next") == "null" }
+    }
   })
 }
