@@ -1,11 +1,12 @@
-// Finds the rules that match each version of one file. Comparing each of a version's tags with each
-// of every rule's would take seconds for a long history, so the rules' tags are numbered once.
+// Finds the rules that match each version of a file. Comparing each of a version's tags with each
+// of every rule's would take seconds for many versions, so the rules' tags are numbered once.
+import ./deletion { Deletion, deletion_of }
 import ./rule { Rule, Strictest, strictest, strictest_of }
-import ./version { Tag, Tags }
+import ./version { Tag, Tags, Version }
 
 pub type Matcher {
   pub readonly rules: [Rule],
-  pub readonly name: Str,
+  pub readonly name: Text,
   numbers: Map<Tag, Size>,
   needs: List<List<Size>?>,  // Each rule's tags by number, or none if its prefix doesn't match.
 }
@@ -49,6 +50,7 @@ fn number_tags(edit numbers: Map<Tag, Size>, tags: Tags) -> List<Size> {
 }
 
 pub fn Matcher.new(rules: [Rule], name: Str) -> Matcher {
+  from rules
   claim result.rules == rules and result.name == name
 
   var numbers = Map<Tag, Size>(), needs = List<List<Size>?>()
@@ -61,6 +63,21 @@ pub fn Matcher.new(rules: [Rule], name: Str) -> Matcher {
   }
 
   Matcher { rules, name, numbers, needs }
+}
+
+// Goes on to another file. The tags are only numbered again if that's under other rules' prefixes,
+// which is seldom so for names that come in order.
+pub fn Matcher.move_to(edit self, name: Str) {
+  claim @rules == old @rules and @name == name
+
+  for at, rule in @rules {
+    if name.starts_with(rule.prefix) == (@needs[at] is none) {
+      self = Matcher(@rules, name)
+      return
+    }
+  }
+
+  @name = name
 }
 
 // Returns whether each rule matches a version that has these tags.
@@ -83,4 +100,19 @@ pub fn Matcher.strictest(self, tags: Tags) -> Strictest? {
 
   matches = @matches(tags)
   strictest_of(@rules, matches)
+}
+
+pub fn Matcher.deletion(self, version: Version) -> Deletion? {
+  claim result == deletion_of(@rules, @name, version)
+
+  if not version.is_visible() { return none }
+  var longest: (Int, Size)? = none
+  for at, is_match in @matches(version.tags) {
+    if not is_match { continue }
+    seconds = try @rules[at].delete_after_seconds
+    if not (longest is some((most, _)) and most >= seconds) { longest = (seconds, at) }
+  }
+
+  (wait, rule) = try longest
+  Deletion { at: version.created_at + Duration.from_seconds(wait), rule: @rules[rule].name }
 }

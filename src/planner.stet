@@ -4,7 +4,7 @@ part of plan
 
 // Start with a file's newest version, pass each older one to `next`, and end with `finish`.
 pub type Planner {
-  matcher: Matcher,
+  matcher: read Matcher,
   newest: Version,
   survivors: Survivors,
   last_to_go: Fate? = none,  // of the older versions so far. One that's kept counts as the last.
@@ -28,16 +28,16 @@ pub spec fn Planner.has_reached(self, history: [Version], fates: [Fate], count: 
 
 fn Fate.goes_no_sooner_than(self, other: Fate) -> Bool { other.is_due(@due else return true) }
 
-pub fn Planner.new(rules: [Rule], name: Str, take newest: Version) -> Planner {
+pub fn Planner.new(matcher: Matcher, take newest: Version) -> Planner {
   claim every history: List<Version>, fates: List<Fate> {
-    if is_plan(fates, rules, name, history) and identical(history.first(), some(newest)) {
+    if is_plan(fates, matcher.rules, matcher.name, history)
+        and identical(history.first(), some(newest)) {
       result.has_reached(history, fates, 1)
     }
   }
 
-  matcher = Matcher(rules, name)
   var survivors = Survivors {}
-  survivors.add(fate_of(rules, matcher.strictest(newest.tags), newest, survivors))
+  survivors.add(fate_of(matcher.rules, matcher.strictest(newest.tags), newest, survivors))
   Planner { matcher, newest, survivors }
 }
 

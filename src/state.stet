@@ -5,6 +5,7 @@ import error
 import server/saved_state { Tx }
 import server/store
 import ./deletion { Deletion, deletion_of, once_deleted, overruling_keeper }
+import ./matcher { Matcher }
 import ./plan { Fate, Planner }
 import ./removals { as_removed, delete_time, had_enough_newer, is_due_delete, is_old_enough }
 import ./rule { Policy, Rule, Rules }

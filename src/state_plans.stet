@@ -62,7 +62,8 @@ pub fn State.prospects_for(
   prove history.ids.first() == newest_id and identical(history.versions.first(), some(newest))
 
   deletion = deletion_of(rules, name, newest)
-  var planner = Planner(rules, name, deletion.map(it => it.marker_for(newest)) else newest)
+  matcher = Matcher(rules, name)
+  var planner = Planner(matcher, deletion.map(it => it.marker_for(newest)) else newest)
   hidden_fate = deletion.map(it => planner.next(it.hide(newest)))
   spec var done = 0
   for row in @versions.all().under(name).reversed() {
@@ -147,7 +148,8 @@ fn State.first_removals(self, name: Str, count: Size) -> List<Removal> {
   (newest_id, newest) = @current(name) else return earliest
   prove history.ids.first() == newest_id and identical(history.versions.first(), some(newest))
 
-  var planner = Planner(@policy.rules, name, newest)
+  matcher = Matcher(@policy.rules, name)
+  var planner = Planner(matcher, newest)
   spec var done = 0
   for row in @versions.all().under(name).reversed() {
     invariant every key: (Text, VersionId) {

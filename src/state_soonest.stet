@@ -15,10 +15,11 @@ fn Window.offer(self, edit soonest: List<Place>, time: Moment?, name: Str, id: V
 }
 
 // Offers each of a file's versions at the time of its delete, or else of its removal.
-fn State.offer_file(self, edit soonest: List<Place>, rules: [Rule], name: Str, window: Window) {
+fn State.offer_file(self, edit soonest: List<Place>, matcher: Matcher, window: Window) {
+  name = matcher.name
   (newest_id, newest) = @current(name) else return
-  deletion = deletion_of(rules, name, newest)
-  var planner = Planner(rules, name, deletion.map(it => it.marker_for(newest)) else newest)
+  deletion = matcher.deletion(newest)
+  var planner = Planner(matcher, deletion.map(it => it.marker_for(newest)) else newest)
   if deletion is some(planned) { _ = planner.next(planned.hide(newest)) }
   for row in @versions.all().under(name).reversed() {
     id = row.key().1
@@ -31,12 +32,13 @@ fn State.offer_file(self, edit soonest: List<Place>, rules: [Rule], name: Str, w
 
 // Returns the places in a window, of the versions whose names have a prefix.
 pub fn State.soonest(self, rules: [Rule], prefix: Str, window: Window) -> List<Place> {
-  var soonest = List<Place>(), previous: Text? = none
+  var soonest = List<Place>(), matcher = Matcher(rules, prefix), has_begun = false
   for row in @versions.all().with_prefix(prefix) {
     name = row.key().0
-    if previous == name { continue }
-    @offer_file(edit soonest, rules, name, window)
-    previous = name
+    if has_begun and name == matcher.name { continue }
+    has_begun = true
+    matcher.move_to(name)
+    @offer_file(edit soonest, matcher, window)
   }
 
   soonest
