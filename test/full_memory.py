@@ -38,6 +38,7 @@ with server(STET_MEMORY=f"{MEMORY_MIB}M"):
 
     body = json.dumps({"revision": 0, "rules": RULES})
     assert call("POST", "/forecast?limit=1", body)["entries"][0]["removed_at"]
+    assert call("POST", "/forecast?order=soonest&limit=10", body)["entries"][0]["removed_at"]
     call("PUT", "/rules", body)
     deadline = time.monotonic() + 2 * MEMORY_MIB
     while call("GET", "/versions?limit=1")["next"] is not None:

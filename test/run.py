@@ -62,6 +62,8 @@ def check_long_history():
         body = json.dumps({"revision": 0, "rules": RULES})
         kept = [entry["version"] for entry in all_pages("POST", "/forecast", body) if not entry["removed_at"]]
         assert kept == ids[-99:]
+        soonest = call("POST", "/forecast?order=soonest&limit=1000", body)["entries"]
+        assert [entry["version"] for entry in soonest] == ids[:1000]
 
         stamp = call("POST", "/forecast?limit=1", body)["stamp"]
         call("PUT", "/rules", json.dumps({"revision": 0, "rules": RULES, "stamp": stamp}))
