@@ -7,7 +7,13 @@ pub data Deletion { at: Moment, rule: RuleName }
 
 // Whether the rule at `at` matches and waits `seconds`, and no other that matches waits longer, or
 // as long if it's listed earlier.
-spec fn is_longest_wait(seconds: Int, at: Int, rules: [Rule], name: Str, version: Version) -> Bool {
+pub spec fn is_longest_wait(
+  seconds: Int,
+  at: Int,
+  rules: [Rule],
+  name: Str,
+  version: Version,
+) -> Bool {
   rules.get(at) is some(rule)
     and rule.matches(name, version.tags)
     and rule.delete_after_seconds == seconds

@@ -1,6 +1,6 @@
 // Finds the rules that match each version of a file. Comparing each of a version's tags with each
 // of every rule's would take seconds for many versions, so the rules' tags are numbered once.
-import ./deletion { Deletion, deletion_of }
+import ./deletion { Deletion, deletion_of, is_longest_wait }
 import ./rule { Rule, Strictest, strictest, strictest_of }
 import ./version { Tag, Tags, Version }
 
@@ -108,6 +108,15 @@ pub fn Matcher.deletion(self, version: Version) -> Deletion? {
   if not version.is_visible() { return none }
   var longest: (Int, Size)? = none
   for at, is_match in @matches(version.tags) {
+    invariant every rule in @rules[..at] {
+      if rule.matches(@name, version.tags) { rule.delete_after_seconds is not none }
+    }
+
+    invariant match longest {
+      some((most, first)) => is_longest_wait(most, first, @rules[..at], @name, version)
+      none => every rule in @rules[..at] { not rule.matches(@name, version.tags) }
+    }
+
     if not is_match { continue }
     seconds = try @rules[at].delete_after_seconds
     if not (longest is some((most, _)) and most >= seconds) { longest = (seconds, at) }

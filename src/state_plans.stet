@@ -105,14 +105,14 @@ pub fn State.prospects_for(
 // When a version is due, and its id. So in a tie, a marker sorts after the versions that it hides.
 type Removal = (Moment, VersionId)
 
-spec fn is_in_order<T: Ordered + Exact>(items: [T]) -> Bool {
+pub spec fn is_in_order<T: Ordered + Exact>(items: [T]) -> Bool {
   every i in 0..items.size {
     every j in i + 1..items.size { items[i] < items[j] }
   }
 }
 
 // Whether `item` is among the `count` that are `earliest`, or comes after all of them.
-spec fn accounts_for<T: Ordered + Exact>(earliest: [T], count: Int, item: T) -> Bool {
+pub spec fn accounts_for<T: Ordered + Exact>(earliest: [T], count: Int, item: T) -> Bool {
   earliest.has(item) or (earliest.size == count and every other in earliest { other < item })
 }
 

@@ -8,33 +8,178 @@ pub type Place = (Moment, Text, VersionId)
 // The first `count` places that come `after` another. A time before `began` counts as `began`.
 pub data Window { began: Moment, after: Place? = none, count: Size }
 
+// When the rules take a version: at its delete if it has one, and otherwise at its removal.
+pub spec fn State.time_of(self, rules: [Rule], name: Str, id: VersionId) -> Moment? {
+  opaque
+
+  claim if result is not none { @versions.row((name, id)) is not none }
+
+  history = @history(name)
+  i = try history.ids.find(id)
+  if i == 0 and deletion_of(rules, name, history.versions[0]) is some(deletion) {
+    return deletion.at
+  }
+
+  fates = plan.fates_of(rules, name, once_deleted(rules, name, history.versions))
+  fates[i + fates.size - history.versions.size].due
+}
+
+// Whether `place` comes after the window's start, and is that of a version with this `time`.
+pub spec fn Window.admits(self, place: Place, time: Moment?) -> Bool {
+  time is some(due) and place.0 == max(due, @began) and if @after is some(last) { last < place }
+}
+
+pub spec fn State.has_place(self, place: Place, rules: [Rule], window: Window) -> Bool {
+  window.admits(place, @time_of(rules, place.1, place.2))
+}
+
 fn Window.offer(self, edit soonest: List<Place>, time: Moment?, name: Str, id: VersionId) {
+  proved require is_in_order(soonest) and soonest.size <= @count
+  proved require every kept in soonest { kept.1 != name or kept.2 != id }
+  claim is_in_order(soonest) and soonest.size <= @count
+  claim every kept in soonest {
+    (old soonest).has(kept) or (kept.1 == name and kept.2 == id and @admits(kept, time))
+  }
+
+  claim every other: Place {
+    if accounts_for(old soonest, @count, other)
+        or (other.1 == name and other.2 == id and @admits(other, time)) {
+      accounts_for(soonest, @count, other)
+    }
+  }
+
   place: Place = (max(time else return, @began), name, id)
   if @after is some(last) and place <= last { return }
   keep_earliest(edit soonest, @count, place)
 }
 
-// Offers each of a file's versions at the time of its delete, or else of its removal.
+// Offers each version of the matcher's file.
 fn State.offer_file(self, edit soonest: List<Place>, matcher: Matcher, window: Window) {
+  require @fits_a_list()
+  proved require is_in_order(soonest) and soonest.size <= window.count
+  proved require every kept in soonest { kept.1 != matcher.name }
+  spec rules = matcher.rules
+  spec history = @history(matcher.name)
+  spec ahead = once_deleted(rules, matcher.name, history.versions)
+  spec added = ahead.size - history.versions.size
+  spec fates = plan.fates_of(rules, matcher.name, ahead)
+  claim is_in_order(soonest) and soonest.size <= window.count
+  claim every kept in soonest {
+    (old soonest).has(kept) or (kept.1 == matcher.name and @has_place(kept, rules, window))
+  }
+
+  claim every other: Place {
+    if accounts_for(old soonest, window.count, other)
+        or (other.1 == matcher.name and @has_place(other, rules, window)) {
+      accounts_for(soonest, window.count, other)
+    }
+  }
+
   name = matcher.name
   (newest_id, newest) = @current(name) else return
+  prove history.ids.first() == newest_id and identical(history.versions.first(), some(newest))
+
   deletion = matcher.deletion(newest)
   var planner = Planner(matcher, deletion.map(it => it.marker_for(newest)) else newest)
   if deletion is some(planned) { _ = planner.next(planned.hide(newest)) }
+  spec var done = 0
   for row in @versions.all().under(name).reversed() {
+    invariant every key: (Text, VersionId) {
+      if _rest.rows_left().has(key) { key.0 == name }
+    }
+
+    invariant are_left(_rest.rows_left(), name, history, done)
+    invariant planner.has_reached(ahead, fates, max(done, 1) + added)
+    invariant is_in_order(soonest) and soonest.size <= window.count
+    invariant every kept in soonest {
+      (old soonest).has(kept)
+        or (kept.1 == name
+          and kept.2 < newest_id
+          and not _rest.rows_left().has((name, kept.2))
+          and @has_place(kept, rules, window))
+    }
+
+    invariant every other: Place {
+      if accounts_for(old soonest, window.count, other)
+          or (other.1 == name
+            and other.2 != newest_id
+            and not _rest.rows_left().has((name, other.2))
+            and @has_place(other, rules, window)) {
+        accounts_for(soonest, window.count, other)
+      }
+    }
+
     id = row.key().1
+    prove row.key().0 == name and identical(@versions.row((name, id)), some(row.value()))
+    prove history.ids.has(id)
+    prove done < history.ids.size and history.ids[done] <= id
+    prove history.ids.get(done) == id
+    prove identical(history.versions.get(done), some(row.value()))
+    prove (id == newest_id) == (done == 0)
+    prove history.ids.find(id) == done
+    spec done += 1
     if id == newest_id { continue }  // The planner has it already.
-    window.offer(edit soonest, planner.next(row.value()).due, name, id)
+    due = planner.next(row.value()).due
+    prove due == @time_of(rules, name, id)
+    window.offer(edit soonest, due, name, id)
   }
 
-  window.offer(edit soonest, deletion?.at else planner.finish().due, name, newest_id)
+  prove done == history.ids.size
+  time = deletion?.at else planner.finish().due
+  prove time == @time_of(rules, name, newest_id)
+  window.offer(edit soonest, time, name, newest_id)
 }
 
 // Returns the places in a window, of the versions whose names have a prefix.
 pub fn State.soonest(self, rules: [Rule], prefix: Str, window: Window) -> List<Place> {
+  claim is_in_order(result) and result.size <= window.count
+  claim every place in result {
+    place.1.starts_with(prefix) and @has_place(place, rules, window)
+  }
+
+  claim every place: Place {
+    if place.1.starts_with(prefix) and @has_place(place, rules, window) {
+      accounts_for(result, window.count, place)
+    }
+  }
+
   var soonest = List<Place>(), matcher = Matcher(rules, prefix), has_begun = false
-  for row in @versions.all().with_prefix(prefix) {
+
+  // A proof doesn't know which rows `with_prefix` walks.
+  for row in @versions.all().from(prefix) {
+    invariant matcher.rules == rules and is_in_order(soonest) and soonest.size <= window.count
+    invariant every key: (Text, VersionId) {
+      if _rest.rows_left().has(key) {
+        prefix <= key.0 and if has_begun { matcher.name <= key.0 }
+      }
+    }
+
+    invariant every place in soonest {
+      has_begun
+        and place.1 <= matcher.name
+        and place.1.starts_with(prefix)
+        and @has_place(place, rules, window)
+    }
+
+    invariant every place: Place {
+      if place.1.starts_with(prefix) and @has_place(place, rules, window) {
+        accounts_for(soonest, window.count, place)
+          or (_rest.rows_left().has((place.1, place.2))
+            and not (has_begun and place.1 == matcher.name))
+      }
+    }
+
     name = row.key().0
+    if not name.starts_with(prefix) {
+      prove every other: Text {
+        if name <= other { not other.starts_with(prefix) }
+      } by {
+        names_with_a_prefix_are_together(prefix.bytes, name.bytes, other.bytes)
+      }
+
+      break
+    }
+
     if has_begun and name == matcher.name { continue }
     has_begun = true
     matcher.move_to(name)
@@ -42,4 +187,10 @@ pub fn State.soonest(self, rules: [Rule], prefix: Str, window: Window) -> List<P
   }
 
   soonest
+}
+
+proof fn names_with_a_prefix_are_together(prefix: [u8], name: [u8], last: [u8]) {
+  claim if last.starts_with(prefix) {
+    not last.less(prefix) and (name.less(prefix) or last.less(name) or name.starts_with(prefix))
+  }
 }
