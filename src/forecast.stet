@@ -9,6 +9,7 @@ import ./plan { Reason }
 import ./rule { Rule, Rules }
 import ./soonest
 import ./state { Prospect, State, database, is_prospect }
+import ./version { VersionId }
 
 pub fn add_routes(edit router: http.Router<Text>) {
   // Planning the longest history takes more than a request's usual share of the CPU.
@@ -101,6 +102,14 @@ spec fn is_planned(outlook: Outlook, state: State, rules: [Rule], now: Moment) -
   }
 }
 
+// So the order goes by the times that a forecast shows in either order.
+proof fn shows_its_time(outlook: Outlook, state: State, rules: [Rule], now: Moment) {
+  spec entry = outlook.entry.value
+  claim if is_planned(outlook, state, rules, now) {
+    outlook.time() == state.time_of(rules, entry.name, entry.version).map(time => max(time, now))
+  }
+}
+
 spec fn shows(outlook: Outlook, prospect: Prospect, rules: [Rule], now: Moment) -> Bool {
   outlook.removed_at == prospect.fate.due.map(due => max(due, now))
     and outlook.deletion?.at == prospect.deletion.map(deletion => max(deletion.at, now))
@@ -127,8 +136,38 @@ pub fn page_of_forecast(state: State, rules: [Rule], query: PageQuery, now: Mome
 
 // A page has the versions that the rules will take soonest.
 fn page_of_soonest(state: State, rules: [Rule], query: PageQuery, now: Moment) -> Forecast {
+  claim every outlook in result.entries { is_planned(outlook, state, rules, now) }
+  claim result.stamp == state.stamp()
+  claim every outlook in result.entries {
+    outlook.entry.value.name.starts_with(query.prefix) and outlook.time() is not none
+  }
+
+  // They're in order of the time that they show.
+  claim every i in 1..result.entries.size {
+    result.entries[i - 1].time() is some(earlier)
+      and result.entries[i].time() is some(later)
+      and earlier <= later
+  }
+
+  // Nothing under the prefix has an earlier time than the first entry of the first page.
+  claim every name: Text, id: VersionId {
+    if query.cursor.is_empty()
+        and name.starts_with(query.prefix)
+        and state.time_of(rules, name, id) is some(time) {
+      result.entries.first()?.time() is some(first) and first <= max(time, now)
+    }
+  }
+
   page = soonest.page(state, rules, query, now)
   var entries = outlooks_of(state, rules, page.items, now)
+
+  prove every outlook in entries {
+    outlook.time()
+      == state.time_of(rules, outlook.entry.value.name, outlook.entry.value.version)
+        .map(time => max(time, now))
+  } by {
+    shows_its_time(outlook, state, rules, now)
+  }
 
   // Those that show the same time stay in order of name.
   entries.sort_by(outlook => outlook.time() else panic("an entry that has a place has a time"))
@@ -142,15 +181,20 @@ fn outlooks_of(state: State, rules: [Rule], entries: [Entry], now: Moment) -> Li
   }
 
   claim every outlook in result { is_planned(outlook, state, rules, now) }
+  claim result.map(outlook => outlook.entry.value) == entries
 
   var outlooks = List<Outlook>()
-  for file in entries.chunks_by(entry => entry.name) {
+  files = entries.chunks_by(entry => entry.name)
+  for done, file in files {
+    invariant outlooks.map(outlook => outlook.entry.value) == files[..done].flat_map(run => run)
     invariant every earlier in outlooks { is_planned(earlier, state, rules, now) }
 
     name = file[0].name
     wanted = Set.of(file.map(entry => entry.version))
     prospects = state.prospects_for(rules, name, wanted)
-    for entry in file {
+    for at, entry in file {
+      invariant outlooks.map(outlook => outlook.entry.value)
+        == files[..done].flat_map(run => run) + file[..at]
       invariant every earlier in outlooks { is_planned(earlier, state, rules, now) }
 
       prove entry.name == name and state.versions.row((name, entry.version)) is not none

@@ -5,7 +5,8 @@ import server/store
 import ./entry { Entry }
 import ./listings { PageQuery }
 import ./rule { Rule }
-import ./state { Place, State, Window }
+import ./state { Place, State, Window, accounts_for }
+import ./version { VersionId }
 
 // Entries that are overdue all have the time of the forecast, and go by name. If each page used its
 // own time, one that fell due between two pages could move in front of the cursor, and be skipped.
@@ -16,6 +17,8 @@ fn Cursor.text(self) -> Text { codec.base64_url(json.encode(self)) }
 
 // Returns none for a cursor that isn't from this listing.
 fn cursor_of(query: PageQuery) -> Cursor? {
+  claim if query.cursor.is_empty() { result is none }
+
   sent = try codec.from_base64(query.cursor)
   cursor = try json.try_decode<Cursor>(try sent.utf8())
   if cursor.prefix == query.prefix { cursor } else { none }
@@ -23,10 +26,41 @@ fn cursor_of(query: PageQuery) -> Cursor? {
 
 // Chooses a page's entries. They're returned in order of name, which is how they're planned.
 pub fn page(state: State, rules: [Rule], query: PageQuery, now: Moment) -> store.Page<Entry> {
+  claim every entry in result.items {
+    entry.name.starts_with(query.prefix)
+      and state.time_of(rules, entry.name, entry.version) is not none
+  }
+
+  // The first page has the earliest of all.
+  claim every name: Text, id: VersionId {
+    if query.cursor.is_empty()
+        and name.starts_with(query.prefix)
+        and state.time_of(rules, name, id) is some(time) {
+      any entry in result.items {
+        state.time_of(rules, entry.name, entry.version) is some(other) and other <= max(time, now)
+      }
+    }
+  }
+
   cursor = cursor_of(query)
   began = cursor?.began else now
   window = Window { began, after: cursor?.last, count: query.limit + 1 }
   var places = state.soonest(rules, query.prefix, window), next: Text? = none
+  prove every name: Text, id: VersionId {
+    if query.cursor.is_empty()
+        and name.starts_with(query.prefix)
+        and state.time_of(rules, name, id) is some(time) {
+      places.first() is some(first) and first.0 <= max(time, now)
+    }
+  } by {
+    if query.cursor.is_empty()
+        and name.starts_with(query.prefix)
+        and state.time_of(rules, name, id) is some(due) {
+      prove state.has_place((max(due, now), name, id), rules, window)
+      prove accounts_for(places, window.count, (max(due, now), name, id))
+    }
+  }
+
   if places.size > query.limit {
     places.truncate(query.limit)
     next = Cursor { prefix: query.prefix, began, last: places[query.limit - 1] }.text()
