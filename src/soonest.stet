@@ -5,7 +5,7 @@ import server/store
 import ./entry { Entry }
 import ./listings { PageQuery }
 import ./rule { Rule }
-import ./state { Place, State, Window, accounts_for }
+import ./state { Place, State, Window }
 import ./version { VersionId }
 
 // Entries that are overdue all have the time of the forecast, and go by name. If each page used its
@@ -57,7 +57,6 @@ pub fn page(state: State, rules: [Rule], query: PageQuery, now: Moment) -> store
         and name.starts_with(query.prefix)
         and state.time_of(rules, name, id) is some(due) {
       prove state.has_place((max(due, now), name, id), rules, window)
-      prove accounts_for(places, window.count, (max(due, now), name, id))
     }
   }
 

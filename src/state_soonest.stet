@@ -173,8 +173,6 @@ pub fn State.soonest(self, rules: [Rule], prefix: Str, window: Window) -> List<P
     if not name.starts_with(prefix) {
       prove every other: Text {
         if name <= other { not other.starts_with(prefix) }
-      } by {
-        names_with_a_prefix_are_together(prefix.bytes, name.bytes, other.bytes)
       }
 
       break
@@ -187,10 +185,4 @@ pub fn State.soonest(self, rules: [Rule], prefix: Str, window: Window) -> List<P
   }
 
   soonest
-}
-
-proof fn names_with_a_prefix_are_together(prefix: [u8], name: [u8], last: [u8]) {
-  claim if last.starts_with(prefix) {
-    not last.less(prefix) and (name.less(prefix) or last.less(name) or name.starts_with(prefix))
-  }
 }
