@@ -12,8 +12,10 @@ import ./state { Prospect, State, database, is_prospect }
 import ./version { VersionId }
 
 pub fn add_routes(edit router: http.Router<Text>) {
-  // Planning the longest history takes more than a request's usual share of the CPU.
-  router.with(http.Options { slow: :cut }, group => {
+  // Planning many versions takes more than a request's usual share of the CPU. With `slow` in place
+  // of a time limit, a read that ended just inside that share would get 500 as its page was
+  // encoded.
+  router.with(http.Options { time_limit: 30s }, group => {
     group.read("GET /forecast", forecast_enabled)
     group.read("POST /forecast", forecast_proposed)
   })

@@ -16,8 +16,9 @@ DELETING = [
 ]
 
 
-def page_of(rules, cursor=""):
-    return call("POST", f"/forecast?order=soonest&limit=1000&cursor={cursor}", json.dumps({"rules": rules}))
+def page_of(rules, cursor="", prefix=""):
+    target = f"/forecast?order=soonest&limit=1000&cursor={cursor}&prefix={prefix}"
+    return call("POST", target, json.dumps({"rules": rules}))
 
 
 def seconds_for_a_page(rules):
@@ -27,6 +28,16 @@ def seconds_for_a_page(rules):
         page_of(rules)
         times.append(time.monotonic() - start)
     return min(times)
+
+
+def check_near_cpu_limit():
+    """Steers the work to about the usual limit of 250 ms, where a large page once got 500."""
+    count = 50
+    for step in [16, 16, 8, 8, 4, 4] + [2] * 34:
+        start = time.monotonic()
+        page_of(DELETING[:count], prefix=f"{FOLDER}0")
+        count += step if time.monotonic() - start < 0.27 else -step
+        count = max(1, min(count, len(DELETING)))
 
 
 def upload(i):
@@ -42,6 +53,8 @@ with server(), ThreadPoolExecutor(32) as pool:
         listed += [entry["version"] for entry in page["entries"]]
         cursor = page["next"]
     assert listed == [entry["version"] for entry in written]
+
+    check_near_cpu_limit()
 
     # The largest rules take about half a second, so they get more time on a machine that's slow.
     one, most = seconds_for_a_page(DELETING[:1]), seconds_for_a_page(DELETING)
