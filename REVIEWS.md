@@ -28,3 +28,34 @@ Neither file mentions these two:
 
 - `If-Match` on an upload or a delete, and `If-None-Match: *` on an upload, are ignored, so the write goes ahead. The older version is kept.
 - A download says `accept-ranges: bytes`, but a plain `Range: bytes=1-2` gets 200 and the whole file. HTTP allows that, but it leaves no simple way to read the end of a large log.
+
+## 2027-01-08, second review, at c952ca1
+
+**No bug found.** I looked where the first review didn't, and ran everything against the built server.
+
+### What I tried
+
+- **Upgrade:** a store written before rules could delete (cd8c000), and killed with removals ahead, kept its bytes, forecast, stamp and idempotency keys, and cleanup finished as forecast. Once a rule had deleted a file, the older build refused the data and left it whole.
+- **Copies:** a stopped store's copy starts with the same versions, also through a link. A second server on the same folder is refused. In a copy whose journal is newer than its files, the missing ones get 503, and never another file's bytes.
+- **Failing writes:** under a limit on file size, uploads got 507 and made no version. Cleanup ended as forecast.
+- **A 5 GiB file,** with 128 MB of memory: it downloads whole, resumes past 4 GiB, and gives its disk space back when it's removed. One more byte gets 413. A crash after a large cleanup left no stray files.
+- **Slow callers:** 900 stalled uploads held nobody up. An upload and a download that each took 100 s came through whole, while the memory filled and cleanup cleared it.
+- **Changing the rules under pressure:** a pause in the middle of a cleanup stopped it at once. A pause and a hold were accepted even on a server too full for an administrator's delete.
+- **Input:** cursors for the longest names in escaped and four-byte characters, the text `null`, huge counts, other spellings of `/rules`, partial uploads, and control characters in a rule's name.
+- **Still not tried:** a disk that's really full, a clock that's set back, and Stet's backup tool, which this toolchain doesn't have.
+
+### For the owner to decide
+
+None of these breaks a stated rule, but the first four lose data for good. The worst is first.
+
+1. **Adding a hold can remove a version that was to be kept.** Upload `a` with the tag `x`, then with `y`, and then with none. Enable `x` (tag `x`, age 6, 2 newer versions) and `y` (tag `y`, age 4). The forecast keeps version 1, and so does cleanup if it's left alone. But add a thousand-year hold on `y` straight away, and version 1 goes, since version 2 now counts as newer. That follows from NOTES.md, yet README.md suggests adding "a hold in a hurry" with no forecast. Should it say to pause first?
+2. **A hold that can never match is accepted.** Upload `logs/legal/a`. Enable a rule for `logs/` (delete 1, age 0), and a hold with the prefix `/logs/legal/`. The answer is 200, and the file goes. No name can start with a slash, so should such a prefix be refused?
+3. **Lifting a hold leaves no time to get a file back.** Upload `a`, and enable a rule with delete 1 and age 3 beside a hold. Drop the hold 5 s later. Within 1.5 s, `a` is gone altogether, since its age ran while it was held. README.md warns of this for a new rule, but not for lifting a hold.
+4. **`?tag=audit,hold` makes one tag,** so a hold on `hold` didn't protect that file. A stored version's tags can't be corrected either.
+5. **Idempotency keys can fill the memory of a nearly empty store.** With `STET_MEMORY=128M` and a rule of age 0, two callers overwrote 50 files, with a new key each time. After about 151,000 uploads, keyed ones kept getting 507 on and off, with only 51 versions stored. Each caller was under the 100,000 keys a day that NOTES.md allows. No rule frees a key, and NOTES.md doesn't say that they take memory.
+6. **A slow upload wins over later writes.** Begin uploading `o`, upload it again and delete it, and then finish the first upload. `o` is back, with the content that was sent first.
+
+Two small things that neither README.md nor NOTES.md mentions:
+
+- A wrong `Content-MD5` or `Content-Digest` on an upload is ignored. The answer's `sha256` is the only check.
+- The names `a\..\b` and `a/..;x/b` fit NOTES.md's rule for a name, but get 400 `odd_path`, even when escaped.
