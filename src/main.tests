@@ -1501,3 +1501,48 @@ test "soonest first, a cursor can be sent back with the longest name and prefix"
     }
   })
 }
+
+fn enable_with(rules: [Rule], revision: Int, forecast: Reply) -> Reply {
+  admin().put("/rules", edit_with(rules, revision, forecast.json_at("stamp")))
+}
+
+test "a stamp only vouches for rules within its forecast's prefix" {
+  query = each("prefix=logs/", "prefix=logs/&order=soonest")
+  everywhere = Rule { name: "r", prefix: "", min_age_seconds: 0 }
+  with_server(() => {
+    for name in ["logs/a", "logs/a", "exports/a", "exports/a"] { _ = upload(name) }
+    forecast = forecast_with(query, [everywhere])
+    for rule in [everywhere, Rule { ..everywhere, prefix: "logs" }] {
+      expect_conflict(enable_with([rule], 0, forecast), "forecast_too_narrow")
+      kill()
+      start([])
+      expect_conflict(enable_with([rule], 0, forecast), "forecast_too_narrow")
+    }
+
+    wait(3s)
+    expect admin().get("/rules").int_at("revision") == 0 and stored_ids() == [3, 4, 1, 2]
+    expect enable_with([Rule { ..everywhere, prefix: "logs/" }], 0, forecast).status() == 200
+    wait(3s)
+    expect stored_ids() == [3, 4, 2]
+    expect_conflict(enable_with([everywhere], 0, forecast), "rules_changed")
+    expect_conflict(enable_with([everywhere], 1, forecast), "forecast_outdated")
+  })
+}
+
+test "outside a stamp's prefix, a rule may be reordered, but not dropped or changed" {
+  all = Rule { name: "all", prefix: "", min_age_seconds: 1000 }
+  hold = Rule { name: "hold", prefix: "exports/", min_age_seconds: 5000 }
+  app = Rule { name: "app", prefix: "logs/app/", min_age_seconds: 10 }
+  with_server(() => {
+    enable([all, hold])
+    for forecast in [forecast_with("prefix=logs/", [all]), member().get("/forecast?prefix=logs/")] {
+      expect_conflict(enable_with([all], 1, forecast), "forecast_too_narrow")
+      for changed in [Rule { ..hold, prefix: "logs/" }, Rule { ..hold, min_age_seconds: 1 }] {
+        expect_conflict(enable_with([all, changed], 1, forecast), "forecast_too_narrow")
+      }
+    }
+
+    expect enable_with([hold, all, app], 1, forecast_with("prefix=logs/", [all])).status() == 200
+    expect enable_with([all, app], 2, forecast_of([all, app])).status() == 200
+  })
+}
