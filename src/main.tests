@@ -1546,3 +1546,47 @@ test "outside a stamp's prefix, a rule may be reordered, but not dropped or chan
     expect enable_with([all, app], 2, forecast_of([all, app])).status() == 200
   })
 }
+
+// When each version outside a prefix is to be deleted and removed, with a time that's past as
+// `now`.
+fn times_outside(prefix: Str, forecast: Reply, now: Moment) -> List<List<Moment?>> {
+  entries_of(forecast).filter(entry => not entry.name.starts_with(prefix)).map(entry => {
+    times: List<Moment?> = [entry.deletion?.at, entry.deletion?.marker_removed_at, entry.removed_at]
+    times.map(time => time.map(due => max(due, now)))
+  })
+}
+
+test "outside a forecast's prefix, rules enabled with its stamp change neither what goes nor when" (
+  seed: u64,
+) {
+  set_time_limit(120s)
+  var rng = random.new(seed)
+  with_server(() => {
+    enabled = draw_rules(edit rng)
+    enable(enabled)
+    for _ in 0..10 {
+      action = draw_action(edit rng)
+      if action is :upload(_, _) | :delete(_) { _ = perform(action) }
+    }
+
+    wait(3s)
+    added = draw_rules(edit rng).map(rule => Rule { ..rule, name: "new {rule.name}" })
+    var proposed = enabled.filter(_ => rng.below(4) > 0) + added.filter(_ => rng.below(2) == 0)
+    rng.shuffle(edit proposed)
+
+    prefix = drawn_prefixes[rng.below(4)]
+    forecast = forecast_with("prefix={prefix}&order={["name", "soonest"][rng.below(2)]}", proposed)
+    (before, after) = (member().get("/forecast"), forecast_of(proposed))
+    reply = enable_with(proposed, 1, forecast)
+    if reply.status() == 200 {
+      now = Clock.now()
+      expect times_outside(prefix, after, now) == times_outside(prefix, before, now)
+    } else {
+      expect_conflict(reply, "forecast_too_narrow")
+      expect member().get("/forecast").body == before.body
+    }
+
+    outside = (enabled + proposed).filter(rule => not rule.prefix.starts_with(prefix))
+    expect (reply.status() == 200) == outside.all(rule => enabled.has(rule) and proposed.has(rule))
+  })
+}
