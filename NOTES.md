@@ -9,10 +9,11 @@
 5. Paging through an unchanged listing returns every entry once, in order. With `order=soonest`, that holds however many entries fall due while I page.
 6. Only an administrator changes the rules, and never over a change that they haven't seen.
 7. A query parameter is obeyed or refused, and a refused request changes nothing. The one exception is a cursor that isn't from the same listing, which gives the first page.
-8. The stamp changes whenever cleanup deletes a file or removes a version or a marker, and at nothing else. It never goes back to an earlier value.
+8. A prefix's stamp changes whenever cleanup deletes a file or removes a version or a marker, and at nothing else. It never goes back to an earlier value.
 9. A version's `created_at` is the time of its write, and its `replaced_at` is that of the next. The one exception is a rule's delete, where the marker's `created_at` and the hidden version's `replaced_at` are the moment that it was due.
 10. A forecast's entry has the same fate in either order.
 11. With `order=soonest`, no entry under my prefix has an earlier time than the first that I'm shown.
+12. Outside a forecast's prefix, rules enabled with its stamp change neither what goes nor when.
 
 ## Other rules
 
@@ -36,6 +37,7 @@
 - A write that repeats an `idempotency-key` header within a day gets the first response, and makes no second version. A different write under the same key gets 409, and a caller may use 100,000 keys a day.
 - There may be 100 rules, each with its own name. An age may be up to a thousand years, which is how to hold versions for good. So may `delete_after_seconds`, which is at least 1. Null there is the same as leaving it out, and `/rules` shows it only where it's set.
 - `POST /forecast` ignores a stamp's value, but answers 400 if it isn't a text, as `PUT /rules` does.
+- For a stamp's prefix, a rule has changed if any of its fields has, even its name or the order of its tags.
 - A stamp only means something to the store that gave it. Restoring a backup takes the stamp back too, so forecast again afterwards.
 - Removals happen in the order that the versions became old enough, even if the rules were enabled later or the server was down. If one is already due, its `removed_at` is the time of the forecast, and so are a `deletion`'s `at` and `marker_removed_at`.
 - Cleanup runs about a second after a delete or a removal is due, or later if it has a backlog. Until then the version can be read, and new rules can save it. An upload also saves a file from a delete, and starts the wait again.

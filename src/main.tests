@@ -898,6 +898,7 @@ test "an outdated stamp stays so after a restart, and a stamp is a text or is le
 test "writes, changes of rules, restarts and queries leave the stamp as it was" {
   with_server(() => {
     stamp = forecast_ahead_of_old_rule()
+    narrow = member().get("/forecast?prefix=b").json_at("stamp")
     enable([])
     _ = upload("b")
     _ = delete("b")
@@ -911,8 +912,11 @@ test "writes, changes of rules, restarts and queries leave the stamp as it was" 
       if i < 5 { cursor = page.text_at("next") } else { expect page.json_at("next") == "null" }
     }
 
-    empty = member().post("/forecast?prefix=nothing/", edit_with(new_rules, 2, `"stale"`))
-    expect empty.json_at("stamp") == stamp
+    for (prefix, expected) in [("", stamp), ("b", narrow)] {
+      proposed = member().post("/forecast?prefix={prefix}", edit_with(new_rules, 2, `"stale"`))
+      expect proposed.json_at("stamp") == expected
+    }
+
     expect enable_new_rules(2, stamp).status() == 200
     wait(7s)
     expect stored_ids() == [1, 4, 5, 6]
@@ -944,11 +948,14 @@ fn perform(action: Action) -> Int? {
   none
 }
 
-test "two forecasts have the same stamp exactly if cleanup did nothing between them" (seed: u64) {
+test "two forecasts of a prefix have the same stamp exactly if cleanup did nothing between them" (
+  seed: u64,
+) {
   set_time_limit(120s)
   var rng = random.new(seed)
   with_server(() => {
     var written = List<Int>(), markers = List<Int>(), seen = List<(Text, List<Int>, List<Int>)>()
+    prefix = drawn_prefixes[rng.below(4)]
     enable(draw_rules(edit rng))
     for _ in 0..16 {
       if perform(draw_action(edit rng)) is some(id) { written.push(id) }
@@ -956,7 +963,7 @@ test "two forecasts have the same stamp exactly if cleanup did nothing between t
       stored = stored_ids()
       markers += stored.filter(id => not written.has(id) and not markers.has(id))
       gone = (written + markers).filter(id => not stored.has(id)).sorted()
-      target = "/forecast?prefix={drawn_prefixes[rng.below(4)]}&limit={1 + rng.below(3)}"
+      target = "/forecast?prefix={prefix}&limit={1 + rng.below(3)}"
       proposal = json.object().put("rules", draw_rules(edit rng)).finish()
       reply = if rng.below(2) == 0 { member().get(target) } else { member().post(target, proposal) }
       stamp = reply.text_at("stamp")
@@ -1588,5 +1595,20 @@ test "outside a forecast's prefix, rules enabled with its stamp change neither w
 
     outside = (enabled + proposed).filter(rule => not rule.prefix.starts_with(prefix))
     expect (reply.status() == 200) == outside.all(rule => enabled.has(rule) and proposed.has(rule))
+  })
+}
+
+test "a stamp keeps any prefix whole, and one that's cut short vouches for nothing" {
+  prefix = each("a@0", "@", "7", "my logs/\"é\"")
+  rules = [Rule { name: "r", prefix, min_age_seconds: 0 }]
+  with_server(() => {
+    forecast = forecast_with("prefix={prefix.percent_encode()}", rules)
+    stamp = forecast.text_at("stamp")
+    cut = json.quote(stamp.first_bytes(stamp.size - 1))
+    expect_conflict(admin().put("/rules", edit_with(rules, 0, cut)), "forecast_outdated")
+
+    wider = [Rule { ..rules[0], prefix: prefix.first_bytes(prefix.size - 1) }]
+    expect_conflict(enable_with(wider, 0, forecast), "forecast_too_narrow")
+    expect enable_with(rules, 0, forecast).status() == 200
   })
 }

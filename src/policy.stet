@@ -4,8 +4,8 @@ import json { Json }
 import server/http { Later, Request, Response, SignedIn, Staff }
 import server/verbs { Verbs }
 import ./parameters
-import ./rule { Policy, Rules }
-import ./state { State, database }
+import ./rule { Policy, Rules, are_same_for, only_differ_within }
+import ./state { State, database, prefix_of_stamp }
 
 pub fn add_routes(edit router: http.Router<Text>) {
   router.read("GET /rules", show)
@@ -37,9 +37,20 @@ fn enable(caller: Staff<Text>, request: Request, body: Later<Edit>) -> Response 
 fn apply(edit state: State, edited: Edit, now: Moment) {
   claim succeeds
     == (edited.revision == old state.policy.revision
-      and if edited.stamp is some(stamp) { stamp == (old state).stamp() })
+      and if edited.stamp is some(stamp) {
+        stamp == (old state).stamp(prefix_of_stamp(stamp))
+          and only_differ_within(prefix_of_stamp(stamp), old state.policy.rules, edited.rules)
+      })
+
   claim if succeeds { state.policy.rules == edited.rules } else { identical(state, old state) }
   claim identical(state.versions, old state.versions)
+
+  // A file that the forecast didn't cover stays under the same rules.
+  claim every prefix: Text, name: Text {
+    if succeeds and edited.stamp == (old state).stamp(prefix) and not name.starts_with(prefix) {
+      are_same_for(name, old state.policy.rules, state.policy.rules)
+    }
+  }
 
   if edited.revision != state.policy.revision {
     fail error.conflict(
@@ -48,11 +59,21 @@ fn apply(edit state: State, edited: Edit, now: Moment) {
     )
   }
 
-  if edited.stamp is some(stamp) and stamp != state.stamp() {
-    fail error.conflict(
-      "Forecast the rules again, check what they would now remove, and send the new stamp.",
-      code: "forecast_outdated",
-    )
+  if edited.stamp is some(stamp) {
+    prefix = prefix_of_stamp(stamp)
+    if stamp != state.stamp(prefix) {
+      fail error.conflict(
+        "Forecast the rules again, check what they would now remove, and send the new stamp.",
+        code: "forecast_outdated",
+      )
+    }
+
+    if not only_differ_within(prefix, state.policy.rules, edited.rules) {
+      fail error.conflict(
+        "Forecast the rules again, under a prefix that covers each rule that you add, change or drop.",
+        code: "forecast_too_narrow",
+      )
+    }
   }
 
   state.enable(edited.rules, now)

@@ -37,6 +37,18 @@ pub fn Rule.matches(self, name: Str, tags: Tags) -> Bool {
   name.starts_with(@prefix) and @tags.all(tag => tags.has(tag))
 }
 
+// Whether each rule that's in just one of the lists has a prefix that starts with `prefix`.
+pub fn only_differ_within(prefix: Str, before: [Rule], after: [Rule]) -> Bool {
+  before.all(rule => after.has(rule) or rule.prefix.starts_with(prefix))
+    and after.all(rule => before.has(rule) or rule.prefix.starts_with(prefix))
+}
+
+// Whether two lists have the same rules for a file, in any order.
+pub spec fn are_same_for(name: Str, before: [Rule], after: [Rule]) -> Bool {
+  (every rule in before { after.has(rule) or not name.starts_with(rule.prefix) })
+    and every rule in after { before.has(rule) or not name.starts_with(rule.prefix) }
+}
+
 // The positions of the rules that ask the most of a version. It has to satisfy both.
 pub data Strictest { by_age: Size, by_count: Size }
 

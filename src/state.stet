@@ -46,12 +46,19 @@ pub fn State.removed_count(self) -> Int { @last_id - @versions.size() }
 
 pub fn State.cleanup_count(self) -> Int { @removed_count() + @deleted_count }
 
-// Tells whether cleanup has done anything since a forecast. To a caller it's just a text.
-pub fn State.stamp(self) -> Text { "{@cleanup_count()}" }
+// Tells which prefix a forecast was under, and whether cleanup has done anything since. To a caller
+// it's just a text. The count is last, so that a stamp that's cut short doesn't vouch for more.
+pub fn State.stamp(self, prefix: Str) -> Text {
+  claim prefix_of_stamp(result) == prefix
+
+  if prefix.is_empty() { "{@cleanup_count()}" } else { "{prefix}@{@cleanup_count()}" }
+}
+
+pub fn prefix_of_stamp(stamp: Str) -> Str { stamp[..stamp.find_last('@') else 0] }
 
 // The count never falls, so a stamp that has changed never comes back.
-pub proof fn each_count_has_its_own_stamp(a: State, b: State) {
-  claim (a.stamp() == b.stamp()) == (a.cleanup_count() == b.cleanup_count())
+pub proof fn each_count_has_its_own_stamp(a: State, b: State, prefix: Str) {
+  claim (a.stamp(prefix) == b.stamp(prefix)) == (a.cleanup_count() == b.cleanup_count())
 }
 
 pub spec fn State.has_name(self, name: Str) -> Bool {
