@@ -129,3 +129,55 @@ proof fn newest_agree_until(
     newest_agree_until(end, rules, name, history, stored, ahead, n - 1)
   }
 }
+
+// Rules for other files, and the order of the rules, change neither what goes of a file nor when.
+pub proof fn same_rules_give_the_same_times(
+  before: [Rule],
+  after: [Rule],
+  name: Str,
+  history: [Version],
+) {
+  require history.size < Size.max_items() and rule.are_same_for(name, before, after)
+
+  spec was = fates_of(before, name, once_deleted(before, name, history))
+  spec now = fates_of(after, name, once_deleted(after, name, history))
+  claim if history.first() is some(newest) {
+    deletion_of(before, name, newest)?.at == deletion_of(after, name, newest)?.at
+  }
+
+  claim was.size == now.size and every i, fate in was { fate.due == now[i].due }
+
+  prove if history.first() is some(newest) {
+    deletion_of(before, name, newest)?.at == deletion_of(after, name, newest)?.at
+  }
+
+  if not history.is_empty() {
+    newest_agree_under(before, after, name, once_deleted(before, name, history), was, now, was.size)
+  }
+}
+
+// By induction, the newest `n` versions have the same times, and so count alike.
+proof fn newest_agree_under(
+  before: [Rule],
+  after: [Rule],
+  name: Str,
+  history: [Version],
+  was: [Fate],
+  now: [Fate],
+  n: Int,
+) {
+  require was.size == history.size == now.size, 1 <= n <= was.size
+  require rule.are_same_for(name, before, after)
+  require every time: Moment { was[0].counts_at(time) == now[0].counts_at(time) }
+  require every i in 1..was.size { is_right(was[i], before, name, history[i], was[..i]) }
+  require every i in 1..now.size { is_right(now[i], after, name, history[i], now[..i]) }
+
+  claim every i in 1..n { was[i].due == now[i].due }
+  claim every time: Moment {
+    was[..n].count(fate => fate.counts_at(time)) == now[..n].count(fate => fate.counts_at(time))
+  }
+
+  if n > 1 {
+    newest_agree_under(before, after, name, history, was, now, n - 1)
+  }
+}
