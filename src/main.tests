@@ -1612,3 +1612,46 @@ test "a stamp keeps any prefix whole, and one that's cut short vouches for nothi
     expect enable_with(rules, 0, forecast).status() == 200
   })
 }
+
+// Sends holds on these prefixes to both routes that take rules. They needn't fit a rule's type.
+fn send_holds(prefixes: [Text]) -> List<Reply> {
+  rules = List.filled_by(prefixes.size, i => {
+    "\{\"name\":\"hold {i}\",\"prefix\":{json.quote(prefixes[i])},\"min_age_seconds\":1000}"
+  })
+
+  body = "\{\"revision\":{admin().get("/rules").int_at("revision")},\"rules\":[{rules.join(",")}]}"
+  [admin().post("/forecast", body), admin().put("/rules", body)]
+}
+
+test "a rule is refused if no name starts with its prefix, and the first of those is named" {
+  letters = "a".repeat(1023)
+  unmatched: List<Text> = [
+    "/logs/legal/",
+    "/",
+    "logs//",
+    "./logs/",
+    "logs/../x",
+    "logs\n",
+    letters + "/",
+    letters + "aa",
+  ]
+  with_server(() => {
+    for prefix in unmatched {
+      for later in ["logs/", "/", letters + "aa"] {
+        for reply in send_holds(["logs/", prefix, later]) {
+          expect reply.status() == 400 and reply.text_at("field") == "rules[1].prefix"
+        }
+      }
+    }
+
+    expect admin().get("/rules").int_at("revision") == 0
+    for prefix in ["", "logs/", ".", "logs/.", "logs/..", letters + "a"] {
+      for reply in send_holds(["logs/", prefix]) { expect reply.status() == 200 }
+    }
+
+    _ = upload("logs/a")
+    for path in ["/objects", "/versions", "/forecast"] {
+      expect member().get("{path}?prefix=/logs/").int_at("entries.size") == 0
+    }
+  })
+}
