@@ -113,6 +113,16 @@ test "each change to the rules takes the next revision" {
   expect is_allowed == (revision == 2)
 }
 
+test "some name starts with each new rule's prefix, but a stored rule that has none still runs" {
+  unmatched = [Rule { name: "hold", prefix: "/logs/", min_age_seconds: 1000 }]
+  expect not allows(sample(), state => state.enable(unmatched, at(10)), admin_role)
+
+  var stored = sample()
+  stored.enable(unmatched + [Rule { name: "all", prefix: "", min_age_seconds: 0 }], at(5))
+  expect allows(stored, state => { expect state.clean("a", at(10), 5).removed == 1 })
+  expect allows(stored, state => state.enable([], at(10)), admin_role)
+}
+
 test "new rules start a sweep of every file" {
   expect not allows(sample(), state => { state.policy.revision += 1 }, admin_role)
 }

@@ -73,6 +73,13 @@ pub State is saved_state.Stored {
     )
     proved require kept_revision
 
+    // Rules that were stored before this was asked of them may stay.
+    kept_prefixes = tx.keeps_rule(
+      "some name starts with each new rule's prefix",
+      is_same_policy or policy.rules.all(rule => starts_a_name(rule.prefix)),
+    )
+    proved require kept_prefixes
+
     kept_sweep = tx.keeps_rule(
       "new rules start a sweep of every file",
       is_same_policy or schedule.sweep.get("") == tx.now,

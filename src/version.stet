@@ -15,6 +15,27 @@ fn is_name(text: Str) -> Bool {
     and text.split('/').all(segment => segment is not "" | "." | "..")
 }
 
+// One more letter mends a last segment that's empty or dotted, and nothing mends any other fault.
+pub fn starts_a_name(prefix: Str) -> Bool {
+  claim result == any name: Text { is_name(name) and name.starts_with(prefix) }
+
+  prove every name: Text {
+    if is_name(name) and name.starts_with(prefix) and name != prefix { is_name("{prefix}x") }
+  } by {
+    if prefix.find_last('/') is some(slash) and name.starts_with(prefix) {
+      folder = prefix.bytes[..slash]
+      parts_join(folder, '/', name.bytes[slash + 1..])
+      parts_join(folder, '/', prefix.bytes[slash + 1..] + ['x'])
+      prove name.bytes == folder + ['/'] + name.bytes[slash + 1..]
+      prove prefix.bytes + ['x'] == folder + ['/'] + (prefix.bytes[slash + 1..] + ['x'])
+    } else {
+      parts_join(prefix.bytes + ['x'], '/', [])
+    }
+  }
+
+  is_name(prefix) or is_name("{prefix}x")
+}
+
 // The start of a name. It needn't end at a slash.
 pub type Prefix = Text where it.size <= max_name_bytes
 
