@@ -14,6 +14,7 @@
 10. A forecast's entry has the same fate in either order.
 11. With `order=soonest`, no entry under my prefix has an earlier time than the first that I'm shown.
 12. Outside a forecast's prefix, rules enabled with its stamp change neither what goes nor when.
+13. A rule's prefix is accepted exactly if some valid name starts with it.
 
 ## Other rules
 
@@ -36,6 +37,7 @@
 - A query parameter's name is compared, and named in a refusal, once its escapes are decoded. An unknown one is refused ahead of a bad value or a body that isn't valid, but a body that's too large gets 413 first.
 - A write that repeats an `idempotency-key` header within a day gets the first response, and makes no second version. A different write under the same key gets 409, and a caller may use 100,000 keys a day.
 - There may be 100 rules, each with its own name. An age may be up to a thousand years, which is how to hold versions for good. So may `delete_after_seconds`, which is at least 1. Null there is the same as leaving it out, and `/rules` shows it only where it's set.
+- A rule that's stored with a prefix that no name starts with still runs, and matches nothing. The next edit has to mend it or drop it.
 - `POST /forecast` ignores a stamp's value, but answers 400 if it isn't a text, as `PUT /rules` does.
 - For a stamp's prefix, a rule has changed if any of its fields has, even its name or the order of its tags.
 - A stamp only means something to the store that gave it. Restoring a backup takes the stamp back too, so forecast again afterwards.

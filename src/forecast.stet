@@ -6,7 +6,7 @@ import server/verbs { Verbs }
 import ./entry { Entry }
 import ./listings { PageQuery, read_page_query }
 import ./plan { Reason }
-import ./rule { Rule, Rules }
+import ./rule { Rule, Rules, check_prefixes }
 import ./soonest
 import ./state { Prospect, State, database, is_prospect }
 import ./version { VersionId }
@@ -80,6 +80,7 @@ fn forecast_proposed(
   query = read_page_query(request, sent, ["order"])
   order = sorting.read().order
   proposal = body.read()
+  check_prefixes(proposal.rules)
   now = Clock.now()
   database.read(request, state => page_in(order, state, proposal.rules, query, now))
 }

@@ -4,8 +4,9 @@ import json { Json }
 import server/http { Later, Request, Response, SignedIn, Staff }
 import server/verbs { Verbs }
 import ./parameters
-import ./rule { Policy, Rules, are_same_for, only_differ_within }
+import ./rule { Policy, Rules, are_same_for, check_prefixes, only_differ_within }
 import ./state { State, database, prefix_of_stamp }
+import ./version { starts_a_name }
 
 pub fn add_routes(edit router: http.Router<Text>) {
   router.read("GET /rules", show)
@@ -36,7 +37,8 @@ fn enable(caller: Staff<Text>, request: Request, body: Later<Edit>) -> Response 
 
 fn apply(edit state: State, edited: Edit, now: Moment) {
   claim succeeds
-    == (edited.revision == old state.policy.revision
+    == ((every rule in edited.rules { starts_a_name(rule.prefix) })
+      and edited.revision == old state.policy.revision
       and if edited.stamp is some(stamp) {
         stamp == (old state).stamp(prefix_of_stamp(stamp))
           and only_differ_within(prefix_of_stamp(stamp), old state.policy.rules, edited.rules)
@@ -52,6 +54,7 @@ fn apply(edit state: State, edited: Edit, now: Moment) {
     }
   }
 
+  check_prefixes(edited.rules)
   if edited.revision != state.policy.revision {
     fail error.conflict(
       "Get /rules to see the current rules, and send your change again with their revision.",

@@ -1,6 +1,7 @@
 // Cleanup rules, and how those that match the same version combine.
+import error
 import json { Json }
-import ./version { Prefix, Tags }
+import ./version { Tags, starts_a_name }
 
 pub type RuleName = Text where 1 <= it.size <= 100
 
@@ -12,7 +13,7 @@ pub type Lifetime = Seconds where it >= 1
 // default, so that leaving one out can't remove everything at once.
 pub data Rule is Json {
   name: RuleName,
-  prefix: Prefix,
+  prefix: Text,  // A new rule's has to pass `check_prefixes`, but an older store's may not.
   tags: Tags = [],
   min_age_seconds: Seconds,  // since the version was replaced
   min_newer_versions: Size = 0,
@@ -26,6 +27,19 @@ pub type Rules = List<Rule>
 
 fn have_distinct_names(rules: [Rule]) -> Bool {
   rules.all(rule => rules.count(other => other.name == rule.name) == 1)
+}
+
+// Refuses a rule that could never match, since a hold like that would protect nothing.
+pub fn check_prefixes(rules: [Rule]) {
+  claim succeeds == every rule in rules { starts_a_name(rule.prefix) }
+
+  first = rules.find_where(rule => not starts_a_name(rule.prefix)) else return
+  fail error.with_field(
+    error.bad_request(
+      "must be the start of a valid name, which has at most 1,024 bytes, no control characters, and no segment that's empty, . or .."
+    ),
+    "rules[{first}].prefix",
+  )
 }
 
 // The enabled rules. Each change adds 1 to the revision.

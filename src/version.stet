@@ -36,7 +36,7 @@ pub fn starts_a_name(prefix: Str) -> Bool {
   is_name(prefix) or is_name("{prefix}x")
 }
 
-// The start of a name. It needn't end at a slash.
+// What a listing's names start with. It needn't end at a slash.
 pub type Prefix = Text where it.size <= max_name_bytes
 
 // Ids rise in the order that versions are written, whatever the clock says.
