@@ -1655,3 +1655,17 @@ test "a rule is refused if no name starts with its prefix, and the first of thos
     }
   })
 }
+
+test "an upload's tag can't have a comma, though a rule's can" {
+  with_server(() => {
+    for query in ["tag=audit,hold", "tag=audit%2Chold", "tag=a&tag=b%2c", "tag=,"] {
+      reply = upload("a?{query}")
+      expect reply.status() == 400 and reply.text_at("field") == "tag"
+    }
+
+    expect stored_ids() == []
+    reply = upload("a?tag=audit&tag=hold")
+    expect reply.status() == 201 and reply.json_at("tags") == `["audit","hold"]`
+    enable([Rule { name: "r", prefix: "", tags: ["audit,hold"], min_age_seconds: 0 }])
+  })
+}
