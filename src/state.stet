@@ -10,7 +10,7 @@ import ./plan { Fate, Planner }
 import ./removals { as_removed, delete_time, had_enough_newer, is_due_delete, is_old_enough }
 import ./rule { Policy, Rule, Rules }
 import ./schedule { Schedule }
-import ./version { Content, Name, Tags, Version, VersionId, starts_a_name }
+import ./version { Content, Name, UploadTags, Version, VersionId, starts_a_name }
 
 pub const admin_role = 1
 
@@ -106,7 +106,7 @@ pub fn State.upload(
   edit self,
   name: Name,
   take content: Content,
-  take tags: Tags,
+  take tags: UploadTags,
   now: Moment,
 ) -> (VersionId, Version) {
   if @versions.count_under(name) >= max_versions_per_name {

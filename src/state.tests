@@ -300,7 +300,7 @@ test "planning takes a few bytes a version, however large they are and whenever 
   count = [500, 4000][rng.below(2)]
   (tag_count, tag_size, file) = (rng.below(11), 1 + rng.below(128), content())
   for second in 0..count {
-    tags: Tags = List.filled_by(tag_count, _ => "{rng.below(10)}".pad_start(tag_size, 't'))
+    tags: UploadTags = List.filled_by(tag_count, _ => "{rng.below(10)}".pad_start(tag_size, 't'))
     _ = state.upload(name, file, tags, at(second))
   }
 
@@ -327,7 +327,7 @@ fn steps_to_plan(state: State, rules: [Rule]) -> Int {
   (runtime.read(:test_steps) else panic("a test counts its steps")) - start
 }
 
-fn draw_tags(edit rng: random.Rng, count: Int, choices: Int) -> Tags {
+fn draw_tags(edit rng: random.Rng, count: Int, choices: Int) -> UploadTags {
   var numbers = List.filled_by(choices, i => i)
   rng.shuffle(edit numbers)
   List.filled_by(count, i => "{numbers[i]}".pad_start(128, 't'))

@@ -46,6 +46,11 @@ pub type VersionId = Int
 pub type Tag = Text where 1 <= it.size <= 128
 pub type Tags = List<Tag> where it.size <= 10
 
+// Whoever sends "audit,hold" means two tags, and a hold on either would miss the file. An older
+// store may have such a tag, so markers and rules can too.
+pub type UploadTags = Tags
+  where it.all(tag => not tag.has(',')), "can't have a comma, so send each tag as its own parameter"
+
 pub type MediaType = Text where it.size <= 255
 
 pub data Content { file: attachments.File, media_type: MediaType }
