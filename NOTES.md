@@ -26,7 +26,7 @@
 - A rule deletes a file on a full server too, out of that reserve. The store gives cleanup a little less of it than an administrator, so as it runs out, a delete may wait where one by hand would work, above all if the file has long tags. A file that's past both waits goes in one step, which needs no room for its marker.
 - A name that has 100,000 versions, counting markers, refuses uploads with 409 until cleanup removes some. It can still be deleted, by a caller or by a rule.
 - An upload is the file itself. A multipart form, or a body with a `content-encoding`, gets 415.
-- A version or a rule has up to 10 tags of up to 128 bytes. A version's are set by its upload, and aren't inherited by the next.
+- A version or a rule has up to 10 tags of up to 128 bytes. A version's are set by its upload, and aren't inherited by the next. One that's already stored with a comma stays as it is, and a rule may name it.
 - A deletion marker doesn't count as a newer version. Only stored content does, so a rule that asks for three newer versions keeps a deleted file's last three for good.
 - A newer version doesn't count once cleanup has removed it, nor if it's due at the same instant. So one removal can save an older version.
 - A rule has no say about a version that it doesn't match. A version that no rule matches is kept.

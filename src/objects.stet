@@ -8,7 +8,7 @@ import server/verbs { Verbs }
 import ./entry { Entry }
 import ./parameters
 import ./state { database }
-import ./version { Content, MediaType, Name, Tags, VersionId }
+import ./version { Content, MediaType, Name, UploadTags, VersionId }
 
 const max_upload_bytes = 5 << 30
 
@@ -29,7 +29,7 @@ fn name_in(path: http.Rest) -> Name {
   )
 }
 
-data UploadQuery is http.Query { tag: Tags = [] }
+data UploadQuery is http.Query { tag: UploadTags = [] }
 data UploadHeaders is http.Header { content_type: MediaType = "application/octet-stream" }
 
 fn upload(
