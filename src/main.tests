@@ -1669,3 +1669,80 @@ test "an upload's tag can't have a comma, though a rule's can" {
     enable([Rule { name: "r", prefix: "", tags: ["audit,hold"], min_age_seconds: 0 }])
   })
 }
+
+fn if_absent() -> TestClient { member().with_header("if-none-match", "*") }
+
+fn expect_refusal(reply: Reply, status: Int, code: Str) {
+  expect reply.status() == status and reply.text_at("error") == code
+}
+
+test "If-None-Match: * only stores a file if its name shows none" {
+  keyed = if_absent().with_header("idempotency-key", "key")
+  with_server(() => {
+    first = keyed.put("/objects/f", "first", :text)
+    again = keyed.put("/objects/f", "first", :text)
+    expect first.status() == 201 and again.status() == 201 and again.body == first.body
+    expect_refusal(if_absent().put("/objects/f", "a refused body", :text), 412, "exists")
+    expect stored_ids() == [1] and download("f").body == "first"
+    expect becomes_true(1m, () => count_files_containing("a refused body") == 0)
+
+    _ = delete("f")
+    expect if_absent().put("/objects/f", "second", :text).status() == 201
+  })
+}
+
+test "If-None-Match: * goes by what the name shows once the whole upload has come" {
+  shows_at_end = each(true, false)
+  with_server(() => {
+    if not shows_at_end { _ = upload("g") }
+    statuses = tasks.map_index(2, i => {
+      if i == 0 {
+        return if_absent().with_slow_body(10s).put("/objects/g", "slow", :text).status()
+      }
+
+      wait(2s)
+      if shows_at_end { upload("g").status() } else { delete("g").status() }
+    })
+
+    expect statuses == if shows_at_end { [412, 201] } else { [201, 200] }
+    expect download("g").body == if shows_at_end { "some text" } else { "slow" }
+  })
+}
+
+test "of many uploads at once with If-None-Match: *, exactly one is stored" {
+  set_time_limit(120s)
+  with_server(() => {
+    statuses = simulate(
+      only: [],
+      () => tasks.map_index(16, i => if_absent().put("/objects/h", "text {i}", :text).status()),
+    )
+    expect statuses.count(status => status == 201) == 1
+    for i, status in statuses { expect status == 412 or download("h").body == "text {i}" }
+    expect stored_ids() == [1]
+  })
+}
+
+test "any other condition on a write is refused, after an unknown parameter" {
+  with_server(() => {
+    _ = upload("f")
+    for (header, value) in [
+      ("If-Match", `"x"`),
+      ("If-Match", "*"),
+      ("If-None-Match", `"x"`),
+      ("If-Unmodified-Since", "Sat, 01 Jan 2000 00:00:00 GMT"),
+    ] {
+      client = member().with_header(header, value)
+      for reply in [client.put("/objects/f", "text", :text), client.delete("/objects/f")] {
+        expect_refusal(reply, 400, "unsupported_condition")
+      }
+
+      expect_unknown_parameter(client.put("/objects/f?x=1", "text", :text), "x")
+      expect_unknown_parameter(client.delete("/objects/f?x=1"), "x")
+    }
+
+    expect_refusal(if_absent().delete("/objects/f"), 400, "unsupported_condition")
+    expect stored_ids() == [1]
+    cached = member().with_header("if-none-match", download("f").header("etag"))
+    expect cached.get("/objects/f").status() == 304
+  })
+}
