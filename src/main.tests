@@ -1746,3 +1746,49 @@ test "any other condition on a write is refused, after an unknown parameter" {
     expect cached.get("/objects/f").status() == 304
   })
 }
+
+const condition_headers: List<Text> = ["if-none-match", "If-Match", "IF-UNMODIFIED-SINCE"]
+const condition_values: List<Text> = ["", `"x"`, `*, "x"`, `"*"`, "Sat, 01 Jan 2050 00:00:00 GMT"]
+
+// A header may come twice, or with others.
+fn draw_conditions(edit rng: random.Rng) -> List<(Text, Text)> {
+  List.filled_by(
+    [0, 1, 1, 1, 2][rng.below(5)],
+    _ => (
+      condition_headers[rng.below(2) * rng.below(3)],
+      if rng.below(3) == 0 { condition_values[rng.below(condition_values.size)] } else { "*" },
+    ),
+  )
+}
+
+test "a condition on a write is obeyed or refused, and a refused write changes nothing" (
+  seed: u64,
+) {
+  set_time_limit(120s)
+  var rng = random.new(seed)
+  with_server(() => {
+    for _ in 0..12 {
+      name = drawn_names[rng.below(3)]
+      (is_upload, conditions) = (rng.below(3) > 0, draw_conditions(edit rng))
+      (before, is_shown) = (member().get("/versions").body, download(name).status() == 200)
+      client = TestClient { ..member(), headers: member().headers + conditions }
+      reply = if is_upload {
+        client.put("/objects/{name}", "text", :text)
+      } else {
+        client.delete("/objects/{name}")
+      }
+
+      if conditions.is_empty() {
+        expect reply.status() == if is_upload { 201 } else if is_shown { 200 } else { 404 }
+      } else if not is_upload or conditions != [("if-none-match", "*")] {
+        expect_refusal(reply, 400, "unsupported_condition")
+      } else if is_shown {
+        expect_refusal(reply, 412, "exists")
+      } else {
+        expect reply.status() == 201
+      }
+
+      expect (member().get("/versions").body == before) == (reply.status() >= 400)
+    }
+  })
+}
