@@ -7,7 +7,7 @@ import tasks
 import time
 import server/scenarios {
   Reply, TestClient, anonymous, as_user, becomes_true, count_files_containing, day, kill,
-  move_clock, power_loss, set_disk_fault, start, wait,
+  move_clock, power_loss, set_disk_fault, start, wait, write_bytes,
 }
 import ./rule { Lifetime, Rule, RuleName, Seconds }
 import ./version { Tags }
@@ -1761,6 +1761,13 @@ fn draw_conditions(edit rng: random.Rng) -> List<(Text, Text)> {
   )
 }
 
+// A test client leaves out a header that's empty, so this writes the request itself.
+fn send_with_headers(method: Str, path: Str, headers: [(Text, Text)]) -> Text {
+  lines = (member().headers + headers).map(((name, value)) => "{name}: {value}\r\n").join("")
+  request = "{method} {path} HTTP/1.1\r\nhost: localhost\r\ncontent-length: 0\r\n{lines}\r\n"
+  write_bytes("raw", request, 5s).bytes().utf8_lossy()
+}
+
 test "a condition on a write is obeyed or refused, and a refused write changes nothing" (
   seed: u64,
 ) {
@@ -1771,24 +1778,18 @@ test "a condition on a write is obeyed or refused, and a refused write changes n
       name = drawn_names[rng.below(3)]
       (is_upload, conditions) = (rng.below(3) > 0, draw_conditions(edit rng))
       (before, is_shown) = (member().get("/versions").body, download(name).status() == 200)
-      client = TestClient { ..member(), headers: member().headers + conditions }
-      reply = if is_upload {
-        client.put("/objects/{name}", "text", :text)
+      (status, code) = if conditions.is_empty() {
+        (if is_upload { 201 } else if is_shown { 200 } else { 404 }, "")
+      } else if is_upload and conditions == [("if-none-match", "*")] {
+        if is_shown { (412, "exists") } else { (201, "") }
       } else {
-        client.delete("/objects/{name}")
+        (400, "unsupported_condition")
       }
 
-      if conditions.is_empty() {
-        expect reply.status() == if is_upload { 201 } else if is_shown { 200 } else { 404 }
-      } else if not is_upload or conditions != [("if-none-match", "*")] {
-        expect_refusal(reply, 400, "unsupported_condition")
-      } else if is_shown {
-        expect_refusal(reply, 412, "exists")
-      } else {
-        expect reply.status() == 201
-      }
-
-      expect (member().get("/versions").body == before) == (reply.status() >= 400)
+      method = if is_upload { "PUT" } else { "DELETE" }
+      reply = send_with_headers(method, "/objects/{name}", conditions)
+      expect reply.starts_with("HTTP/1.1 {status}") and reply.contains(code)
+      expect (member().get("/versions").body == before) == (status >= 400)
     }
   })
 }

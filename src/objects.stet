@@ -29,6 +29,27 @@ fn name_in(path: http.Rest) -> Name {
   )
 }
 
+// The library ignores a write's conditions, so it would go ahead whatever they said. This returns
+// whether a request has `If-None-Match: *`, and refuses any other.
+fn asks_for_new_file(request: Request) -> Bool {
+  // Reading this one fails if it was sent twice.
+  date = request.header_bytes("if-unmodified-since") catch _ { fail unsupported_condition() }
+  if date is not none or request.header_bytes("if-match") is not none {
+    fail unsupported_condition()
+  }
+
+  etags = request.header_bytes("if-none-match") else return false
+  if etags != "*".bytes { fail unsupported_condition() }
+  true
+}
+
+fn unsupported_condition() -> error.Error {
+  error.bad_request(
+    "The only condition that a write may have is If-None-Match: * on an upload.",
+    code: "unsupported_condition",
+  )
+}
+
 data UploadQuery is http.Query { tag: UploadTags = [] }
 data UploadHeaders is http.Header { content_type: MediaType = "application/octet-stream" }
 
@@ -41,6 +62,7 @@ fn upload(
   headers: Later<UploadHeaders>,
 ) {
   parameters.refuse_unknown(request, ["tag"])
+  must_be_new = asks_for_new_file(request)
   tags = query.read().tag
   media_type = headers.read().content_type
   name = name_in(path)
@@ -57,6 +79,10 @@ fn upload(
     database,
     (_, _) => owner,
     (state, tx, file) => {
+      if must_be_new and state.current(name) is some((_, current)) and current.is_visible() {
+        fail error.new(412, code: "exists")
+      }
+
       content = Content { file, media_type }
       (id, version) = state.upload(name, content, tags, tx.now)
       Created(Entry(name, id, version)).respond()
@@ -96,6 +122,7 @@ fn download(
 
 fn delete(caller: SignedIn<Text>, request: Request, path: http.Rest) -> Response {
   parameters.refuse_unknown(request)
+  if asks_for_new_file(request) { fail unsupported_condition() }
   name = name_in(path)
   database.write(request, caller, (state, tx) => {
     (id, marker) = state.delete(name, tx.now)
