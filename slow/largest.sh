@@ -5,7 +5,8 @@
 set -e
 PROGRAM=$(realpath "$1")
 PORT=${2:-8099}
-SCRIPTS=$(dirname "$0")/../test
+SLOW=$(dirname "$0")
+SCRIPTS=$SLOW/../test
 FOLDER=$(mktemp -d)
 trap 'rm -rf "$FOLDER"' EXIT
 export PROGRAM PORT
@@ -17,4 +18,6 @@ done
 for BYTES in 8 1024; do
   DATA=$FOLDER/dated$BYTES DATED=1 MEMORY_MIB=128 NAME_BYTES=$BYTES RULE_COUNT=100 "$SCRIPTS/full_memory.py"
 done
+DATA=$FOLDER/schedule PYTHONPATH=$SCRIPTS "$SLOW/full_schedule.py"
+DATA=$FOLDER/markers MARKERS=1 PYTHONPATH=$SCRIPTS "$SLOW/full_schedule.py"
 DATA=$FOLDER/large VERSIONS=100000 LOGS=14600 UPLOAD_MIB=5120 "$SCRIPTS/run.py"

@@ -1793,3 +1793,15 @@ test "a condition on a write is obeyed or refused, and a refused write changes n
     }
   })
 }
+
+test "when memory is short, a stricter rule clears the logs that an earlier one scheduled" {
+  month = deleting("logs", 2_592_000, age: 2_592_000)
+  with_server(() => {
+    for i in 0..100 { _ = upload("logs/{i.zero_pad(35)}") }
+    enable([month])
+    wait(30s)
+    runtime.simulate_memory_shortage(true)
+    enable([Rule { ..month, delete_after_seconds: 1, min_age_seconds: 0 }])
+    expect becomes_true(5m, () => stored_ids() == [])
+  })
+}
