@@ -1805,3 +1805,36 @@ test "when memory is short, a stricter rule clears the logs that an earlier one 
     expect becomes_true(5m, () => stored_ids() == [])
   })
 }
+
+// A few names of this size are more than a store that's short of memory lets a sweep schedule.
+fn long_name(start: Str, number: Int) -> Text { "{start}{number}".pad_end(1024, 'n') }
+
+// Ages are whole hours, so nothing falls due in the minutes that cleanup is given to catch up.
+test "however short of memory the server is, it removes just what it forecast" (seed: u64) {
+  set_time_limit(120s)
+  var rng = random.new(seed)
+  with_server(() => {
+    enable(draw_rules(edit rng))
+    for _ in 0..16 {
+      name = long_name(drawn_prefixes[rng.below(3)], rng.below(3))
+      _ = if rng.below(4) == 0 {
+        delete(name)
+      } else {
+        upload("{name}?tag={["x", "y"][rng.below(2)]}")
+      }
+    }
+
+    wait(3s)
+    runtime.simulate_memory_shortage(true)
+    enable(draw_rules(edit rng))
+    entries = entries_of(member().get("/forecast"))
+    for span in [10m, 1h, 1h, 2h] {
+      wait(span)
+      stored = stored_ids()
+      for entry in entries {
+        is_due = entry.removed_at is some(time) and time <= Clock.now()
+        expect stored.any(id => entry.version == id) == not is_due
+      }
+    }
+  })
+}
