@@ -2,8 +2,8 @@
 """Fills the built server with logs, and lets a 30-day rule use up the store's reserve. A stricter
 rule then has to clear them, with no restart.
 
-slow/largest.sh runs this. NAME_BYTES sets the names' size. With MARKERS set, the first rule deletes
-at once, so that its markers use up the reserve.
+slow/largest.sh runs this. NAME_BYTES sets the names' size. With MARKERS set, half of the files are
+exports, which come first in the sweep, and whose rule keeps filling the reserve with markers.
 """
 import itertools
 import json
@@ -16,11 +16,14 @@ from harness import call, send, server
 NAME_BYTES = int(os.environ.get("NAME_BYTES", 40))
 MONTH = 2_592_000
 NUMBERS = itertools.count()
+FOLDERS = ["logs/", "exports/"] if "MARKERS" in os.environ else ["logs/"]
 
 
 def upload():
     """Returns whether there was room."""
-    name = f"logs/{next(NUMBERS):0{NAME_BYTES - 5}}"
+    number = next(NUMBERS)
+    folder = FOLDERS[number % len(FOLDERS)]
+    name = folder + str(number).zfill(NAME_BYTES - len(folder))
     return "version" in json.load(send("PUT", f"/objects/{name}", "x", statuses=(201, 507)))
 
 
@@ -30,15 +33,18 @@ def upload_until_full(_):
 
 
 def enable(revision, delete, age):
-    rule = {"name": "logs", "prefix": "logs/", "delete_after_seconds": delete, "min_age_seconds": age}
-    call("PUT", "/rules", json.dumps({"revision": revision, "rules": [rule]}))
+    rules = [
+        {"name": "logs", "prefix": "logs/", "delete_after_seconds": delete, "min_age_seconds": age},
+        {"name": "exports", "prefix": "exports/", "delete_after_seconds": 1, "min_age_seconds": MONTH},
+    ]
+    call("PUT", "/rules", json.dumps({"revision": revision, "rules": rules[: len(FOLDERS)]}))
 
 
 with server(STET_MEMORY="128M"):
     with ThreadPoolExecutor(8) as pool:
         list(pool.map(upload_until_full, range(8)))
 
-    enable(0, 1 if "MARKERS" in os.environ else MONTH, MONTH)
+    enable(0, MONTH, MONTH)
     time.sleep(30)
     enable(1, 1, 0)
     start = time.monotonic()

@@ -1,6 +1,6 @@
 #!/bin/sh
 # Runs the scripts in test/ with the largest file, the longest history, the longest name and a
-# year's logs. It takes about fifteen minutes, and 7 GB of disk.
+# year's logs, and full_schedule.py. It takes about twenty minutes, and 7 GB of disk.
 # Usage: slow/largest.sh PROGRAM [PORT]
 set -e
 PROGRAM=$(realpath "$1")
@@ -18,6 +18,8 @@ done
 for BYTES in 8 1024; do
   DATA=$FOLDER/dated$BYTES DATED=1 MEMORY_MIB=128 NAME_BYTES=$BYTES RULE_COUNT=100 "$SCRIPTS/full_memory.py"
 done
-DATA=$FOLDER/schedule PYTHONPATH=$SCRIPTS "$SLOW/full_schedule.py"
-DATA=$FOLDER/markers MARKERS=1 PYTHONPATH=$SCRIPTS "$SLOW/full_schedule.py"
+for BYTES in 40 1024; do
+  DATA=$FOLDER/schedule$BYTES NAME_BYTES=$BYTES PYTHONPATH=$SCRIPTS "$SLOW/full_schedule.py"
+  DATA=$FOLDER/markers$BYTES MARKERS=1 NAME_BYTES=$BYTES PYTHONPATH=$SCRIPTS "$SLOW/full_schedule.py"
+done
 DATA=$FOLDER/large VERSIONS=100000 LOGS=14600 UPLOAD_MIB=5120 "$SCRIPTS/run.py"

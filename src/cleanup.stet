@@ -12,6 +12,9 @@ import ./version { VersionId }
 // edits, and a batch of the longest names has to fit in what a full server allows it.
 const batch_size = 250
 
+// A rescue plans every file that's left, and may go on for as long as the server is full.
+const pause_between_rescues = 1m
+
 pub fn add_jobs(edit router: http.Router<Text>) {
   router.background(
     () => jobs.when_due(
@@ -32,6 +35,13 @@ pub fn add_jobs(edit router: http.Router<Text>) {
       database,
       state => state.schedule.sweep.times(it => it.due),
       (state, tx, from) => sweep(edit state, edit tx, from, batch_size),
+    )
+  )
+  router.background(
+    () => jobs.when_due(
+      database,
+      state => state.schedule.rescue.times(it => it.due),
+      (state, tx, _) => rescue(edit state, edit tx, batch_size),
     )
   )
 }
@@ -224,6 +234,39 @@ fn sweep(edit state: State, edit tx: Tx, from: Str, limit: Size) {
   }
 
   if next is some(name) { state.schedule.sweep.insert(name, tx.now) }
+}
+
+// A full store refuses the rows that a sweep adds, and only a removal makes room for them. So this
+// goes ahead of the sweep to the next file that has one due, and schedules none on the way. A step
+// also ends once it has planned `limit` versions.
+fn rescue(edit state: State, edit tx: Tx, limit: Size) {
+  claim Tx.allow_when_full called
+
+  tx.allow_when_full()
+  time = state.schedule.rescue.get(0) else panic("a rescue that's due is stored")
+  [unswept] = state.schedule.sweep.all().keys() else return state.schedule.rescue.remove(0)
+  var next = state.first_name_from(max(state.schedule.rescue_from, unswept))
+  var found: Text? = none
+  var planned = 0
+  while found is none and planned < limit {
+    name = next else break
+    if state.has_removal_due(name, tx.now) { found = name }
+    planned += state.versions.count_under(name)
+    next = state.first_name_from("{name}\0")
+  }
+
+  match next {
+    some(name) => state.schedule.rescue_at(name, time + 1ms)
+    none => state.schedule.rescue_at("", tx.now + pause_between_rescues)
+  }
+
+  name = found else return
+  if state.next_deletion(name) is some(deletion) and deletion.at <= tx.now {
+    delete_file(edit state, edit tx, name, limit)
+  } else {
+    state.schedule.request_review(name, tx.now)
+    review(edit state, edit tx, name, limit)
+  }
 }
 
 // So going on from a name and a zero byte skips no other name.

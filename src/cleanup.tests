@@ -126,3 +126,23 @@ test "a sweep finds a file that only has its content, if the rules will delete i
   sweep(edit state, edit tx, "", 5)
   expect state.schedule.reviews.all().keys() == ["a"]
 }
+
+test "a rescue goes round the files ahead of the sweep, and schedules none that has nothing due" {
+  var state = sample(), tx = saved_state.fake_tx("", at(20))
+  state.enable(keep_nothing + [Rule { name: "hold", prefix: "a/", min_age_seconds: 99 }], at(0))
+  sweep(edit state, edit tx, "", 1)
+
+  // A step ends at a file that has a removal due, or once it has planned enough versions.
+  for next in ["a/b", "b", "c", ""] {
+    rescue(edit state, edit tx, 4)
+    expect state.schedule.rescue_from == next
+  }
+
+  expect names.map(name => state.ids_of(name).size) == [4, 1, 4, 1, 1]
+  expect state.schedule.reviews.all().keys() == ["a"]
+  expect state.schedule.rescue.get(0) == at(20) + pause_between_rescues
+
+  sweep(edit state, edit tx, "a b", 5)
+  rescue(edit state, edit tx, 4)
+  expect state.schedule.rescue.size() == 0
+}

@@ -216,6 +216,9 @@ fn expect_cleanup_matches_forecast(writes: [Write], rules: Rules, runs: [Run]) {
   state.enable(rules, at(0))
   for run in runs {
     now += run.pause
+    expect state.has_removal_due("file", at(now))
+      == forecast_of(state, rules, now).any(outlook => outlook.removed_at == at(now))
+
     cleaned = clean_within_rules(edit state, now, run.limit)
     later = forecast_of(state, rules, now)
     named = named_by(forecast, now)

@@ -1810,7 +1810,7 @@ test "when memory is short, a stricter rule clears the logs that an earlier one 
 fn long_name(start: Str, number: Int) -> Text { "{start}{number}".pad_end(1024, 'n') }
 
 // Ages are whole hours, so nothing falls due in the minutes that cleanup is given to catch up.
-test "however short of memory the server is, it removes just what it forecast" (seed: u64) {
+test "when memory is short, the server removes just what it forecast" (seed: u64) {
   set_time_limit(120s)
   var rng = random.new(seed)
   with_server(() => {

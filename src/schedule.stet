@@ -5,6 +5,9 @@ import server/store
 // A review reads a file's whole history, so a busy file gets at most one in this time.
 pub const review_interval = 1s
 
+// Most sweeps are over in this time. One that isn't may be waiting for room.
+const first_rescue_delay = 10s
+
 pub data ReviewIndexes { due: store.Due }
 
 pub ReviewIndexes is store.Indexes<Text, Moment> {
@@ -15,6 +18,12 @@ pub data SweepIndexes { due: store.Due }
 
 pub SweepIndexes is store.Indexes<Text, Moment> {
   fn add_keys(edit self, _from: Text, time: Moment) { @due.add(time) }
+}
+
+pub data RescueIndexes { due: store.Due }
+
+pub RescueIndexes is store.Indexes<Int, Moment> {
+  fn add_keys(edit self, _key: Int, time: Moment) { @due.add(time) }
 }
 
 pub data DeleteIndexes { due: store.Due }
@@ -31,6 +40,11 @@ pub data Schedule {
   // After the rules change, a sweep requests a review of every file. While that goes on, this has
   // one row, whose key is the name to go on from.
   sweep: store.Table<Text, Moment, store.InMemory, SweepIndexes> = store.Table(),
+  // Until the sweep ends, a rescue goes round the files that it hasn't reached. This has one row,
+  // for its next step. The name to go on from isn't its key, since a full store won't let rows
+  // grow.
+  rescue: store.Table<Int, Moment, store.InMemory, RescueIndexes> = store.Table(),
+  rescue_from: Text = "",
 }
 
 pub Schedule is store.Tables
@@ -63,4 +77,10 @@ pub fn Schedule.wait_for_delete(edit self, name: Str, time: Moment) {
 pub fn Schedule.restart_sweep(edit self, now: Moment) {
   _ = @sweep.remove_range(:all)
   @sweep.insert("", now)
+  @rescue_at("", now + first_rescue_delay)
+}
+
+pub fn Schedule.rescue_at(edit self, take from: Text, time: Moment) {
+  @rescue.put(0, time)
+  @rescue_from = from
 }

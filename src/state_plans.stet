@@ -102,6 +102,20 @@ pub fn State.prospects_for(
   found
 }
 
+// Whether a removal is due in a file's forecast under the enabled rules.
+pub fn State.has_removal_due(self, name: Str, now: Moment) -> Bool {
+  (newest_id, newest) = @current(name) else return false
+  matcher = Matcher(@policy.rules, name)
+  deletion = matcher.deletion(newest)
+  var planner = Planner(matcher, deletion.map(it => it.marker_for(newest)) else newest)
+  if deletion is some(planned) and planner.next(planned.hide(newest)).is_due(now) { return true }
+  for row in @versions.all().under(name).reversed() {
+    if row.key().1 != newest_id and planner.next(row.value()).is_due(now) { return true }
+  }
+
+  planner.finish().is_due(now)
+}
+
 // When a version is due, and its id. So in a tie, a marker sorts after the versions that it hides.
 type Removal = (Moment, VersionId)
 
