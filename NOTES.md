@@ -6,7 +6,7 @@
 2. Cleanup deletes my file only once every rule that matches it says that it's old enough, and changes what a name shows in no other way: any other current file stays, and my deleted file doesn't come back.
 3. When rules disagree about a version, the one that keeps it longer wins.
 4. With no further writes, cleanup deletes and removes exactly what the forecast named, however late it runs, and nothing before its time. If I enable rules with their forecast's stamp, and nobody has written since that forecast, that holds whatever the old rules were. Only for rules enabled without a stamp does a delete or a removal under other rules count as a write.
-5. Paging through an unchanged listing returns every entry once, in order. With `order=soonest`, that holds however many entries fall due while I page.
+5. While nobody writes and the stamp stays the same, paging returns every entry once, in order. With `order=soonest`, that holds however many entries fall due while I page, so long as cleanup takes none.
 6. Only an administrator changes the rules, and never over a change that they haven't seen.
 7. A query parameter is obeyed or refused, and a refused request changes nothing. The one exception is a cursor that isn't from the same listing, which gives the first page.
 8. A prefix's stamp changes whenever cleanup deletes a file or removes a version or a marker, and at nothing else. It never goes back to an earlier value.
@@ -47,6 +47,7 @@
 - Cleanup runs about a second after a delete or a removal is due, or later if it has a backlog. Until then the version can be read, and new rules can save it. An upload also saves a file from a delete, and starts the wait again.
 - The forecast's `why.rules` for a file that will be deleted are those that decide its removal. The rule that deletes it is in `deletion` and `why.text`.
 - With `order=soonest`, entries that are overdue at the first page show the same time, so they come by name, and not by how overdue they are. One that falls due while I page stays on the page that it would have been on. Each page shows a time that's past as its own, and lists the entries that show it by name.
+- When cleanup deletes or removes something, the listing has changed, and so has the stamp. So with `order=soonest`, a file that a rule deletes while I page may come again for its removal.
 - A cursor belongs to its order and its prefix, but not to the rules. So under other rules, it goes on from the same place.
 - On a store of 30,000 versions, a page with `order=soonest` comes within a second. Each page plans every file under its prefix, so a larger store takes longer.
 - Other writes wait while cleanup plans a file, which it does again for every 250 removals. For the longest history, that can take about a second each time.

@@ -1838,3 +1838,17 @@ test "when memory is short, the server removes just what it forecast" (seed: u64
     }
   })
 }
+
+test "soonest first, a file that a rule deletes between pages comes again, under another stamp" {
+  with_server(() => {
+    for name in ["logs/a", "logs/b"] { _ = upload(name) }
+    enable([deleting("r", 2, age: 1000)])
+    first = member().get("/forecast?order=soonest&limit=1")
+    expect ids_in(first) == [1] and first.json_at("entries.0.deletion") != "null"
+
+    wait(4s)
+    second = member().get("/forecast?order=soonest&limit=1&cursor={first.text_at("next")}")
+    expect ids_in(second) == [1] and second.json_at("entries.0.deletion") == "null"
+    expect second.text_at("stamp") != first.text_at("stamp")
+  })
+}
