@@ -26,10 +26,7 @@ pub fn starts_a_name(prefix: Str) -> Bool {
       folder = prefix.bytes[..slash]
       parts_join(folder, '/', name.bytes[slash + 1..])
       parts_join(folder, '/', prefix.bytes[slash + 1..] + ['x'])
-      prove name.bytes == folder + ['/'] + name.bytes[slash + 1..]
       prove prefix.bytes + ['x'] == folder + ['/'] + (prefix.bytes[slash + 1..] + ['x'])
-    } else {
-      parts_join(prefix.bytes + ['x'], '/', [])
     }
   }
 
