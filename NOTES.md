@@ -1,5 +1,9 @@
 # Notes
 
+## Open questions
+
+- Should a write with `If-Modified-Since` or `If-Range` be refused too? Rule 14 could be read that way. For now they're ignored there, since the ticket names three other headers, and HTTP only applies these to a download.
+
 ## Rules that must always hold
 
 1. Overwriting or deleting a file never loses or changes an older version. Only cleanup removes one, and only under an enabled rule that matches it.
@@ -36,7 +40,7 @@
 - A marker's `deleted_by_rule` names the matching rule with the longest `delete_after_seconds`, or the first listed of equals. It never changes, even if that rule does, and changing the rules doesn't bring the file back.
 - Downloading or deleting a deleted file answers 404 `deleted`, and adds no second marker.
 - A query parameter's name is compared, and named in a refusal, once its escapes are decoded. An unknown one is refused ahead of a bad value or a body that isn't valid, but a body that's too large gets 413 first.
-- A write's conditions are its `If-None-Match`, `If-Match` and `If-Unmodified-Since`, even if they're empty. `If-Modified-Since` and `If-Range` only apply to a download, as in HTTP.
+- A write's conditions are its `If-None-Match`, `If-Match` and `If-Unmodified-Since`, even if they're empty.
 - A write that repeats an `idempotency-key` header within a day gets the first response, and makes no second version. A different write under the same key gets 409, and a caller may use 100,000 keys a day.
 - There may be 100 rules, each with its own name. An age may be up to a thousand years, which is how to hold versions for good. So may `delete_after_seconds`, which is at least 1. Null there is the same as leaving it out, and `/rules` shows it only where it's set.
 - A rule that's stored with a prefix that no name starts with still runs, and matches nothing. The next edit has to mend it or drop it.
