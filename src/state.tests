@@ -469,3 +469,21 @@ test "a file's content only goes along with its delete if it's past both waits, 
 test "a file's content doesn't go and leave an older version with no marker" {
   expect not allows(sample_under_one_rule(1, 0), state => state.versions.remove(("a", 2)))
 }
+
+// Each change that's waiting to be saved has a copy, and cleanup makes many at once.
+test "a copy of the state is small, however large the rules are" {
+  var rng = random.new(1), state = State()
+  rules = List.filled_by(each(1, 100), i => Rule {
+    name: "rule {i}",
+    prefix: "n".repeat(1024),
+    tags: draw_tags(edit rng, 10, 1000),
+    min_age_seconds: 0,
+  })
+
+  state.enable(rules, at(0))
+  tasks.isolated(limits: tasks.Limits { memory: 200_000 }, () => {
+    var copies = List.filled_by(10, _ => copy state)
+    for edit changed in copies { changed.last_id += 1 }
+    expect copies.all(changed => changed.policy.rules.size == rules.size)
+  })
+}
