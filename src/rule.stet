@@ -42,8 +42,9 @@ pub fn check_prefixes(rules: [Rule]) {
   )
 }
 
-// The enabled rules. Each change adds 1 to the revision.
-pub data Policy is Json { revision: Int, rules: Rules }
+// The enabled rules. Each change adds 1 to the revision. The list is shared, since every change to
+// the store would otherwise copy it, and a full server hasn't the room.
+pub data Policy is Json { revision: Int, rules: Frozen<Rules> }
 
 pub fn Rule.matches(self, name: Str, tags: Tags) -> Bool {
   claim result == (name.starts_with(@prefix) and every tag in @tags { tags.has(tag) })

@@ -23,7 +23,7 @@ pub type State {
     store.Table(),
   pub readonly last_id: VersionId = 0,
   deleted_count: Int = 0,  // How many times a rule has deleted a file.
-  pub readonly policy: Policy = Policy { revision: 0, rules: [] },
+  pub readonly policy: Policy = Policy { revision: 0, rules: Frozen.of([]) },
   pub schedule: Schedule = Schedule {},
 }
 
@@ -239,7 +239,7 @@ fn State.make_current(edit self, name: Str, version: Version) -> VersionId {
 }
 
 pub fn State.enable(edit self, take rules: Rules, now: Moment) {
-  @policy = Policy { revision: @policy.revision + 1, rules }
+  @policy = Policy { revision: @policy.revision + 1, rules: Frozen.of(rules) }
   @schedule.restart_sweep(now)
 }
 
