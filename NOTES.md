@@ -26,7 +26,7 @@
 - A name has up to 1,024 bytes of UTF-8, with no ASCII control characters, and no segment that's empty, `.` or `..`.
 - Names, prefixes and tags are compared and sorted byte for byte. The prefix `logs` matches `logs2/a`, so write `logs/` for a folder.
 - A file may have 5 GiB. Only the disk and the memory limit the total, and every version's details are held in memory.
-- Once three quarters of `STET_MEMORY` is in use, everyone's uploads get 507, and so do a member's deletes. An administrator can still delete files and change the rules, and cleanup still runs if the limit is at least 128 MB. A forecast may then need a smaller `limit`.
+- Once three quarters of `STET_MEMORY` is in use, everyone's uploads get 507, and so do a member's deletes. An administrator can still delete files and change the rules, and cleanup still runs, within the limits that README.md gives. A forecast may then need a smaller `limit`.
 - Where a full server has no room to schedule a file, a removal there is late: cleanup first looks 10 seconds after the rules change, and again a minute after each round of the files. If the store was already stuck under an older build, that begins at the next change of rules.
 - A rule deletes a file on a full server too, out of that reserve. The store gives cleanup a little less of it than an administrator, so as it runs out, a delete may wait where one by hand would work, above all if the file has long tags. A file that's past both waits goes in one step, which needs no room for its marker.
 - A name that has 100,000 versions, counting markers, refuses uploads with 409 until cleanup removes some. It can still be deleted, by a caller or by a rule.
