@@ -54,6 +54,10 @@ pub fn Rule.matches(self, name: Str, tags: Tags) -> Bool {
 
 // Whether each rule that's in just one of the lists has a prefix that starts with `prefix`.
 pub fn only_differ_within(prefix: Str, before: [Rule], after: [Rule]) -> Bool {
+  claim result == every rule: Rule {
+    if before.has(rule) != after.has(rule) { rule.prefix.starts_with(prefix) }
+  }
+
   before.all(rule => after.has(rule) or rule.prefix.starts_with(prefix))
     and after.all(rule => before.has(rule) or rule.prefix.starts_with(prefix))
 }

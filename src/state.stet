@@ -47,7 +47,7 @@ pub fn State.removed_count(self) -> Int { @last_id - @versions.size() }
 pub fn State.cleanup_count(self) -> Int { @removed_count() + @deleted_count }
 
 // Tells which prefix a forecast was under, and whether cleanup has done anything since. To a caller
-// it's just a text. The count is last, so that a stamp that's cut short doesn't vouch for more.
+// it's just a text. The count is last, since cutting off the end of a prefix would widen it.
 pub fn State.stamp(self, prefix: Str) -> Text {
   claim prefix_of_stamp(result) == prefix
 
