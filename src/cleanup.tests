@@ -1,8 +1,8 @@
-import ./fixtures { at, content }
+import ./fixtures { at, content, rule_named }
 import ./rule { Lifetime, Rule, Rules, Seconds }
 
 const names: List<Text> = ["a", "a b", "a/b", "b", "c"]
-const keep_nothing: Rules = [Rule { name: "all", prefix: "", min_age_seconds: 0 }]
+const keep_nothing: Rules = [rule_named("all")]
 
 // Each file has three versions to remove, and the rules have just been enabled.
 fn sample() -> State {
@@ -63,10 +63,6 @@ test "a sweep finds a marker that's alone, and skips a file that only has its co
   expect state.schedule.reviews.all().keys() == ["deleted"]
 }
 
-fn delete_after(seconds: Lifetime, age: Seconds) -> Rules {
-  [Rule { name: "old", prefix: "a", min_age_seconds: age, delete_after_seconds: seconds }]
-}
-
 // "a" was written twice at the second 0, and is due for a review.
 fn file_under(rules: Rules) -> State {
   var state = State()
@@ -78,7 +74,8 @@ fn file_under(rules: Rules) -> State {
 
 test "a review schedules a removal or a delete, whichever is first" {
   age = each(19, 20, 21)
-  var state = file_under(delete_after(20, age)), tx = saved_state.fake_tx("", at(5))
+  var state = file_under([rule_named("old", prefix: "a", age: age, delete: 20)])
+  var tx = saved_state.fake_tx("", at(5))
   review(edit state, edit tx, "a", 5)
   expect state.ids_of("a") == [1, 2]
   expect state.schedule.reviews.get("a") == if age < 20 { at(age) } else { none }
@@ -86,7 +83,8 @@ test "a review schedules a removal or a delete, whichever is first" {
 }
 
 test "a review waits for a delete that's overdue, which also removes a batch of what's then due" {
-  var state = file_under(delete_after(20, 30)), tx = saved_state.fake_tx("", at(50))
+  var state = file_under([rule_named("old", prefix: "a", age: 30, delete: 20)])
+  var tx = saved_state.fake_tx("", at(50))
   review(edit state, edit tx, "a", 5)
   expect state.ids_of("a") == [1, 2] and state.schedule.deletes.get("a") == at(20)
   is_batch_small = each(true, false)
@@ -101,12 +99,13 @@ test "a review waits for a delete that's overdue, which also removes a batch of 
 }
 
 test "a scheduled delete is decided again when its time comes, and a review drops one that's off" {
-  var state = file_under(delete_after(20, 30)), tx = saved_state.fake_tx("", at(20))
+  var state = file_under([rule_named("old", prefix: "a", age: 30, delete: 20)])
+  var tx = saved_state.fake_tx("", at(20))
   review(edit state, edit tx, "a", 5)
   match each(0, 1, 2) {
     0 => _ = state.upload("a", content(), [], at(20))
     1 => _ = state.delete("a", at(20))
-    else => state.enable(delete_after(40, 30), at(20))
+    else => state.enable([rule_named("old", prefix: "a", age: 30, delete: 40)], at(20))
   }
 
   ids = state.ids_of("a")
@@ -121,15 +120,15 @@ test "a scheduled delete is decided again when its time comes, and a review drop
 test "a sweep finds a file that only has its content, if the rules will delete it" {
   var state = State(), tx = saved_state.fake_tx("", at(5))
   for name in ["a", "a/held", "b"] { _ = state.upload(name, content(), [], at(0)) }
-  hold = Rule { name: "hold", prefix: "a/", min_age_seconds: 0 }
-  state.enable(delete_after(20, 0) + [hold], at(0))
+  hold = rule_named("hold", prefix: "a/")
+  state.enable([rule_named("old", prefix: "a", delete: 20), hold], at(0))
   sweep(edit state, edit tx, "", 5)
   expect state.schedule.reviews.all().keys() == ["a"]
 }
 
 test "a rescue goes round the files ahead of the sweep, and schedules none that has nothing due" {
   var state = sample(), tx = saved_state.fake_tx("", at(20))
-  state.enable(keep_nothing + [Rule { name: "hold", prefix: "a/", min_age_seconds: 99 }], at(0))
+  state.enable(keep_nothing + [rule_named("hold", prefix: "a/", age: 99)], at(0))
   sweep(edit state, edit tx, "", 1)
 
   // A step ends at a file that has a removal due, or once it has planned enough versions.

@@ -1,7 +1,7 @@
 // Compares the forecast with cleanup, and with a slow model that tries every version every second.
 import random
 import server/saved_state
-import ./fixtures { at, content }
+import ./fixtures { at, content, rule_named }
 import ./rule { Lifetime }
 import ./state { Cleaned }
 import ./version { Tags }
@@ -16,14 +16,16 @@ data DrawnRule { tags: Few, age: Age, newer: Few, delete: Age = 0 }  // 0 is no 
 data Run { pause: Age, limit: Few }
 
 fn rules_from(drawn: [DrawnRule]) -> Rules {
-  List.filled_by(drawn.size, i => Rule {
-    name: "rule {i}",
-    prefix: "",
-    tags: tag_choices[drawn[i].tags],
-    min_age_seconds: drawn[i].age,
-    min_newer_versions: drawn[i].newer,
-    delete_after_seconds: Lifetime.of(drawn[i].delete),
-  })
+  List.filled_by(
+    drawn.size,
+    i => rule_named(
+      "rule {i}",
+      tags: tag_choices[drawn[i].tags],
+      age: drawn[i].age,
+      newer: drawn[i].newer,
+      delete: Lifetime.of(drawn[i].delete),
+    ),
+  )
 }
 
 // Returns a store with one file, and a second by which all that will ever be due is.
@@ -304,14 +306,17 @@ fn draw_files(edit rng: random.Rng) -> (State, List<(Text, Int)>) {
 }
 
 fn draw_rules(edit rng: random.Rng) -> List<Rule> {
-  List.filled_by(4, i => Rule {
-    name: "rule {i}",
-    prefix: prefixes[rng.below(4)],
-    tags: tag_choices[rng.below(3)],
-    min_age_seconds: rng.below(13),
-    min_newer_versions: rng.below(3),
-    delete_after_seconds: if rng.below(3) == 0 { none } else { 1 + rng.below(12) },
-  })
+  List.filled_by(
+    4,
+    i => rule_named(
+      "rule {i}",
+      prefix: prefixes[rng.below(4)],
+      tags: tag_choices[rng.below(3)],
+      age: rng.below(13),
+      newer: rng.below(3),
+      delete: if rng.below(3) == 0 { none } else { 1 + rng.below(12) },
+    ),
+  )
 }
 
 test "a forecast of several files matches the model, in pages of any size" (seed: u64) {

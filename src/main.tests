@@ -9,6 +9,7 @@ import server/scenarios {
   Reply, TestClient, anonymous, as_user, becomes_true, count_files_containing, day, kill,
   move_clock, power_loss, set_disk_fault, start, wait, write_bytes,
 }
+import ./fixtures { rule_named }
 import ./rule { Lifetime, Rule, RuleName, Seconds }
 import ./version { Tags }
 
@@ -234,13 +235,16 @@ test "a rule that's incomplete, misspelled, out of range or named twice is refus
 
 test "the largest rules are accepted, even if every character in them is escaped" {
   tags: Tags = List.filled_by(10, i => "{i}".pad_start(128, '<'))
-  rules = List.filled_by(100, i => Rule {
-    name: "{i}".pad_start(100, '<'),
-    prefix: "<".repeat(1024),
-    tags,
-    min_age_seconds: 31_557_600_000,
-    min_newer_versions: 1 << 56,
-  })
+  rules = List.filled_by(
+    100,
+    i => rule_named(
+      "{i}".pad_start(100, '<'),
+      prefix: "<".repeat(1024),
+      tags: tags,
+      age: 31_557_600_000,
+      newer: 1 << 56,
+    ),
+  )
 
   // Go's encoder escapes <, > and & like this.
   body = json.object().put("revision", 0).put("rules", rules).finish().replace("<", `\u003c`)
@@ -324,9 +328,7 @@ fn enable(rules: [Rule]) {
 
 // Enables one rule for every file.
 fn keep_for(age: Duration, newer: Size = 0) {
-  enable([
-    Rule { name: "all", prefix: "", min_age_seconds: age.seconds(), min_newer_versions: newer },
-  ])
+  enable([rule_named("all", age: age.seconds(), newer: newer)])
 }
 
 test "cleanup removes what the forecast named, when it said, and frees the content" {
@@ -378,17 +380,13 @@ test "a forecast holds if the rules are enabled late, or the server is down for 
 
 test "without a stamp, a forecast only holds if the old rules remove nothing before it's enabled" {
   is_paused = each(true, false)
-  proposed = [("x", 5, 2), ("y", 3, 2), ("z", 4, 0)].map(((tag, hours, newer)) => Rule {
-    name: tag,
-    prefix: "",
-    tags: [tag],
-    min_age_seconds: hours * 3600,
-    min_newer_versions: newer,
-  })
+  proposed = [("x", 5, 2), ("y", 3, 2), ("z", 4, 0)].map(
+    ((tag, hours, newer)) => rule_named(tag, tags: [tag], age: hours * 3600, newer: newer)
+  )
 
   with_server(() => {
     for target in ["a?tag=x", "a?tag=y", "a?tag=z", "a"] { _ = upload(target) }
-    enable([Rule { name: "old", prefix: "", tags: ["z"], min_age_seconds: 60 }])
+    enable([rule_named("old", tags: ["z"], age: 60)])
     if is_paused { enable([]) }
     forecast = admin().post("/forecast", json.object().put("rules", proposed).finish())
     kept = entries_of(forecast).filter(entry => entry.removed_at is none)
@@ -405,9 +403,9 @@ test "the longest age and the highest count keep a version, and don't stop other
   with_server(() => {
     for name in ["age", "age", "count", "count", "other", "other"] { _ = upload(name) }
     enable([
-      Rule { name: "all", prefix: "", min_age_seconds: 0 },
-      Rule { name: "age", prefix: "age", min_age_seconds: 31_557_600_000 },
-      Rule { name: "count", prefix: "count", min_age_seconds: 0, min_newer_versions: 1 << 56 },
+      rule_named("all"),
+      rule_named("age", prefix: "age", age: 31_557_600_000),
+      rule_named("count", prefix: "count", newer: 1 << 56),
     ])
 
     expect member().get("/forecast").text_at("entries.0.removed_at").starts_with("3027-")
@@ -440,7 +438,7 @@ test "a write lets an older version go" {
 
 test "cleanup reaches the files under every rule's prefix, written before the rules or after" {
   is_enabled_first = each(true, false)
-  rules = ["logs/", "exports/"].map(prefix => Rule { name: prefix, prefix, min_age_seconds: 60 })
+  rules = ["logs/", "exports/"].map(prefix => rule_named(prefix, prefix: prefix, age: 60))
   with_server(() => {
     if is_enabled_first { enable(rules) }
     wait(5s)
@@ -571,14 +569,17 @@ fn draw_action(edit rng: random.Rng) -> Action {
 }
 
 fn draw_rules(edit rng: random.Rng) -> List<Rule> {
-  List.filled_by(rng.below(4), i => Rule {
-    name: "rule {i}",
-    prefix: drawn_prefixes[rng.below(4)],
-    tags: if rng.below(3) == 0 { ["x"] } else { [] },
-    min_age_seconds: 3600 * rng.below(3),
-    min_newer_versions: [0, 0, 0, 1, 2][rng.below(5)],
-    delete_after_seconds: Lifetime.of(3600 * rng.below(3)),
-  })
+  List.filled_by(
+    rng.below(4),
+    i => rule_named(
+      "rule {i}",
+      prefix: drawn_prefixes[rng.below(4)],
+      tags: if rng.below(3) == 0 { ["x"] } else { [] },
+      age: 3600 * rng.below(3),
+      newer: [0, 0, 0, 1, 2][rng.below(5)],
+      delete: Lifetime.of(3600 * rng.below(3)),
+    ),
+  )
 }
 
 data Forecasted {
@@ -815,9 +816,9 @@ test "every route obeys each parameter that it takes, even if the name is escape
 
 // Under these, version 1 is only kept if version 3 is still there when version 2's turn comes.
 const new_rules: List<Rule> = [
-  Rule { name: "x", prefix: "", tags: ["x"], min_age_seconds: 9, min_newer_versions: 2 },
-  Rule { name: "y", prefix: "", tags: ["y"], min_age_seconds: 7, min_newer_versions: 2 },
-  Rule { name: "z", prefix: "", tags: ["z"], min_age_seconds: 8 },
+  rule_named("x", tags: ["x"], age: 9, newer: 2),
+  rule_named("y", tags: ["y"], age: 7, newer: 2),
+  rule_named("z", tags: ["z"], age: 8),
 ]
 
 // `stamp` is JSON, so that it needn't be a text.
@@ -840,7 +841,7 @@ fn forecast_new_rules(reasons: Str) -> Text {
 // Enables a rule that removes version 3 in 3 seconds, and returns the stamp of a forecast.
 fn forecast_ahead_of_old_rule() -> Text {
   for target in ["a?tag=x", "a?tag=y", "a?tag=z", "a"] { _ = upload(target) }
-  enable([Rule { name: "old", prefix: "", tags: ["z"], min_age_seconds: 3 }])
+  enable([rule_named("old", tags: ["z"], age: 3)])
   forecast_new_rules("too_few_newer expired expired current")
 }
 
@@ -1043,10 +1044,6 @@ test "a wait before a delete is a whole number of seconds, up to the longest age
   })
 }
 
-fn deleting(name: RuleName, delete: Lifetime?, age: Seconds, tags: Tags = []) -> Rule {
-  Rule { name, prefix: "", tags, min_age_seconds: age, delete_after_seconds: delete }
-}
-
 fn forecast_of(rules: [Rule]) -> Reply {
   admin().post("/forecast", json.object().put("rules", rules).finish())
 }
@@ -1066,7 +1063,7 @@ fn is_deleted(name: Str) -> Bool {
 }
 
 test "a rule deletes an old file, and then removes it and its marker, as the forecast said" {
-  rules = [Rule { ..deleting("logs", 3, age: 6), prefix: "logs/" }]
+  rules = [rule_named("logs", prefix: "logs/", age: 6, delete: 3)]
   with_server(() => {
     for name in ["logs/a", "exports/b"] { expect upload(name).json_at("deleted_by_rule") == "null" }
 
@@ -1117,9 +1114,9 @@ test "the longest wait wins, and a matching rule with none keeps a file current"
     }
 
     enable([
-      Rule { ..deleting("logs", 2, age: 0), prefix: "logs/" },
-      deleting("slow", 7, age: 0, tags: ["slow"]),
-      deleting("audit", none, age: 0, tags: ["audit"]),
+      rule_named("logs", prefix: "logs/", delete: 2),
+      rule_named("slow", tags: ["slow"], delete: 7),
+      rule_named("audit", tags: ["audit"]),
     ])
 
     forecast = member().get("/forecast")
@@ -1144,7 +1141,7 @@ test "the longest wait wins, and a matching rule with none keeps a file current"
 
 test "an upload starts the wait again, and a deleted file gets no second marker" {
   with_server(() => {
-    enable([deleting("r", 6, age: 100)])
+    enable([rule_named("r", age: 100, delete: 6)])
     for name in ["a", "b"] { _ = upload(name) }
     expect delete("b").json_at("deleted_by_rule") == "null"
     wait(4s)
@@ -1165,7 +1162,7 @@ test "an upload starts the wait again, and a deleted file gets no second marker"
 test "a rule that needs newer versions keeps the last of a file that it deletes" {
   with_server(() => {
     for _ in 0..3 { _ = upload("a") }
-    enable([Rule { ..deleting("r", 2, age: 1), min_newer_versions: 2 }])
+    enable([rule_named("r", age: 1, newer: 2, delete: 2)])
     forecast = member().get("/forecast")
     for i, reason in ["expired", "too_few_newer", "too_few_newer"] {
       expect forecast.text_at("entries.{i}.why.reason") == reason
@@ -1181,8 +1178,8 @@ test "a rule that needs newer versions keeps the last of a file that it deletes"
 test "a deleted version stops counting as newer when it's due, even under rules enabled late" {
   age = each(1, 5)
   rules = [
-    Rule { ..deleting("x", none, age: 4, tags: ["x"]), min_newer_versions: 1 },
-    deleting("y", 1, age, tags: ["y"]),
+    rule_named("x", tags: ["x"], age: 4, newer: 1),
+    rule_named("y", tags: ["y"], age: age, delete: 1),
   ]
 
   with_server(() => {
@@ -1218,7 +1215,7 @@ test "a deleted version stops counting as newer when it's due, even under rules 
 test "a rule's delete outdates a forecast, and new rules only save a file before it" {
   is_in_time = each(true, false)
   with_server(() => {
-    enable([deleting("r", 3, age: 100)])
+    enable([rule_named("r", age: 100, delete: 3)])
     _ = upload("a")
     forecast = forecast_of([])
     expect forecast.text_at("entries.0.why.reason") == "current"
@@ -1243,7 +1240,7 @@ test "a rule's delete outdates a forecast, and new rules only save a file before
 }
 
 test "the longest wait and the longest age add up, and leave the file as it is" {
-  rules = [deleting("r", 31_557_600_000, age: 31_557_600_000)]
+  rules = [rule_named("r", age: 31_557_600_000, delete: 31_557_600_000)]
   with_server(() => {
     _ = upload("a")
     forecast = forecast_of(rules)
@@ -1257,7 +1254,7 @@ test "the longest wait and the longest age add up, and leave the file as it is" 
 
 test "an upload that meets a rule's delete is current, whichever comes first" {
   with_server(() => {
-    enable([deleting("r", 3, age: 1000)])
+    enable([rule_named("r", age: 1000, delete: 3)])
     _ = upload("a")
     simulate(only: [], () => {
       wait(2900ms + 5ms * Sim.below(40))
@@ -1271,7 +1268,7 @@ test "an upload that meets a rule's delete is current, whichever comes first" {
 
 test "a caller's delete that meets a rule's leaves one marker" {
   with_server(() => {
-    enable([deleting("r", 3, age: 1000)])
+    enable([rule_named("r", age: 1000, delete: 3)])
     _ = upload("a")
     status = simulate(only: [], () => {
       wait(2900ms + 5ms * Sim.below(40))
@@ -1287,7 +1284,7 @@ test "a caller's delete that meets a rule's leaves one marker" {
 
 test "stamped rules that meet a rule's delete save the file, or are refused" {
   with_server(() => {
-    enable([deleting("r", 3, age: 1000)])
+    enable([rule_named("r", age: 1000, delete: 3)])
     _ = upload("a")
     stamped = edit_with([], 1, forecast_of([]).json_at("stamp"))
     status = simulate(only: [], () => {
@@ -1305,8 +1302,8 @@ test "whatever fails while files are deleted, each gets one marker, dated when i
     kept = upload("kept?tag=last")
     _ = upload("gone")
     move_clock(day * 4)
-    last = Rule { ..deleting("last", 120, age: 0, tags: ["last"]), min_newer_versions: 1 }
-    enable([deleting("r", 60, age: 60), last])
+    last = rule_named("last", tags: ["last"], newer: 1, delete: 120)
+    enable([rule_named("r", age: 60, delete: 60), last])
     simulate(() => wait(3s))
     expect becomes_true(2m, () => stored_ids().size == 2 and is_deleted("kept"))
     expect time_at(member().get("/versions"), "entries.1.created_at")
@@ -1317,7 +1314,7 @@ test "whatever fails while files are deleted, each gets one marker, dated when i
 
 test "a clock that's set back puts a delete off" {
   with_server(() => {
-    enable([deleting("r", 3600, age: 0)])
+    enable([rule_named("r", delete: 3600)])
     _ = upload("a")
     move_clock(-day)
     wait(day)
@@ -1332,7 +1329,7 @@ test "when memory is short, new rules still delete a file, whether or not it's o
     for _ in 0..2 { _ = upload("logs/a?tag=x") }
     runtime.simulate_memory_shortage(true)
     expect delete("logs/a").status() == 507
-    enable([deleting("r", each(1, 3), age: 60)])
+    enable([rule_named("r", age: 60, delete: each(1, 3))])
     expect becomes_true(5s, () => is_deleted("logs/a"))
     expect becomes_true(2m, () => stored_ids() == [])
   })
@@ -1342,7 +1339,7 @@ test "when memory is short, a rule deletes a file that has the longest name and 
   name = "n".repeat(1024)
   tags = List.filled_by(10, i => "tag=" + "{i}".pad_start(128, 't'))
   with_server(() => {
-    enable([deleting("r".repeat(100), 10, age: 60)])
+    enable([rule_named("r".repeat(100), age: 60, delete: 10)])
     _ = upload("{name}?{tags.join("&")}")
     runtime.simulate_memory_shortage(true)
     expect becomes_true(15s, () => is_deleted(name))
@@ -1357,7 +1354,7 @@ test "when memory is short, a file that's past both waits goes without needing r
     _ = upload("a?{tags.join("&")}")
     runtime.simulate_memory_shortage(true)
     wait(2m)
-    enable([deleting("r", 60, age: 60)])
+    enable([rule_named("r", age: 60, delete: 60)])
     expect becomes_true(5s, () => stored_ids() == [])
   })
 }
@@ -1368,15 +1365,10 @@ fn forecast_with(query: Str, rules: [Rule]) -> Reply {
 
 fn ids_in(reply: Reply) -> List<Int> { entries_of(reply).filter_map(entry => entry.version) }
 
-// A rule that's named for its prefix.
-fn aging(prefix: RuleName, age: Seconds) -> Rule {
-  Rule { name: prefix, prefix, min_age_seconds: age }
-}
-
 // Under the rules that it returns, version 3 goes before version 1, and the other three are kept.
 fn write_two_histories() -> List<Rule> {
   for name in ["a", "a", "b", "b", "c"] { _ = upload(name) }
-  [aging("a", 2000), aging("b", 1000)]
+  [rule_named("a", prefix: "a", age: 2000), rule_named("b", prefix: "b", age: 1000)]
 }
 
 test "soonest first, a forecast lists just what goes, with the same fates and stamp" {
@@ -1394,24 +1386,24 @@ test "soonest first, a forecast lists just what goes, with the same fates and st
 }
 
 test "an entry's time is that of its delete, if it has one" {
-  logs = Rule { ..aging("logs/", 5000), name: "logs", delete_after_seconds: 1000 }
+  logs = rule_named("logs", prefix: "logs/", age: 5000, delete: 1000)
   with_server(() => {
     for name in ["a", "a", "logs/x"] { _ = upload(name) }
-    early = forecast_with("order=soonest", [aging("a", 2000), logs])
+    early = forecast_with("order=soonest", [rule_named("a", prefix: "a", age: 2000), logs])
     expect ids_in(early) == [3, 1]
     expect time_at(early, "entries.0.removed_at") > time_at(early, "entries.1.removed_at")
 
-    late = [aging("a", 2000), Rule { ..logs, delete_after_seconds: 3000 }]
+    late = [rule_named("a", prefix: "a", age: 2000), Rule { ..logs, delete_after_seconds: 3000 }]
     expect ids_in(forecast_with("order=soonest", late)) == [1, 3]
 
-    keeping = [aging("a", 2000), Rule { ..logs, min_newer_versions: 1 }]
+    keeping = [rule_named("a", prefix: "a", age: 2000), Rule { ..logs, min_newer_versions: 1 }]
     kept = forecast_with("order=soonest", keeping)
     expect ids_in(kept) == [3, 1] and kept.json_at("entries.0.removed_at") == "null"
   })
 }
 
 test "soonest first, a marker follows what it hides, by page, by prefix and under enabled rules" {
-  rules = [aging("a", 1000), aging("b", 500)]
+  rules = [rule_named("a", prefix: "a", age: 1000), rule_named("b", prefix: "b", age: 500)]
   with_server(() => {
     _ = upload("a")
     _ = delete("a")
@@ -1432,8 +1424,8 @@ test "soonest first, a marker follows what it hides, by page, by prefix and unde
 
 test "soonest first, a forecast that takes nothing is empty" {
   held: List<Rule> = [
-    deleting("r", 100, age: 100),
-    Rule { ..deleting("hold", none, age: 0, tags: ["hold"]), min_newer_versions: 5 },
+    rule_named("r", age: 100, delete: 100),
+    rule_named("hold", tags: ["hold"], newer: 5),
   ]
 
   with_server(() => {
@@ -1476,7 +1468,12 @@ test "a cursor from the other order or another prefix gives the first page" {
 }
 
 test "overdue entries come by name, and one that falls due between pages isn't skipped" {
-  rules = [aging("a", 90), aging("b", 60), aging("y", 2), aging("z", 1)]
+  rules = [
+    rule_named("a", prefix: "a", age: 90),
+    rule_named("b", prefix: "b", age: 60),
+    rule_named("y", prefix: "y", age: 2),
+    rule_named("z", prefix: "z", age: 1),
+  ]
   with_server(() => {
     for name in ["a", "a", "b", "b", "y", "y", "z", "z"] { _ = upload(name) }
     wait(10s)
@@ -1497,7 +1494,7 @@ test "overdue entries come by name, and one that falls due between pages isn't s
 
 test "soonest first, a cursor can be sent back with the longest name and prefix" {
   name = `"`.repeat(1024).percent_encode()
-  rules = [deleting("r", 31_557_600_000, age: 31_557_600_000)]
+  rules = [rule_named("r", age: 31_557_600_000, delete: 31_557_600_000)]
   with_server(() => {
     for _ in 0..3 { _ = upload(name) }
     var cursor = ""
@@ -1515,7 +1512,7 @@ fn enable_with(rules: [Rule], revision: Int, forecast: Reply) -> Reply {
 
 test "a stamp only vouches for rules within its forecast's prefix" {
   query = each("prefix=logs/", "prefix=logs/&order=soonest")
-  everywhere = Rule { name: "r", prefix: "", min_age_seconds: 0 }
+  everywhere = rule_named("r")
   with_server(() => {
     for name in ["logs/a", "logs/a", "exports/a", "exports/a"] { _ = upload(name) }
     forecast = forecast_with(query, [everywhere])
@@ -1537,9 +1534,9 @@ test "a stamp only vouches for rules within its forecast's prefix" {
 }
 
 test "outside a stamp's prefix, a rule may be reordered, but not dropped or changed" {
-  all = Rule { name: "all", prefix: "", min_age_seconds: 1000 }
-  hold = Rule { name: "hold", prefix: "exports/", min_age_seconds: 5000 }
-  app = Rule { name: "app", prefix: "logs/app/", min_age_seconds: 10 }
+  all = rule_named("all", age: 1000)
+  hold = rule_named("hold", prefix: "exports/", age: 5000)
+  app = rule_named("app", prefix: "logs/app/", age: 10)
   with_server(() => {
     enable([all, hold])
     for forecast in [forecast_with("prefix=logs/", [all]), member().get("/forecast?prefix=logs/")] {
@@ -1600,7 +1597,7 @@ test "outside a forecast's prefix, rules enabled with its stamp change neither w
 
 test "a stamp keeps any prefix whole, and one that's cut short vouches for nothing" {
   prefix = each("a@0", "@", "7", "my logs/\"é\"")
-  rules = [Rule { name: "r", prefix, min_age_seconds: 0 }]
+  rules = [rule_named("r", prefix: prefix)]
   with_server(() => {
     forecast = forecast_with("prefix={prefix.percent_encode()}", rules)
     stamp = forecast.text_at("stamp")
@@ -1666,7 +1663,7 @@ test "an upload's tag can't have a comma, though a rule's can" {
     expect stored_ids() == []
     reply = upload("a?tag=audit&tag=hold")
     expect reply.status() == 201 and reply.json_at("tags") == `["audit","hold"]`
-    enable([Rule { name: "r", prefix: "", tags: ["audit,hold"], min_age_seconds: 0 }])
+    enable([rule_named("r", tags: ["audit,hold"])])
   })
 }
 
@@ -1795,7 +1792,7 @@ test "a condition on a write is obeyed or refused, and a refused write changes n
 }
 
 test "when memory is short, a stricter rule clears the logs that an earlier one scheduled" {
-  month = deleting("logs", 2_592_000, age: 2_592_000)
+  month = rule_named("logs", age: 2_592_000, delete: 2_592_000)
   with_server(() => {
     for i in 0..100 { _ = upload("logs/{i.zero_pad(35)}") }
     enable([month])
@@ -1842,7 +1839,7 @@ test "when memory is short, the server removes just what it forecast" (seed: u64
 test "soonest first, a file that a rule deletes between pages comes again, under another stamp" {
   with_server(() => {
     for name in ["logs/a", "logs/b"] { _ = upload(name) }
-    enable([deleting("r", 2, age: 1000)])
+    enable([rule_named("r", age: 1000, delete: 2)])
     first = member().get("/forecast?order=soonest&limit=1")
     expect ids_in(first) == [1] and first.json_at("entries.0.deletion") != "null"
 

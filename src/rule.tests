@@ -1,5 +1,7 @@
+import ./fixtures { rule_named }
+
 test "a rule needs its prefix and all of its tags" {
-  rule = Rule { name: "r", prefix: "logs", tags: ["a", "b"], min_age_seconds: 0 }
+  rule = rule_named("r", prefix: "logs", tags: ["a", "b"])
   expect rule.matches(each("logs", "logs/app", "logs2"), ["b", "c", "a"])
   expect not rule.matches(each("log", "Logs", "old/logs"), ["a", "b"])
   expect not rule.matches("logs", ["a"]) and not rule.matches("logs", [])
@@ -7,10 +9,10 @@ test "a rule needs its prefix and all of its tags" {
 
 test "the longest age and the highest count can come from different rules" {
   rules = [
-    Rule { name: "elsewhere", prefix: "x/", min_age_seconds: 99, min_newer_versions: 99 },
-    Rule { name: "many", prefix: "logs/", min_age_seconds: 1, min_newer_versions: 5 },
-    Rule { name: "old", prefix: "logs/", min_age_seconds: 9 },
-    Rule { name: "tie", prefix: "logs/", min_age_seconds: 9, min_newer_versions: 5 },
+    rule_named("elsewhere", prefix: "x/", age: 99, newer: 99),
+    rule_named("many", prefix: "logs/", age: 1, newer: 5),
+    rule_named("old", prefix: "logs/", age: 9),
+    rule_named("tie", prefix: "logs/", age: 9, newer: 5),
   ]
 
   expect strictest(rules, "logs/app", []) == Strictest { by_age: 2, by_count: 1 }

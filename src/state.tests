@@ -3,7 +3,7 @@
 import random
 import runtime
 import tasks
-import ./fixtures { at, content }
+import ./fixtures { at, content, rule_named }
 import ./forecast { page_of_forecast }
 import ./listings { PageQuery }
 import ./rule { Lifetime, Rule, RuleName, Seconds }
@@ -114,11 +114,11 @@ test "each change to the rules takes the next revision" {
 }
 
 test "some name starts with each new rule's prefix, but a stored rule that has none still runs" {
-  unmatched = [Rule { name: "hold", prefix: "/logs/", min_age_seconds: 1000 }]
+  unmatched = [rule_named("hold", prefix: "/logs/", age: 1000)]
   expect not allows(sample(), state => state.enable(unmatched, at(10)), admin_role)
 
   var stored = sample()
-  stored.enable(unmatched + [Rule { name: "all", prefix: "", min_age_seconds: 0 }], at(5))
+  stored.enable(unmatched + [rule_named("all")], at(5))
   expect allows(stored, state => { expect state.clean("a", at(10), 5).removed == 1 })
   expect allows(stored, state => state.enable([], at(10)), admin_role)
 }
@@ -143,7 +143,7 @@ test "a write that may need cleanup gets a review" {
 
 fn sample_under_rules(ages: [Seconds]) -> State {
   var state = sample()
-  state.enable(ages.map(age => Rule { name: "{age}", prefix: "", min_age_seconds: age }), at(5))
+  state.enable(ages.map(age => rule_named("{age}", age: age)), at(5))
   state
 }
 
@@ -168,15 +168,9 @@ fn sample_with_counts(newer: Size, third_due: Int) -> State {
   _ = state.upload("a", content(), [], at(4))
   for _ in 0..3 { _ = state.upload("a/b", content(), [], at(4)) }
   rules = [
-    Rule {
-      name: "count",
-      prefix: "",
-      tags: ["first"],
-      min_age_seconds: 0,
-      min_newer_versions: newer,
-    },
-    Rule { name: "age", prefix: "", tags: ["first"], min_age_seconds: 3 },
-    Rule { name: "third", prefix: "", tags: ["third"], min_age_seconds: third_due - 4 },
+    rule_named("count", tags: ["first"], newer: newer),
+    rule_named("age", tags: ["first"], age: 3),
+    rule_named("third", tags: ["third"], age: third_due - 4),
   ]
 
   state.enable(rules, at(4))
@@ -207,16 +201,7 @@ test "a marker doesn't count as a newer version, even if it goes later in the sa
   _ = before.delete("a", at(2))
   _ = before.upload("a", content(), [], at(3))
   newer = each(2, 3)
-  rules = [
-    Rule { name: "all", prefix: "", min_age_seconds: 0 },
-    Rule {
-      name: "count",
-      prefix: "",
-      tags: ["counted"],
-      min_age_seconds: 0,
-      min_newer_versions: newer,
-    },
-  ]
+  rules = [rule_named("all"), rule_named("count", tags: ["counted"], newer: newer)]
 
   before.enable(rules, at(3))
   is_allowed = allows(before, state => {
@@ -230,14 +215,8 @@ test "an older version doesn't count as a newer one" {
   var before = State {}
   for tag in ["old", "old", "counted", "new"] { _ = before.upload("a", content(), [tag], at(0)) }
   rules = [
-    Rule { name: "old", prefix: "", tags: ["old"], min_age_seconds: 5 },
-    Rule {
-      name: "count",
-      prefix: "",
-      tags: ["counted"],
-      min_age_seconds: 0,
-      min_newer_versions: 2,
-    },
+    rule_named("old", tags: ["old"], age: 5),
+    rule_named("count", tags: ["counted"], newer: 2),
   ]
 
   before.enable(rules, at(0))
@@ -280,10 +259,7 @@ test "a file with too many versions refuses an upload, and can still be deleted"
   expect state.upload("a", empty, [], at(0)) fails error.Error { status: 409, .. }
 
   var by_rule = copy state
-  by_rule.enable(
-    [Rule { name: "r", prefix: "", min_age_seconds: 0, delete_after_seconds: 1 }],
-    at(0),
-  )
+  by_rule.enable([rule_named("r", delete: 1)], at(0))
   expect by_rule.delete_if_due("a", at(1)) is not none and by_rule.versions.size() == 100_001
 
   expect state.delete("a", at(0)).0 == 100_001
@@ -305,13 +281,12 @@ test "planning takes a few bytes a version, however large they are and whenever 
   }
 
   if rng.below(2) == 0 { _ = state.delete(name, at(count)) }
-  rule = Rule {
-    name: "all",
-    prefix: "",
-    min_age_seconds: rng.below(2) * rng.below(count),
-    min_newer_versions: rng.below(2) * rng.below(count),
-    delete_after_seconds: Lifetime.of(rng.below(2) * count),
-  }
+  rule = rule_named(
+    "all",
+    age: rng.below(2) * rng.below(count),
+    newer: rng.below(2) * rng.below(count),
+    delete: Lifetime.of(rng.below(2) * count),
+  )
 
   state.enable([rule], at(count))
   tasks.isolated(limits: tasks.Limits { memory: 100_000 + 32 * count }, () => {
@@ -345,12 +320,15 @@ test "however tags overlap, a rule costs each version a few steps for each tag o
   }
 
   tag_count = [0, 1, 5, 10][rng.below(4)]
-  rules = List.filled_by(100, i => Rule {
-    name: "rule {i}",
-    prefix: name,
-    tags: draw_tags(edit rng, tag_count, choices),
-    min_age_seconds: i,
-  })
+  rules = List.filled_by(
+    100,
+    i => rule_named(
+      "rule {i}",
+      prefix: name,
+      tags: draw_tags(edit rng, tag_count, choices),
+      age: i,
+    ),
+  )
 
   added = steps_to_plan(state, rules) - steps_to_plan(state, [])
   expect added / (200 * rules.size) < 60 + 15 * tag_count
@@ -359,12 +337,7 @@ test "however tags overlap, a rule costs each version a few steps for each tag o
 // "a" was last written at the second 2, and `waits` are those of rules that all match it.
 fn sample_under_waits(waits: [Lifetime?]) -> State {
   var state = sample()
-  rules = List.filled_by(waits.size, i => Rule {
-    name: "rule {i}",
-    prefix: "",
-    min_age_seconds: 100,
-    delete_after_seconds: waits[i],
-  })
+  rules = List.filled_by(waits.size, i => rule_named("rule {i}", age: 100, delete: waits[i]))
 
   state.enable(rules, at(5))
   state
@@ -442,13 +415,7 @@ test "a rule's delete moves the stamp on, and a caller's doesn't" {
 // "a" was last written at the second 2.
 fn sample_under_one_rule(delete: Lifetime, age: Seconds, newer: Size = 0) -> State {
   var state = sample()
-  rule = Rule {
-    name: "r",
-    prefix: "",
-    min_age_seconds: age,
-    min_newer_versions: newer,
-    delete_after_seconds: delete,
-  }
+  rule = rule_named("r", age: age, newer: newer, delete: delete)
 
   state.enable([rule], at(5))
   state
@@ -473,12 +440,10 @@ test "a file's content doesn't go and leave an older version with no marker" {
 // Each change that's waiting to be saved has a copy, and cleanup makes many at once.
 test "a copy of the state is small, however large the rules are" {
   var rng = random.new(1), state = State()
-  rules = List.filled_by(each(1, 100), i => Rule {
-    name: "rule {i}",
-    prefix: "n".repeat(1024),
-    tags: draw_tags(edit rng, 10, 1000),
-    min_age_seconds: 0,
-  })
+  rules = List.filled_by(
+    each(1, 100),
+    i => rule_named("rule {i}", prefix: "n".repeat(1024), tags: draw_tags(edit rng, 10, 1000)),
+  )
 
   state.enable(rules, at(0))
   tasks.isolated(limits: tasks.Limits { memory: 200_000 }, () => {
