@@ -68,7 +68,7 @@ test "overwritten and deleted versions can still be downloaded" {
     expect download("a/b").header("content-type").starts_with("text/plain")
     expect delete("a/b").json_at("is_marker") == "true"
     for reply in [download("a/b"), download("a/b?version=3"), delete("a/b")] {
-      expect reply.status() == 404 and reply.text_at("error") == "deleted"
+      expect_refusal(reply, :deleted)
     }
 
     expect download("a/b?version=1").body == "first"
@@ -82,7 +82,7 @@ test "a name doesn't reach another name's versions" {
   with_server(() => {
     _ = upload("a/b")
     for reply in [download("a"), download("a?version=1"), delete("a")] {
-      expect reply.status() == 404 and reply.text_at("error") == "not_found"
+      expect_refusal(reply, :not_found)
     }
   })
 }
@@ -91,7 +91,7 @@ test "a misspelled parameter is refused, and changes nothing" {
   with_server(() => {
     _ = upload("a")
     for reply in [upload("a?tag=x&tags=hold"), download("a?versionId=1"), delete("a?version=1")] {
-      expect reply.status() == 400 and reply.text_at("error") == "unknown_parameter"
+      expect_refusal(reply, :unknown_parameter)
     }
 
     expect stored_ids() == [1]
@@ -184,8 +184,8 @@ test "a forecast says when and why each version goes, and removes nothing" {
   with_server(() => {
     write_sample_files()
     reply = member().post("/forecast", overlapping_rules)
-    reasons = List.filled_by(8, i => reply.text_at("entries.{i}.why.reason")).join(" ")
-    expect reasons == "expired expired hides_nothing expired too_few_newer current no_rule current"
+    expect reasons_in(reply)
+      == "expired expired hides_nothing expired too_few_newer current no_rule current"
 
     replaced_at = time.parse(reply.text_at("entries.0.replaced_at")) else panic("not a time")
     expect reply.text_at("entries.0.removed_at") == "{replaced_at + day * 3}"
@@ -288,7 +288,7 @@ test "an edit to an older or a later revision is refused, and changes nothing" {
     enabled = admin().get("/rules").body
     for revision in [0, 1, 3] {
       reply = admin().put("/rules", "\{\"revision\":{revision},\"rules\":[]}")
-      expect reply.status() == 409 and reply.text_at("error") == "rules_changed"
+      expect_refusal(reply, :rules_changed)
     }
 
     expect admin().put("/rules", `{"rules":[]}`).status() == 400
@@ -315,15 +315,50 @@ test "of two edits to the same revision, one is refused" {
   })
 }
 
-fn stored_ids() -> List<Int> {
-  reply = member().get("/versions")
-  List.filled_by(reply.int_at("entries.size"), i => reply.int_at("entries.{i}.version"))
+fn stored_ids() -> List<Int> { ids_in(member().get("/versions")) }
+
+fn forecast_of(rules: [Rule], query: Str = "") -> Reply {
+  member().post("/forecast?{query}", json.object().put("rules", rules).finish())
 }
 
-fn enable(rules: [Rule]) {
-  revision = admin().get("/rules").int_at("revision")
-  body = json.object().put("revision", revision).put("rules", rules).finish()
-  expect admin().put("/rules", body).status() == 200
+fn stamp_of(forecast: Reply) -> Text { json.decode<Text>(forecast.json_at("stamp")) }
+
+// Returns each entry's reason, with spaces between them.
+fn reasons_in(forecast: Reply) -> Text {
+  count = forecast.int_at("entries.size")
+  List.filled_by(count, i => forecast.text_at("entries.{i}.why.reason")).join(" ")
+}
+
+data SentEdit is Json { revision: Int, rules: List<Rule>, stamp: Text? }
+
+fn edit_with(rules: [Rule], revision: Int, stamp: Str?) -> Text {
+  json.encode(SentEdit { revision, rules, stamp })
+}
+
+fn send_rules(rules: [Rule], revision: Int, stamp: Str? = none) -> Reply {
+  admin().put("/rules", edit_with(rules, revision, stamp))
+}
+
+fn current_revision() -> Int { admin().get("/rules").int_at("revision") }
+
+fn enable(rules: [Rule]) { expect send_rules(rules, current_revision()).status() == 200 }
+
+// A case's name is the error's code. It has a message if the tests check that too.
+table Refusal           | status: Int | message: Str? {
+  unknown_parameter     | 400         | "This route doesn't take that query parameter."
+  unsupported_condition | 400         | none
+  not_found             | 404         | none
+  deleted               | 404         | none
+  rules_changed         | 409         | "Get /rules to see the current rules, and send your change again with their revision."
+  forecast_outdated     | 409         | "Forecast the rules again, check what they would now remove, and send the new stamp."
+  forecast_too_narrow   | 409         | "Forecast the rules again, under a prefix that covers each rule that you add, change or drop."
+  exists                | 412         | none
+}
+
+fn expect_refusal(reply: Reply, refusal: Refusal, field: Str? = none) {
+  expect reply.status() == refusal.status and reply.text_at("error") == refusal.name
+  if refusal.message is some(message) { expect reply.text_at("message") == message }
+  if field is some(name) { expect reply.text_at("field") == name }
 }
 
 // Enables one rule for every file.
@@ -388,7 +423,7 @@ test "without a stamp, a forecast only holds if the old rules remove nothing bef
     for target in ["a?tag=x", "a?tag=y", "a?tag=z", "a"] { _ = upload(target) }
     enable([rule_named("old", tags: ["z"], age: 60)])
     if is_paused { enable([]) }
-    forecast = admin().post("/forecast", json.object().put("rules", proposed).finish())
+    forecast = forecast_of(proposed)
     kept = entries_of(forecast).filter(entry => entry.removed_at is none)
     expect kept.filter_map(entry => entry.version) == [1, 4]
 
@@ -710,33 +745,31 @@ test "the only writes that may use a full store's reserve are an administrator's
   })
 }
 
-fn expect_unknown_parameter(reply: Reply, name: Str) {
-  expect reply.status() == 400 and reply.text_at("error") == "unknown_parameter"
-  expect reply.text_at("field") == name
-  expect reply.text_at("message") == "This route doesn't take that query parameter."
-}
-
 const keep_nothing = `{"revision":0,"rules":[{"name":"all","prefix":"","min_age_seconds":0}]}`
 
 test "rules that are sent with a query parameter aren't enabled" {
   with_server(() => {
     for name in ["logs/a", "logs/a", "exports/b", "exports/b"] { _ = upload(name) }
-    expect_unknown_parameter(admin().put("/rules?prefix=logs/", keep_nothing), "prefix")
-    expect_unknown_parameter(admin().put("/rules?dry_run=1", keep_nothing), "dry_run")
+    expect_refusal(admin().put("/rules?prefix=logs/", keep_nothing), :unknown_parameter, "prefix")
+    expect_refusal(admin().put("/rules?dry_run=1", keep_nothing), :unknown_parameter, "dry_run")
     expect member().put("/rules?prefix=logs/", keep_nothing).status() == 403
     wait(5s)
-    expect admin().get("/rules").int_at("revision") == 0 and stored_ids() == [3, 4, 1, 2]
+    expect current_revision() == 0 and stored_ids() == [3, 4, 1, 2]
   })
 }
 
 test "a read names the first parameter that it doesn't take, unless it's the health check" {
   with_server(() => {
     for path in ["/objects", "/forecast", "/rules", "/objects/a"] {
-      expect_unknown_parameter(member().get("{path}?prefx=logs/"), "prefx")
+      expect_refusal(member().get("{path}?prefx=logs/"), :unknown_parameter, "prefx")
     }
 
-    expect_unknown_parameter(member().get("/versions?limit=5&prefx=logs/&b=1"), "prefx")
-    expect_unknown_parameter(member().post("/forecast?prefx=logs/", keep_nothing), "prefx")
+    expect_refusal(member().get("/versions?limit=5&prefx=logs/&b=1"), :unknown_parameter, "prefx")
+    expect_refusal(
+      member().post("/forecast?prefx=logs/", keep_nothing),
+      :unknown_parameter,
+      "prefx",
+    )
     expect anonymous().get("/healthz?x=1").status() == 200
   })
 }
@@ -786,14 +819,14 @@ test "every route refuses the first parameter that it doesn't take, and changes 
 
       // A bad value or a bad body doesn't hide the parameter, but a 401 or a 403 does.
       body = if route.method is "PUT" | "POST" { [keep_nothing, "\{"][rng.below(2)] } else { "" }
-      expect_unknown_parameter(admin().call(route.method, target, body), first)
+      expect_refusal(admin().call(route.method, target, body), :unknown_parameter, first)
       expect anonymous().call(route.method, target, body).status() == 401
       expect member().call(route.method, target, body).status()
         == if route.method == "PUT" and route.path == "/rules" { 403 } else { 400 }
     }
 
     wait(5s)
-    expect stored_ids() == [1, 2] and admin().get("/rules").int_at("revision") == 0
+    expect stored_ids() == [1, 2] and current_revision() == 0
   })
 }
 
@@ -821,39 +854,18 @@ const new_rules: List<Rule> = [
   rule_named("z", tags: ["z"], age: 8),
 ]
 
-// `stamp` is JSON, so that it needn't be a text.
-fn edit_with(rules: [Rule], revision: Int, stamp: Str) -> Text {
-  "\{\"revision\":{revision},\"rules\":{json.encode(rules)},\"stamp\":{stamp}}"
-}
-
-fn enable_new_rules(revision: Int, stamp: Str) -> Reply {
-  admin().put("/rules", edit_with(new_rules, revision, stamp))
-}
-
-// Checks the forecast's reasons, and returns its stamp as JSON.
-fn forecast_new_rules(reasons: Str) -> Text {
-  reply = admin().post("/forecast", json.object().put("rules", new_rules).finish())
-  found = List.filled_by(reply.int_at("entries.size"), i => reply.text_at("entries.{i}.why.reason"))
-  expect found.join(" ") == reasons
-  reply.json_at("stamp")
-}
-
 // Enables a rule that removes version 3 in 3 seconds, and returns the stamp of a forecast.
 fn forecast_ahead_of_old_rule() -> Text {
   for target in ["a?tag=x", "a?tag=y", "a?tag=z", "a"] { _ = upload(target) }
   enable([rule_named("old", tags: ["z"], age: 3)])
-  forecast_new_rules("too_few_newer expired expired current")
-}
-
-fn expect_conflict(reply: Reply, code: Str) {
-  expect reply.status() == 409 and reply.text_at("error") == code
-  advice = if code == "rules_changed" { "Get /rules" } else { "Forecast the rules again" }
-  expect reply.text_at("message").contains(advice)
+  forecast = forecast_of(new_rules)
+  expect reasons_in(forecast) == "too_few_newer expired expired current"
+  stamp_of(forecast)
 }
 
 test "rules that are enabled with their forecast's stamp remove what it named" {
   with_server(() => {
-    expect enable_new_rules(1, forecast_ahead_of_old_rule()).status() == 200
+    expect send_rules(new_rules, 1, forecast_ahead_of_old_rule()).status() == 200
     wait(12s)
     expect stored_ids() == [1, 4]
   })
@@ -863,13 +875,14 @@ test "a forecast that the old rules overtook is refused, and a new one isn't" {
   with_server(() => {
     stamp = forecast_ahead_of_old_rule()
     wait(5s)
-    expect_conflict(enable_new_rules(1, stamp), "forecast_outdated")
-    expect_conflict(enable_new_rules(0, stamp), "rules_changed")
+    expect_refusal(send_rules(new_rules, 1, stamp), :forecast_outdated)
+    expect_refusal(send_rules(new_rules, 0, stamp), :rules_changed)
     wait(7s)
-    expect admin().get("/rules").int_at("revision") == 1 and stored_ids() == [1, 2, 4]
+    expect current_revision() == 1 and stored_ids() == [1, 2, 4]
 
-    fresh = forecast_new_rules("expired too_few_newer current")
-    expect fresh != stamp and enable_new_rules(1, fresh).status() == 200
+    fresh = forecast_of(new_rules)
+    expect reasons_in(fresh) == "expired too_few_newer current"
+    expect stamp_of(fresh) != stamp and send_rules(new_rules, 1, stamp_of(fresh)).status() == 200
     wait(3s)
     expect stored_ids() == [2, 4]
   })
@@ -881,17 +894,18 @@ test "an outdated stamp stays so after a restart, and a stamp is a text or is le
     wait(5s)
     kill()
     start([])
-    for text in [stamp, `""`, `"null"`] {
-      expect_conflict(enable_new_rules(1, text), "forecast_outdated")
+    for text in [stamp, "", "null"] {
+      expect_refusal(send_rules(new_rules, 1, text), :forecast_outdated)
     }
 
     for other in ["null", "7", "1", "true", "[]"] {
-      expect enable_new_rules(1, other).status() == 400
-      expect admin().post("/forecast", edit_with(new_rules, 1, other)).status() == 400
+      body = "\{\"revision\":1,\"rules\":{json.encode(new_rules)},\"stamp\":{other}}"
+      expect admin().put("/rules", body).status() == 400
+      expect admin().post("/forecast", body).status() == 400
     }
 
     expect admin().post("/forecast", `{"revision":null,"rules":[]}`).status() == 200
-    expect admin().get("/rules").int_at("revision") == 1
+    expect current_revision() == 1
     enable(new_rules)
   })
 }
@@ -899,7 +913,7 @@ test "an outdated stamp stays so after a restart, and a stamp is a text or is le
 test "writes, changes of rules, restarts and queries leave the stamp as it was" {
   with_server(() => {
     stamp = forecast_ahead_of_old_rule()
-    narrow = member().get("/forecast?prefix=b").json_at("stamp")
+    narrow = stamp_of(member().get("/forecast?prefix=b"))
     enable([])
     _ = upload("b")
     _ = delete("b")
@@ -909,16 +923,16 @@ test "writes, changes of rules, restarts and queries leave the stamp as it was" 
     var cursor = ""
     for i in 0..6 {
       page = member().get("/forecast?limit=1&cursor={cursor}")
-      expect page.json_at("stamp") == stamp
+      expect stamp_of(page) == stamp
       if i < 5 { cursor = page.text_at("next") } else { expect page.json_at("next") == "null" }
     }
 
     for (prefix, expected) in [("", stamp), ("b", narrow)] {
-      proposed = member().post("/forecast?prefix={prefix}", edit_with(new_rules, 2, `"stale"`))
-      expect proposed.json_at("stamp") == expected
+      proposed = member().post("/forecast?prefix={prefix}", edit_with(new_rules, 2, "stale"))
+      expect stamp_of(proposed) == expected
     }
 
-    expect enable_new_rules(2, stamp).status() == 200
+    expect send_rules(new_rules, 2, stamp).status() == 200
     wait(7s)
     expect stored_ids() == [1, 4, 5, 6]
   })
@@ -967,7 +981,7 @@ test "two forecasts of a prefix have the same stamp exactly if cleanup did nothi
       target = "/forecast?prefix={prefix}&limit={1 + rng.below(3)}"
       proposal = json.object().put("rules", draw_rules(edit rng)).finish()
       reply = if rng.below(2) == 0 { member().get(target) } else { member().post(target, proposal) }
-      stamp = reply.text_at("stamp")
+      stamp = stamp_of(reply)
       for (earlier, markers_then, gone_then) in seen {
         expect (earlier == stamp) == (markers_then == markers and gone_then == gone)
       }
@@ -987,7 +1001,7 @@ test "whatever cleanup does after a forecast, its rules are refused or remove ju
     for _ in 0..10 { _ = perform(draw_action(edit rng)) }
     wait(3s)
     proposed = draw_rules(edit rng)
-    forecast = admin().post("/forecast", json.object().put("rules", proposed).finish())
+    forecast = forecast_of(proposed)
     (entries, ids) = (entries_of(forecast), stored_ids())
     for _ in 0..rng.below(6) {
       action = draw_action(edit rng)
@@ -997,10 +1011,10 @@ test "whatever cleanup does after a forecast, its rules are refused or remove ju
     wait(3s)
     is_overtaken = stored_ids() != ids
     enabled = admin().get("/rules")
-    body = edit_with(proposed, enabled.int_at("revision"), forecast.json_at("stamp"))
+    body = edit_with(proposed, enabled.int_at("revision"), stamp_of(forecast))
     reply = admin().put("/rules", body)
     if is_overtaken {
-      expect_conflict(reply, "forecast_outdated")
+      expect_refusal(reply, :forecast_outdated)
       expect admin().get("/rules").body == enabled.body
     } else {
       expect reply.status() == 200
@@ -1015,7 +1029,7 @@ test "stamped rules that meet a removal are enabled before it, or refused after 
     stamp = forecast_ahead_of_old_rule()
     status = simulate(only: [], () => {
       wait(2850ms + 5ms * Sim.below(40))
-      enable_new_rules(1, stamp).status()
+      send_rules(new_rules, 1, stamp).status()
     })
 
     wait(12s)
@@ -1032,7 +1046,7 @@ test "a wait before a delete is a whole number of seconds, up to the longest age
       expect admin().put("/rules", body).status() == 400
     }
 
-    expect admin().get("/rules").int_at("revision") == 0
+    expect current_revision() == 0
     for revision, seconds in ["null", "1", "31557600000"] {
       sent = "{rule},\"delete_after_seconds\":{seconds}}"
       body = "\{\"revision\":{revision},\"rules\":[{sent}]}"
@@ -1042,10 +1056,6 @@ test "a wait before a delete is a whole number of seconds, up to the longest age
         == if seconds == "null" { "{rule}}" } else { sent }
     }
   })
-}
-
-fn forecast_of(rules: [Rule]) -> Reply {
-  admin().post("/forecast", json.object().put("rules", rules).finish())
 }
 
 fn time_at(reply: Reply, path: Str) -> Moment {
@@ -1199,7 +1209,7 @@ test "a deleted version stops counting as newer when it's due, even under rules 
     expect time_at(late, "entries.1.deletion.at") == time_at(late, "entries.1.removed_at")
     expect before <= time_at(late, "entries.1.deletion.at") <= Clock.now()
 
-    expect admin().put("/rules", edit_with(rules, 0, forecast.json_at("stamp"))).status() == 200
+    expect send_rules(rules, 0, stamp_of(forecast)).status() == 200
     wait(3s)
     if age == 5 {
       expect stored_ids() == []
@@ -1219,10 +1229,10 @@ test "a rule's delete outdates a forecast, and new rules only save a file before
     _ = upload("a")
     forecast = forecast_of([])
     expect forecast.text_at("entries.0.why.reason") == "current"
-    stamped = edit_with([], 1, forecast.json_at("stamp"))
+    stamp = stamp_of(forecast)
     if is_in_time {
       wait(1s)
-      expect admin().put("/rules", stamped).status() == 200
+      expect send_rules([], 1, stamp).status() == 200
       wait(5s)
       expect download("a").status() == 200
       return
@@ -1231,7 +1241,7 @@ test "a rule's delete outdates a forecast, and new rules only save a file before
     wait(6s)
     kill()
     start([])
-    expect_conflict(admin().put("/rules", stamped), "forecast_outdated")
+    expect_refusal(send_rules([], 1, stamp), :forecast_outdated)
     enable([])
     wait(5s)
     expect is_deleted("a") and stored_ids() == [1, 2]
@@ -1286,10 +1296,10 @@ test "stamped rules that meet a rule's delete save the file, or are refused" {
   with_server(() => {
     enable([rule_named("r", age: 1000, delete: 3)])
     _ = upload("a")
-    stamped = edit_with([], 1, forecast_of([]).json_at("stamp"))
+    stamp = stamp_of(forecast_of([]))
     status = simulate(only: [], () => {
       wait(2900ms + 5ms * Sim.below(40))
-      admin().put("/rules", stamped).status()
+      send_rules([], 1, stamp).status()
     })
 
     wait(5s)
@@ -1359,10 +1369,6 @@ test "when memory is short, a file that's past both waits goes without needing r
   })
 }
 
-fn forecast_with(query: Str, rules: [Rule]) -> Reply {
-  member().post("/forecast?{query}", json.object().put("rules", rules).finish())
-}
-
 fn ids_in(reply: Reply) -> List<Int> { entries_of(reply).filter_map(entry => entry.version) }
 
 // Under the rules that it returns, version 3 goes before version 1, and the other three are kept.
@@ -1374,13 +1380,13 @@ fn write_two_histories() -> List<Rule> {
 test "soonest first, a forecast lists just what goes, with the same fates and stamp" {
   with_server(() => {
     rules = write_two_histories()
-    soonest = forecast_with("order=soonest", rules)
+    soonest = forecast_of(rules, "order=soonest")
     expect ids_in(soonest) == [3, 1] and soonest.json_at("next") == "null"
-    for by_name in [forecast_with("order=name", rules), forecast_of(rules)] {
+    for by_name in [forecast_of(rules, "order=name"), forecast_of(rules)] {
       expect ids_in(by_name) == [1, 2, 3, 4, 5]
       expect by_name.json_at("entries.0") == soonest.json_at("entries.1")
       expect by_name.json_at("entries.2") == soonest.json_at("entries.0")
-      expect by_name.json_at("stamp") == soonest.json_at("stamp")
+      expect stamp_of(by_name) == stamp_of(soonest)
     }
   })
 }
@@ -1389,15 +1395,15 @@ test "an entry's time is that of its delete, if it has one" {
   logs = rule_named("logs", prefix: "logs/", age: 5000, delete: 1000)
   with_server(() => {
     for name in ["a", "a", "logs/x"] { _ = upload(name) }
-    early = forecast_with("order=soonest", [rule_named("a", prefix: "a", age: 2000), logs])
+    early = forecast_of([rule_named("a", prefix: "a", age: 2000), logs], "order=soonest")
     expect ids_in(early) == [3, 1]
     expect time_at(early, "entries.0.removed_at") > time_at(early, "entries.1.removed_at")
 
     late = [rule_named("a", prefix: "a", age: 2000), Rule { ..logs, delete_after_seconds: 3000 }]
-    expect ids_in(forecast_with("order=soonest", late)) == [1, 3]
+    expect ids_in(forecast_of(late, "order=soonest")) == [1, 3]
 
     keeping = [rule_named("a", prefix: "a", age: 2000), Rule { ..logs, min_newer_versions: 1 }]
-    kept = forecast_with("order=soonest", keeping)
+    kept = forecast_of(keeping, "order=soonest")
     expect ids_in(kept) == [3, 1] and kept.json_at("entries.0.removed_at") == "null"
   })
 }
@@ -1408,14 +1414,14 @@ test "soonest first, a marker follows what it hides, by page, by prefix and unde
     _ = upload("a")
     _ = delete("a")
     for _ in 0..2 { _ = upload("b") }
-    whole = forecast_with("order=soonest", rules)
+    whole = forecast_of(rules, "order=soonest")
     expect ids_in(whole) == [3, 1, 2]
     expect whole.text_at("entries.1.removed_at") == whole.text_at("entries.2.removed_at")
 
-    first = forecast_with("order=soonest&limit=2", rules)
-    second = forecast_with("order=soonest&limit=2&cursor={first.text_at("next")}", rules)
+    first = forecast_of(rules, "order=soonest&limit=2")
+    second = forecast_of(rules, "order=soonest&limit=2&cursor={first.text_at("next")}")
     expect ids_in(first) == [3, 1] and ids_in(second) == [2] and second.json_at("next") == "null"
-    expect ids_in(forecast_with("order=soonest&prefix=a", rules)) == [1, 2]
+    expect ids_in(forecast_of(rules, "order=soonest&prefix=a")) == [1, 2]
 
     enable(rules)
     expect member().get("/forecast?order=soonest").body == whole.body
@@ -1431,9 +1437,9 @@ test "soonest first, a forecast that takes nothing is empty" {
   with_server(() => {
     for _ in 0..2 { _ = upload("a?tag=hold") }
     for rules in [held, []] {
-      reply = forecast_with("order=soonest", rules)
+      reply = forecast_of(rules, "order=soonest")
       expect reply.status() == 200 and ids_in(reply) == [] and reply.json_at("next") == "null"
-      expect reply.json_at("stamp") == forecast_with("order=name", rules).json_at("stamp")
+      expect stamp_of(reply) == stamp_of(forecast_of(rules, "order=name"))
     }
   })
 }
@@ -1441,29 +1447,29 @@ test "soonest first, a forecast that takes nothing is empty" {
 test "a forecast refuses any other order, and a listing refuses every order" {
   with_server(() => {
     for query in ["order=time", "order=Soonest", "order=", "order", "order=name&order=soonest"] {
-      for reply in [member().get("/forecast?{query}"), forecast_with(query, [])] {
+      for reply in [member().get("/forecast?{query}"), forecast_of([], query)] {
         expect reply.status() == 400 and reply.text_at("field") == "order"
       }
     }
 
-    expect_unknown_parameter(member().get("/versions?order=name"), "order")
-    expect_unknown_parameter(member().get("/objects?order=soonest"), "order")
+    expect_refusal(member().get("/versions?order=name"), :unknown_parameter, "order")
+    expect_refusal(member().get("/objects?order=soonest"), :unknown_parameter, "order")
   })
 }
 
 test "a cursor from the other order or another prefix gives the first page" {
   with_server(() => {
     rules = write_two_histories()
-    by_name = forecast_with("order=name&limit=2", rules).text_at("next")
-    soonest = forecast_with("order=soonest&limit=1", rules).text_at("next")
+    by_name = forecast_of(rules, "order=name&limit=2").text_at("next")
+    soonest = forecast_of(rules, "order=soonest&limit=1").text_at("next")
     for cursor in [by_name, soonest.first_bytes(soonest.size - 1), "{soonest}AA", "%00"] {
-      expect ids_in(forecast_with("order=soonest&cursor={cursor}", rules)) == [3, 1]
+      expect ids_in(forecast_of(rules, "order=soonest&cursor={cursor}")) == [3, 1]
     }
 
-    expect ids_in(forecast_with("order=name&cursor={soonest}", rules)) == [1, 2, 3, 4, 5]
+    expect ids_in(forecast_of(rules, "order=name&cursor={soonest}")) == [1, 2, 3, 4, 5]
     expect ids_in(member().get("/versions?cursor={soonest}")) == [1, 2, 3, 4, 5]
-    expect ids_in(forecast_with("order=soonest&prefix=b&cursor={soonest}", rules)) == [3]
-    expect ids_in(forecast_with("order=soonest&cursor={soonest}", rules)) == [1]
+    expect ids_in(forecast_of(rules, "order=soonest&prefix=b&cursor={soonest}")) == [3]
+    expect ids_in(forecast_of(rules, "order=soonest&cursor={soonest}")) == [1]
   })
 }
 
@@ -1477,14 +1483,14 @@ test "overdue entries come by name, and one that falls due between pages isn't s
   with_server(() => {
     for name in ["a", "a", "b", "b", "y", "y", "z", "z"] { _ = upload(name) }
     wait(10s)
-    first = forecast_with("order=soonest&limit=1", rules)
+    first = forecast_of(rules, "order=soonest&limit=1")
     expect ids_in(first) == [5]
 
     kill()
     wait(2m)
     start([])
     before = Clock.now()
-    second = forecast_with("order=soonest&cursor={first.text_at("next")}", rules)
+    second = forecast_of(rules, "order=soonest&cursor={first.text_at("next")}")
     expect ids_in(second) == [1, 3, 7] and second.json_at("next") == "null"
     for i in 0..3 {
       expect before <= time_at(second, "entries.{i}.removed_at") <= Clock.now()
@@ -1499,15 +1505,11 @@ test "soonest first, a cursor can be sent back with the longest name and prefix"
     for _ in 0..3 { _ = upload(name) }
     var cursor = ""
     for id in 1..=3 {
-      page = forecast_with("order=soonest&limit=1&prefix={name}&cursor={cursor}", rules)
+      page = forecast_of(rules, "order=soonest&limit=1&prefix={name}&cursor={cursor}")
       expect ids_in(page) == [id]
       if id < 3 { cursor = page.text_at("next") } else { expect page.json_at("next") == "null" }
     }
   })
-}
-
-fn enable_with(rules: [Rule], revision: Int, forecast: Reply) -> Reply {
-  admin().put("/rules", edit_with(rules, revision, forecast.json_at("stamp")))
 }
 
 test "a stamp only vouches for rules within its forecast's prefix" {
@@ -1515,21 +1517,22 @@ test "a stamp only vouches for rules within its forecast's prefix" {
   everywhere = rule_named("r")
   with_server(() => {
     for name in ["logs/a", "logs/a", "exports/a", "exports/a"] { _ = upload(name) }
-    forecast = forecast_with(query, [everywhere])
+    forecast = forecast_of([everywhere], query)
     for rule in [everywhere, Rule { ..everywhere, prefix: "logs" }] {
-      expect_conflict(enable_with([rule], 0, forecast), "forecast_too_narrow")
+      expect_refusal(send_rules([rule], 0, stamp_of(forecast)), :forecast_too_narrow)
       kill()
       start([])
-      expect_conflict(enable_with([rule], 0, forecast), "forecast_too_narrow")
+      expect_refusal(send_rules([rule], 0, stamp_of(forecast)), :forecast_too_narrow)
     }
 
     wait(3s)
-    expect admin().get("/rules").int_at("revision") == 0 and stored_ids() == [3, 4, 1, 2]
-    expect enable_with([Rule { ..everywhere, prefix: "logs/" }], 0, forecast).status() == 200
+    expect current_revision() == 0 and stored_ids() == [3, 4, 1, 2]
+    expect send_rules([Rule { ..everywhere, prefix: "logs/" }], 0, stamp_of(forecast)).status()
+      == 200
     wait(3s)
     expect stored_ids() == [3, 4, 2]
-    expect_conflict(enable_with([everywhere], 0, forecast), "rules_changed")
-    expect_conflict(enable_with([everywhere], 1, forecast), "forecast_outdated")
+    expect_refusal(send_rules([everywhere], 0, stamp_of(forecast)), :rules_changed)
+    expect_refusal(send_rules([everywhere], 1, stamp_of(forecast)), :forecast_outdated)
   })
 }
 
@@ -1539,15 +1542,16 @@ test "outside a stamp's prefix, a rule may be reordered, but not dropped or chan
   app = rule_named("app", prefix: "logs/app/", age: 10)
   with_server(() => {
     enable([all, hold])
-    for forecast in [forecast_with("prefix=logs/", [all]), member().get("/forecast?prefix=logs/")] {
-      expect_conflict(enable_with([all], 1, forecast), "forecast_too_narrow")
+    for forecast in [forecast_of([all], "prefix=logs/"), member().get("/forecast?prefix=logs/")] {
+      expect_refusal(send_rules([all], 1, stamp_of(forecast)), :forecast_too_narrow)
       for changed in [Rule { ..hold, prefix: "logs/" }, Rule { ..hold, min_age_seconds: 1 }] {
-        expect_conflict(enable_with([all, changed], 1, forecast), "forecast_too_narrow")
+        expect_refusal(send_rules([all, changed], 1, stamp_of(forecast)), :forecast_too_narrow)
       }
     }
 
-    expect enable_with([hold, all, app], 1, forecast_with("prefix=logs/", [all])).status() == 200
-    expect enable_with([all, app], 2, forecast_of([all, app])).status() == 200
+    expect send_rules([hold, all, app], 1, stamp_of(forecast_of([all], "prefix=logs/"))).status()
+      == 200
+    expect send_rules([all, app], 2, stamp_of(forecast_of([all, app]))).status() == 200
   })
 }
 
@@ -1579,14 +1583,14 @@ test "outside a forecast's prefix, rules enabled with its stamp change neither w
     rng.shuffle(edit proposed)
 
     prefix = drawn_prefixes[rng.below(4)]
-    forecast = forecast_with("prefix={prefix}&order={["name", "soonest"][rng.below(2)]}", proposed)
+    forecast = forecast_of(proposed, "prefix={prefix}&order={["name", "soonest"][rng.below(2)]}")
     (before, after) = (member().get("/forecast"), forecast_of(proposed))
-    reply = enable_with(proposed, 1, forecast)
+    reply = send_rules(proposed, 1, stamp_of(forecast))
     if reply.status() == 200 {
       now = Clock.now()
       expect times_outside(prefix, after, now) == times_outside(prefix, before, now)
     } else {
-      expect_conflict(reply, "forecast_too_narrow")
+      expect_refusal(reply, :forecast_too_narrow)
       expect member().get("/forecast").body == before.body
     }
 
@@ -1599,14 +1603,14 @@ test "a stamp keeps any prefix whole, and one that's cut short vouches for nothi
   prefix = each("a@0", "@", "7", "my logs/\"é\"")
   rules = [rule_named("r", prefix: prefix)]
   with_server(() => {
-    forecast = forecast_with("prefix={prefix.percent_encode()}", rules)
-    stamp = forecast.text_at("stamp")
-    cut = json.quote(stamp.first_bytes(stamp.size - 1))
-    expect_conflict(admin().put("/rules", edit_with(rules, 0, cut)), "forecast_outdated")
+    forecast = forecast_of(rules, "prefix={prefix.percent_encode()}")
+    stamp = stamp_of(forecast)
+    cut = stamp.first_bytes(stamp.size - 1)
+    expect_refusal(send_rules(rules, 0, cut), :forecast_outdated)
 
     wider = [Rule { ..rules[0], prefix: prefix.first_bytes(prefix.size - 1) }]
-    expect_conflict(enable_with(wider, 0, forecast), "forecast_too_narrow")
-    expect enable_with(rules, 0, forecast).status() == 200
+    expect_refusal(send_rules(wider, 0, stamp_of(forecast)), :forecast_too_narrow)
+    expect send_rules(rules, 0, stamp_of(forecast)).status() == 200
   })
 }
 
@@ -1616,7 +1620,7 @@ fn send_holds(prefixes: [Text]) -> List<Reply> {
     "\{\"name\":\"hold {i}\",\"prefix\":{json.quote(prefixes[i])},\"min_age_seconds\":1000}"
   })
 
-  body = "\{\"revision\":{admin().get("/rules").int_at("revision")},\"rules\":[{rules.join(",")}]}"
+  body = "\{\"revision\":{current_revision()},\"rules\":[{rules.join(",")}]}"
   [admin().post("/forecast", body), admin().put("/rules", body)]
 }
 
@@ -1641,7 +1645,7 @@ test "a rule is refused if no name starts with its prefix, and the first of thos
       }
     }
 
-    expect admin().get("/rules").int_at("revision") == 0
+    expect current_revision() == 0
     for prefix in ["", "logs/", ".", "logs/.", "logs/..", letters + "a"] {
       for reply in send_holds(["logs/", prefix]) { expect reply.status() == 200 }
     }
@@ -1669,17 +1673,13 @@ test "an upload's tag can't have a comma, though a rule's can" {
 
 fn if_absent() -> TestClient { member().with_header("if-none-match", "*") }
 
-fn expect_refusal(reply: Reply, status: Int, code: Str) {
-  expect reply.status() == status and reply.text_at("error") == code
-}
-
 test "If-None-Match: * only stores a file if its name shows none" {
   keyed = if_absent().with_header("idempotency-key", "key")
   with_server(() => {
     first = keyed.put("/objects/f", "first", :text)
     again = keyed.put("/objects/f", "first", :text)
     expect first.status() == 201 and again.status() == 201 and again.body == first.body
-    expect_refusal(if_absent().put("/objects/f", "a refused body", :text), 412, "exists")
+    expect_refusal(if_absent().put("/objects/f", "a refused body", :text), :exists)
     expect stored_ids() == [1] and download("f").body == "first"
     expect becomes_true(1m, () => count_files_containing("a refused body") == 0)
 
@@ -1730,14 +1730,14 @@ test "any other condition on a write is refused, after an unknown parameter" {
     ] {
       client = member().with_header(header, value)
       for reply in [client.put("/objects/f", "text", :text), client.delete("/objects/f")] {
-        expect_refusal(reply, 400, "unsupported_condition")
+        expect_refusal(reply, :unsupported_condition)
       }
 
-      expect_unknown_parameter(client.put("/objects/f?x=1", "text", :text), "x")
-      expect_unknown_parameter(client.delete("/objects/f?x=1"), "x")
+      expect_refusal(client.put("/objects/f?x=1", "text", :text), :unknown_parameter, "x")
+      expect_refusal(client.delete("/objects/f?x=1"), :unknown_parameter, "x")
     }
 
-    expect_refusal(if_absent().delete("/objects/f"), 400, "unsupported_condition")
+    expect_refusal(if_absent().delete("/objects/f"), :unsupported_condition)
     expect stored_ids() == [1]
     cached = member().with_header("if-none-match", download("f").header("etag"))
     expect cached.get("/objects/f").status() == 304
@@ -1846,6 +1846,6 @@ test "soonest first, a file that a rule deletes between pages comes again, under
     wait(4s)
     second = member().get("/forecast?order=soonest&limit=1&cursor={first.text_at("next")}")
     expect ids_in(second) == [1] and second.json_at("entries.0.deletion") == "null"
-    expect second.text_at("stamp") != first.text_at("stamp")
+    expect stamp_of(second) != stamp_of(first)
   })
 }
