@@ -1,5 +1,5 @@
 // These tests run the real server on a simulated network, disk and clock.
-import json { Json }
+import json
 import random
 import runtime
 import sim
@@ -10,34 +10,26 @@ import server/scenarios {
   move_clock, power_loss, set_disk_fault, start, wait, write_bytes,
 }
 import ./fixtures { rule_named }
-import ./rule { Lifetime, Rule, RuleName, Seconds }
+import ./rule { Rule }
 import ./version { Tags }
+import ./scenes/client {
+  Forecasted, admin, current_revision, delete, download, edit_with, enable, entries_of,
+  expect_refusal, forecast_of, ids_in, is_deleted, keep_for, member, overlapping_rules, reasons_in,
+  send_rules, stamp_of, stored_ids, time_at, upload, write_sample_files,
+}
+import ./scenes/drawn {
+  draw_action, draw_rules, drawn_names, drawn_prefixes, expect_stored_as_in, perform,
+}
 
 with scenarios
 
-fn with_server(scene: fn()) {
+pub fn with_server(scene: fn()) {
   scenarios.run(
     main,
     settings: ["TOKENS=mo:[REDACTED]", "ADMIN_TOKENS=ada:[REDACTED]"],
     scene,
   )
 }
-
-fn member() -> TestClient {
-  as_user("mo").with_header("authorization", "Bearer [REDACTED]")
-}
-
-fn admin() -> TestClient {
-  as_user("ada").with_header("authorization", "Bearer [REDACTED]")
-}
-
-fn upload(target: Str, text: Str = "some text") -> Reply {
-  member().put("/objects/{target}", text, :text)
-}
-
-fn download(target: Str) -> Reply { member().get("/objects/{target}") }
-
-fn delete(name: Str) -> Reply { member().delete("/objects/{name}") }
 
 test "each upload is a new version, even after a crash" {
   with_server(() => {
@@ -162,22 +154,6 @@ test "each upload has its own tags, and a marker has those of the version that i
     expect upload("a?{"tag=x&".repeat(11)}").status() == 400
     expect upload("a?tag={"x".repeat(129)}").status() == 400
   })
-}
-
-const overlapping_rules = """
-  \{"revision": 0, "rules": [
-    \{"name": "logs", "prefix": "logs/", "min_age_seconds": 86400},
-    \{"name": "audit", "prefix": "", "tags": ["audit"], "min_age_seconds": 259200},
-    \{"name": "last two", "prefix": "logs/db", "min_age_seconds": 0, "min_newer_versions": 2}
-  ]}
-  """
-
-// The versions have the ids 1 to 8, in the order of a listing.
-fn write_sample_files() {
-  _ = upload("logs/app?tag=audit", "an audited log")
-  _ = upload("logs/app")
-  _ = delete("logs/app")
-  for name in ["logs/db", "logs/db", "logs/db", "other", "other"] { _ = upload(name) }
 }
 
 test "a forecast says when and why each version goes, and removes nothing" {
@@ -313,57 +289,6 @@ test "of two edits to the same revision, one is refused" {
     )
     expect statuses.sorted() == [200, 409]
   })
-}
-
-fn stored_ids() -> List<Int> { ids_in(member().get("/versions")) }
-
-fn forecast_of(rules: [Rule], query: Str = "") -> Reply {
-  member().post("/forecast?{query}", json.object().put("rules", rules).finish())
-}
-
-fn stamp_of(forecast: Reply) -> Text { json.decode<Text>(forecast.json_at("stamp")) }
-
-// Returns each entry's reason, with spaces between them.
-fn reasons_in(forecast: Reply) -> Text {
-  count = forecast.int_at("entries.size")
-  List.filled_by(count, i => forecast.text_at("entries.{i}.why.reason")).join(" ")
-}
-
-data SentEdit is Json { revision: Int, rules: List<Rule>, stamp: Text? }
-
-fn edit_with(rules: [Rule], revision: Int, stamp: Str?) -> Text {
-  json.encode(SentEdit { revision, rules, stamp })
-}
-
-fn send_rules(rules: [Rule], revision: Int, stamp: Str? = none) -> Reply {
-  admin().put("/rules", edit_with(rules, revision, stamp))
-}
-
-fn current_revision() -> Int { admin().get("/rules").int_at("revision") }
-
-fn enable(rules: [Rule]) { expect send_rules(rules, current_revision()).status() == 200 }
-
-// A case's name is the error's code. It has a message if the tests check that too.
-table Refusal           | status: Int | message: Str? {
-  unknown_parameter     | 400         | "This route doesn't take that query parameter."
-  unsupported_condition | 400         | none
-  not_found             | 404         | none
-  deleted               | 404         | none
-  rules_changed         | 409         | "Get /rules to see the current rules, and send your change again with their revision."
-  forecast_outdated     | 409         | "Forecast the rules again, check what they would now remove, and send the new stamp."
-  forecast_too_narrow   | 409         | "Forecast the rules again, under a prefix that covers each rule that you add, change or drop."
-  exists                | 412         | none
-}
-
-fn expect_refusal(reply: Reply, refusal: Refusal, field: Str? = none) {
-  expect reply.status() == refusal.status and reply.text_at("error") == refusal.name
-  if refusal.message is some(message) { expect reply.text_at("message") == message }
-  if field is some(name) { expect reply.text_at("field") == name }
-}
-
-// Enables one rule for every file.
-fn keep_for(age: Duration, newer: Size = 0) {
-  enable([rule_named("all", age: age.seconds(), newer: newer)])
 }
 
 test "cleanup removes what the forecast named, when it said, and frees the content" {
@@ -579,86 +504,6 @@ test "cleanup that met a full disk is finished later" {
     set_disk_fault(:ok)
     expect becomes_true(2m, () => stored_ids() == [2])
   })
-}
-
-// Each prefix covers a different set of these names, and one name is the start of another.
-const drawn_names: List<Text> = ["exports/a", "logs/a", "logs/a/b"]
-const drawn_prefixes: List<Text> = ["exports/", "logs/", "logs/a/", ""]
-
-type Action =
-  | upload(name: Text, tag: Text)
-  | delete(Text)
-  | enable(List<Rule>)
-  | wait_an_hour
-  | crash
-
-fn draw_action(edit rng: random.Rng) -> Action {
-  name = drawn_names[rng.below(3)]
-  match rng.below(12) {
-    0..=4 => :upload(name, ["x", "y"][rng.below(2)])
-    5..=7 => :delete(name)
-    8 => :enable(draw_rules(edit rng))
-    9 | 10 => :wait_an_hour
-    else => :crash
-  }
-}
-
-fn draw_rules(edit rng: random.Rng) -> List<Rule> {
-  List.filled_by(
-    rng.below(4),
-    i => rule_named(
-      "rule {i}",
-      prefix: drawn_prefixes[rng.below(4)],
-      tags: if rng.below(3) == 0 { ["x"] } else { [] },
-      age: 3600 * rng.below(3),
-      newer: [0, 0, 0, 1, 2][rng.below(5)],
-      delete: Lifetime.of(3600 * rng.below(3)),
-    ),
-  )
-}
-
-data Forecasted {
-  name: Text,
-  version: Int?,  // A marker that cleanup has yet to add has none.
-  created_at: Moment,
-  deleted_by_rule: Text?,
-  deletion: forecast.PlannedDeletion? = none,
-  removed_at: Moment? = none,
-}
-
-data ForecastPage is Json { entries: List<Forecasted> }
-
-fn entries_of(reply: Reply) -> List<Forecasted> { json.decode<ForecastPage>(reply.body).entries }
-
-// Checks that what's stored is just what a forecast said would be by now, and returns that.
-fn expect_stored_as_in(entries: [Forecasted]) -> List<Forecasted> {
-  var left = List<Forecasted>()
-  for entry in entries {
-    left.push(entry)
-    if entry.deletion is some(deletion) and deletion.at <= Clock.now() {
-      left.push(Forecasted {
-        name: entry.name,
-        version: none,
-        created_at: deletion.at,
-        deleted_by_rule: deletion.rule,
-        removed_at: deletion.marker_removed_at,
-      })
-    }
-  }
-
-  left.retain(entry => not (entry.removed_at is some(time) and time <= Clock.now()))
-  stored = entries_of(member().get("/versions"))
-  expect stored.size == left.size
-  for i, entry in left {
-    expect stored[i].name == entry.name and stored[i].deleted_by_rule == entry.deleted_by_rule
-    match entry.version {
-      some(id) => expect stored[i].version == id
-      // A forecast shows a time that's past as its own.
-      none => expect stored[i].created_at <= entry.created_at
-    }
-  }
-
-  left
 }
 
 // Lets `span` pass with no writes, and returns the versions that are left. A file that the forecast
@@ -938,31 +783,6 @@ test "writes, changes of rules, restarts and queries leave the stamp as it was" 
   })
 }
 
-// Returns the id of the version or marker that it wrote, if any.
-fn perform(action: Action) -> Int? {
-  match action {
-    :upload(name, tag) => return upload("{name}?tag={tag}").int_at("version")
-    :delete(name) => {
-      planned =
-        entries_of(member().get("/forecast")).last_where(entry => entry.name == name)?.deletion
-      if download(name).status() != 200 { return none }
-      reply = delete(name)
-
-      // A rule's delete can get in between, but only if it's due.
-      is_due = planned is some(deletion) and deletion.at <= Clock.now()
-      if not (is_due and reply.status() == 404) { return reply.int_at("version") }
-    }
-    :enable(rules) => enable(rules)
-    :wait_an_hour => wait(1h)
-    :crash => {
-      kill()
-      start([])
-    }
-  }
-
-  none
-}
-
 test "two forecasts of a prefix have the same stamp exactly if cleanup did nothing between them" (
   seed: u64,
 ) {
@@ -1058,18 +878,9 @@ test "a wait before a delete is a whole number of seconds, up to the longest age
   })
 }
 
-fn time_at(reply: Reply, path: Str) -> Moment {
-  time.parse(reply.text_at(path)) else panic("not a time")
-}
-
 // How long after its upload a forecast's entry has the time in `field`.
 fn time_until(forecast: Reply, entry: Int, field: Str) -> Duration {
   time_at(forecast, "entries.{entry}.{field}") - time_at(forecast, "entries.{entry}.created_at")
-}
-
-fn is_deleted(name: Str) -> Bool {
-  reply = download(name)
-  reply.status() == 404 and reply.text_at("error") == "deleted"
 }
 
 test "a rule deletes an old file, and then removes it and its marker, as the forecast said" {
@@ -1368,8 +1179,6 @@ test "when memory is short, a file that's past both waits goes without needing r
     expect becomes_true(5s, () => stored_ids() == [])
   })
 }
-
-fn ids_in(reply: Reply) -> List<Int> { entries_of(reply).filter_map(entry => entry.version) }
 
 // Under the rules that it returns, version 3 goes before version 1, and the other three are kept.
 fn write_two_histories() -> List<Rule> {
