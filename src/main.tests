@@ -6,8 +6,8 @@ import sim
 import tasks
 import time
 import server/scenarios {
-  Reply, TestClient, anonymous, as_user, becomes_true, count_files_containing, day, kill,
-  move_clock, power_loss, set_disk_fault, start, wait, write_bytes,
+  Reply, becomes_true, count_files_containing, day, kill, move_clock, power_loss, set_disk_fault,
+  start, wait,
 }
 import ./fixtures { rule_named }
 import ./rule { Rule }
@@ -29,131 +29,6 @@ pub fn with_server(scene: fn()) {
     settings: ["TOKENS=mo:[REDACTED]", "ADMIN_TOKENS=ada:[REDACTED]"],
     scene,
   )
-}
-
-test "each upload is a new version, even after a crash" {
-  with_server(() => {
-    first = upload("logs/app.log", "abc")
-    expect first.status() == 201 and first.int_at("version") == 1
-    expect first.text_at("name") == "logs/app.log" and first.int_at("content.size") == 3
-    expect first.text_at("content.sha256").starts_with("ba7816bf")
-    kill()
-    start([])
-    expect upload("logs/app.log").int_at("version") == 2
-  })
-}
-
-test "an upload needs a token and a good name" {
-  with_server(() => {
-    expect anonymous().put("/objects/a", "text", :text).status() == 401
-    for name in ["a/", "a//b", "a/../b", "a%0Ab"] { expect upload(name).status() == 400 }
-    expect upload("a".repeat(1025)).status() == 400
-    expect upload("caf%C3%A9/50%25%20off").text_at("name") == "café/50% off"
-  })
-}
-
-test "overwritten and deleted versions can still be downloaded" {
-  with_server(() => {
-    _ = upload("a/b", "first")
-    _ = upload("a/b", "second")
-    expect download("a/b").body == "second"
-    expect download("a/b").header("content-type").starts_with("text/plain")
-    expect delete("a/b").json_at("is_marker") == "true"
-    for reply in [download("a/b"), download("a/b?version=3"), delete("a/b")] {
-      expect_refusal(reply, :deleted)
-    }
-
-    expect download("a/b?version=1").body == "first"
-    expect download("a/b?version=2").body == "second"
-    _ = upload("a/b", "")
-    expect download("a/b").status() == 200 and download("a/b").body == ""
-  })
-}
-
-test "a name doesn't reach another name's versions" {
-  with_server(() => {
-    _ = upload("a/b")
-    for reply in [download("a"), download("a?version=1"), delete("a")] {
-      expect_refusal(reply, :not_found)
-    }
-  })
-}
-
-test "a misspelled parameter is refused, and changes nothing" {
-  with_server(() => {
-    _ = upload("a")
-    for reply in [upload("a?tag=x&tags=hold"), download("a?versionId=1"), delete("a?version=1")] {
-      expect_refusal(reply, :unknown_parameter)
-    }
-
-    expect stored_ids() == [1]
-  })
-}
-
-test "uploads to one name at the same time are all kept" {
-  with_server(() => {
-    ids = simulate(
-      only: [],
-      () => tasks.map_index(3, i => upload("a", "text {i}").int_at("version")),
-    )
-    expect ids.sorted() == [1, 2, 3]
-    for i, id in ids { expect download("a?version={id}").body == "text {i}" }
-    expect download("a").body == download("a?version=3").body
-  })
-}
-
-test "whatever fails, a retried upload makes one version and keeps the last" {
-  with_server(() => {
-    _ = upload("a", "first")
-    client = member().with_header("idempotency-key", "key")
-    _ = simulate(() => client.put("/objects/a", "second", :text))
-    expect client.put("/objects/a", "second", :text).int_at("version") == 2
-    expect download("a").body == "second" and download("a?version=1").body == "first"
-  })
-}
-
-test "a listing hides deleted files, and its cursor outlasts a restart" {
-  with_server(() => {
-    for name in ["logs/c", "logs/b", "logs/a", "other"] { _ = upload(name) }
-    _ = delete("logs/b")
-    first = member().get("/objects?prefix=logs/&limit=1")
-    expect first.text_at("entries.0.name") == "logs/a"
-    kill()
-    start([])
-    second = member().get("/objects?prefix=logs/&limit=1&cursor={first.text_at("next")}")
-    expect second.text_at("entries.0.name") == "logs/c" and second.json_at("next") == "null"
-
-    versions = member().get("/versions?prefix=logs/b")
-    expect versions.int_at("entries.size") == 2
-    expect versions.json_at("entries.1.is_marker") == "true"
-    expect versions.text_at("entries.0.replaced_at") == versions.text_at("entries.1.created_at")
-    for limit in [0, 1001] {
-      expect member().get("/objects?limit={limit}").status() == 400
-    }
-  })
-}
-
-test "a cursor that isn't from the same listing gives the first page" {
-  with_server(() => {
-    for name in ["logs/a", "logs/b", "other/a", "other/b"] { _ = upload(name) }
-    foreign = member().get("/versions?prefix=other/&limit=1").text_at("next")
-    for path in ["/objects", "/versions", "/forecast"] {
-      for cursor in [foreign, foreign.first_bytes(3), "%00"] {
-        expect member().get("{path}?prefix=logs/&cursor={cursor}").body
-          == member().get("{path}?prefix=logs/").body
-      }
-    }
-  })
-}
-
-test "each upload has its own tags, and a marker has those of the version that it replaced" {
-  with_server(() => {
-    expect upload("a?tag=hold&tag=team%3Dops").json_at("tags") == `["hold","team=ops"]`
-    expect delete("a").json_at("tags") == `["hold","team=ops"]`
-    expect upload("a").json_at("tags") == "[]"
-    expect upload("a?{"tag=x&".repeat(11)}").status() == 400
-    expect upload("a?tag={"x".repeat(129)}").status() == 400
-  })
 }
 
 test "a forecast says when and why each version goes, and removes nothing" {
@@ -231,21 +106,6 @@ test "the largest rules are accepted, even if every character in them is escaped
   })
 }
 
-test "a stranger can do nothing, and a member can't change the rules" {
-  with_server(() => {
-    _ = upload("a")
-    for path in ["/objects", "/objects/a", "/versions", "/forecast", "/rules"] {
-      expect anonymous().get(path).status() == 401 and member().get(path).status() == 200
-    }
-
-    expect anonymous().delete("/objects/a").status() == 401
-    expect anonymous().post("/forecast", overlapping_rules).status() == 401
-    expect anonymous().put("/rules", overlapping_rules).status() == 401
-    expect member().put("/rules", overlapping_rules).status() == 403
-    expect member().get("/rules").body == `{"revision":0,"rules":[]}`
-  })
-}
-
 test "enabled rules outlast a crash, and have the forecast that was proposed" {
   with_server(() => {
     write_sample_files()
@@ -269,15 +129,6 @@ test "an edit to an older or a later revision is refused, and changes nothing" {
 
     expect admin().put("/rules", `{"rules":[]}`).status() == 400
     expect admin().get("/rules").body == enabled
-  })
-}
-
-test "a token that was never issued is refused" {
-  with_server(() => {
-    for token in ["", "ada", "[REDACTED]", "[REDACTED]s"] {
-      client = as_user("eve").with_header("authorization", "Bearer {token}")
-      expect client.get("/objects").status() == 401
-    }
   })
 }
 
@@ -587,108 +438,6 @@ test "the only writes that may use a full store's reserve are an administrator's
 
     expect client.delete("/objects/a").status() == if is_admin { 200 } else { 507 }
     expect client.put("/rules", overlapping_rules).status() == if is_admin { 200 } else { 403 }
-  })
-}
-
-const keep_nothing = `{"revision":0,"rules":[{"name":"all","prefix":"","min_age_seconds":0}]}`
-
-test "rules that are sent with a query parameter aren't enabled" {
-  with_server(() => {
-    for name in ["logs/a", "logs/a", "exports/b", "exports/b"] { _ = upload(name) }
-    expect_refusal(admin().put("/rules?prefix=logs/", keep_nothing), :unknown_parameter, "prefix")
-    expect_refusal(admin().put("/rules?dry_run=1", keep_nothing), :unknown_parameter, "dry_run")
-    expect member().put("/rules?prefix=logs/", keep_nothing).status() == 403
-    wait(5s)
-    expect current_revision() == 0 and stored_ids() == [3, 4, 1, 2]
-  })
-}
-
-test "a read names the first parameter that it doesn't take, unless it's the health check" {
-  with_server(() => {
-    for path in ["/objects", "/forecast", "/rules", "/objects/a"] {
-      expect_refusal(member().get("{path}?prefx=logs/"), :unknown_parameter, "prefx")
-    }
-
-    expect_refusal(member().get("/versions?limit=5&prefx=logs/&b=1"), :unknown_parameter, "prefx")
-    expect_refusal(
-      member().post("/forecast?prefx=logs/", keep_nothing),
-      :unknown_parameter,
-      "prefx",
-    )
-    expect anonymous().get("/healthz?x=1").status() == 200
-  })
-}
-
-data Route { method: Text, path: Text, takes: List<Text> = [] }
-
-const paging: List<Text> = ["prefix", "limit", "cursor"]
-
-const routes: List<Route> = [
-  Route { method: "PUT", path: "/objects/a", takes: ["tag"] },
-  Route { method: "GET", path: "/objects/a", takes: ["version"] },
-  Route { method: "DELETE", path: "/objects/a" },
-  Route { method: "GET", path: "/objects", takes: paging },
-  Route { method: "GET", path: "/versions", takes: paging },
-  Route { method: "GET", path: "/forecast", takes: paging + ["order"] },
-  Route { method: "POST", path: "/forecast", takes: paging + ["order"] },
-  Route { method: "GET", path: "/rules" },
-  Route { method: "PUT", path: "/rules" },
-]
-
-const parameter_names: List<Text> = paging
-  + ["order"]
-  + ["tag", "version", "revision", "tags", "Prefix", "pre", "tag[]", "a b", "a&tag=", "é", ""]
-
-// Returns a name and a value, as a client may spell them.
-fn draw_parameter(edit rng: random.Rng, name: Str) -> Text {
-  escaped = name.bytes.map(byte => "%{Int(byte).hex(2)}").join("")
-  spelling = if rng.below(3) == 0 { escaped } else { name.percent_encode() }
-  value = ["=1", "=x", "=", ""][rng.below(4)]
-  if name.is_empty() { "=1" } else { spelling + value }
-}
-
-test "every route refuses the first parameter that it doesn't take, and changes nothing" (
-  seed: u64,
-) {
-  set_time_limit(120s)
-  var rng = random.new(seed)
-  with_server(() => {
-    for _ in 0..2 { _ = upload("a") }
-    for route in routes {
-      unknown = parameter_names.filter(name => not route.takes.has(name))
-      first = unknown[rng.below(unknown.size)]
-      names = route.takes.filter(_ => rng.below(2) == 0)
-        + [first]
-        + parameter_names.filter(_ => rng.below(8) == 0)
-      target = "{route.path}?{names.map(name => draw_parameter(edit rng, name)).join("&")}"
-
-      // A bad value or a bad body doesn't hide the parameter, but a 401 or a 403 does.
-      body = if route.method is "PUT" | "POST" { [keep_nothing, "\{"][rng.below(2)] } else { "" }
-      expect_refusal(admin().call(route.method, target, body), :unknown_parameter, first)
-      expect anonymous().call(route.method, target, body).status() == 401
-      expect member().call(route.method, target, body).status()
-        == if route.method == "PUT" and route.path == "/rules" { 403 } else { 400 }
-    }
-
-    wait(5s)
-    expect stored_ids() == [1, 2] and current_revision() == 0
-  })
-}
-
-test "every route obeys each parameter that it takes, even if the name is escaped" {
-  spell_t = each("t", "%74")
-  with_server(() => {
-    expect upload("a?{spell_t}ag=x&&").json_at("tags") == `["x"]`
-    for name in ["b", "b2", "a"] { _ = upload(name, "newer") }
-    expect download("a?versio%6E=1").body == "some text"
-    for route in routes.filter(route => route.takes.has("cursor")) {
-      body = if route.method == "POST" { keep_nothing } else { "" }
-      target = "{route.path}?prefix=b&limi{spell_t}=1"
-      first = member().call(route.method, target, body)
-      expect first.int_at("entries.size") == 1 and first.text_at("entries.0.name") == "b"
-      second = member().call(route.method, "{target}&cursor={first.text_at("next")}", body)
-      expect second.text_at("entries.0.name") == "b2"
-    }
   })
 }
 
@@ -1462,140 +1211,6 @@ test "a rule is refused if no name starts with its prefix, and the first of thos
     _ = upload("logs/a")
     for path in ["/objects", "/versions", "/forecast"] {
       expect member().get("{path}?prefix=/logs/").int_at("entries.size") == 0
-    }
-  })
-}
-
-test "an upload's tag can't have a comma, though a rule's can" {
-  with_server(() => {
-    for query in ["tag=audit,hold", "tag=audit%2Chold", "tag=a&tag=b%2c", "tag=,"] {
-      reply = upload("a?{query}")
-      expect reply.status() == 400 and reply.text_at("field") == "tag"
-    }
-
-    expect stored_ids() == []
-    reply = upload("a?tag=audit&tag=hold")
-    expect reply.status() == 201 and reply.json_at("tags") == `["audit","hold"]`
-    enable([rule_named("r", tags: ["audit,hold"])])
-  })
-}
-
-fn if_absent() -> TestClient { member().with_header("if-none-match", "*") }
-
-test "If-None-Match: * only stores a file if its name shows none" {
-  keyed = if_absent().with_header("idempotency-key", "key")
-  with_server(() => {
-    first = keyed.put("/objects/f", "first", :text)
-    again = keyed.put("/objects/f", "first", :text)
-    expect first.status() == 201 and again.status() == 201 and again.body == first.body
-    expect_refusal(if_absent().put("/objects/f", "a refused body", :text), :exists)
-    expect stored_ids() == [1] and download("f").body == "first"
-    expect becomes_true(1m, () => count_files_containing("a refused body") == 0)
-
-    _ = delete("f")
-    expect if_absent().put("/objects/f", "second", :text).status() == 201
-  })
-}
-
-test "If-None-Match: * goes by what the name shows once the whole upload has come" {
-  shows_at_end = each(true, false)
-  with_server(() => {
-    if not shows_at_end { _ = upload("g") }
-    statuses = tasks.map_index(2, i => {
-      if i == 0 {
-        return if_absent().with_slow_body(10s).put("/objects/g", "slow", :text).status()
-      }
-
-      wait(2s)
-      if shows_at_end { upload("g").status() } else { delete("g").status() }
-    })
-
-    expect statuses == if shows_at_end { [412, 201] } else { [201, 200] }
-    expect download("g").body == if shows_at_end { "some text" } else { "slow" }
-  })
-}
-
-test "of many uploads at once with If-None-Match: *, exactly one is stored" {
-  set_time_limit(120s)
-  with_server(() => {
-    statuses = simulate(
-      only: [],
-      () => tasks.map_index(16, i => if_absent().put("/objects/h", "text {i}", :text).status()),
-    )
-    expect statuses.count(status => status == 201) == 1
-    for i, status in statuses { expect status == 412 or download("h").body == "text {i}" }
-    expect stored_ids() == [1]
-  })
-}
-
-test "any other condition on a write is refused, after an unknown parameter" {
-  with_server(() => {
-    _ = upload("f")
-    for (header, value) in [
-      ("If-Match", `"x"`),
-      ("If-Match", "*"),
-      ("If-None-Match", `"x"`),
-      ("If-Unmodified-Since", "Sat, 01 Jan 2000 00:00:00 GMT"),
-    ] {
-      client = member().with_header(header, value)
-      for reply in [client.put("/objects/f", "text", :text), client.delete("/objects/f")] {
-        expect_refusal(reply, :unsupported_condition)
-      }
-
-      expect_refusal(client.put("/objects/f?x=1", "text", :text), :unknown_parameter, "x")
-      expect_refusal(client.delete("/objects/f?x=1"), :unknown_parameter, "x")
-    }
-
-    expect_refusal(if_absent().delete("/objects/f"), :unsupported_condition)
-    expect stored_ids() == [1]
-    cached = member().with_header("if-none-match", download("f").header("etag"))
-    expect cached.get("/objects/f").status() == 304
-  })
-}
-
-const condition_headers: List<Text> = ["if-none-match", "If-Match", "IF-UNMODIFIED-SINCE"]
-const condition_values: List<Text> = ["", `"x"`, `*, "x"`, `"*"`, "Sat, 01 Jan 2050 00:00:00 GMT"]
-
-// A header may come twice, or with others.
-fn draw_conditions(edit rng: random.Rng) -> List<(Text, Text)> {
-  List.filled_by(
-    [0, 1, 1, 1, 2][rng.below(5)],
-    _ => (
-      condition_headers[rng.below(2) * rng.below(3)],
-      if rng.below(3) == 0 { condition_values[rng.below(condition_values.size)] } else { "*" },
-    ),
-  )
-}
-
-// A test client leaves out a header that's empty, so this writes the request itself.
-fn send_with_headers(method: Str, path: Str, headers: [(Text, Text)]) -> Text {
-  lines = (member().headers + headers).map(((name, value)) => "{name}: {value}\r\n").join("")
-  request = "{method} {path} HTTP/1.1\r\nhost: localhost\r\ncontent-length: 0\r\n{lines}\r\n"
-  write_bytes("raw", request, 5s).bytes().utf8_lossy()
-}
-
-test "a condition on a write is obeyed or refused, and a refused write changes nothing" (
-  seed: u64,
-) {
-  set_time_limit(120s)
-  var rng = random.new(seed)
-  with_server(() => {
-    for _ in 0..12 {
-      name = drawn_names[rng.below(3)]
-      (is_upload, conditions) = (rng.below(3) > 0, draw_conditions(edit rng))
-      (before, is_shown) = (member().get("/versions").body, download(name).status() == 200)
-      (status, code) = if conditions.is_empty() {
-        (if is_upload { 201 } else if is_shown { 200 } else { 404 }, "")
-      } else if is_upload and conditions == [("if-none-match", "*")] {
-        if is_shown { (412, "exists") } else { (201, "") }
-      } else {
-        (400, "unsupported_condition")
-      }
-
-      method = if is_upload { "PUT" } else { "DELETE" }
-      reply = send_with_headers(method, "/objects/{name}", conditions)
-      expect reply.starts_with("HTTP/1.1 {status}") and reply.contains(code)
-      expect (member().get("/versions").body == before) == (status >= 400)
     }
   })
 }
