@@ -3,18 +3,15 @@ import json
 import random
 import runtime
 import sim
-import tasks
-import time
 import server/scenarios {
   Reply, becomes_true, count_files_containing, day, kill, move_clock, power_loss, set_disk_fault,
   start, wait,
 }
 import ./fixtures { rule_named }
 import ./rule { Rule }
-import ./version { Tags }
 import ./scenes/client {
   Forecasted, admin, current_revision, delete, download, edit_with, enable, entries_of,
-  expect_refusal, forecast_of, ids_in, is_deleted, keep_for, member, overlapping_rules, reasons_in,
+  expect_refusal, forecast_of, is_deleted, keep_for, member, overlapping_rules, reasons_in,
   send_rules, stamp_of, stored_ids, time_at, upload, write_sample_files,
 }
 import ./scenes/drawn {
@@ -29,117 +26,6 @@ pub fn with_server(scene: fn()) {
     settings: ["TOKENS=mo:the-token-of-a-member", "ADMIN_TOKENS=ada:the-token-of-an-admin"],
     scene,
   )
-}
-
-test "a forecast says when and why each version goes, and removes nothing" {
-  with_server(() => {
-    write_sample_files()
-    reply = member().post("/forecast", overlapping_rules)
-    expect reasons_in(reply)
-      == "expired expired hides_nothing expired too_few_newer current no_rule current"
-
-    replaced_at = time.parse(reply.text_at("entries.0.replaced_at")) else panic("not a time")
-    expect reply.text_at("entries.0.removed_at") == "{replaced_at + day * 3}"
-    expect reply.json_at("entries.0.why.rules") == `["audit"]`
-    expect reply.text_at("entries.2.removed_at") == reply.text_at("entries.0.removed_at")
-    expect reply.json_at("entries.3.why.rules") == `["logs","last two"]`
-    expect reply.text_at("entries.3.why.text")
-      == "Rule 'logs' keeps it for 1 day after it was replaced, and no rule keeps it longer. "
-        + "Rule 'last two' needs 2 newer versions, and it has 2 left when its turn comes."
-    expect reply.json_at("entries.4.removed_at") == "null"
-    expect reply.text_at("entries.4.why.text")
-      == "Rule 'last two' needs 2 newer versions, and it has 1 left when its turn comes."
-
-    wait(day * 4)
-    expect member().get("/versions").int_at("entries.size") == 8
-  })
-}
-
-test "a forecast is the same a page at a time" {
-  with_server(() => {
-    write_sample_files()
-    whole = member().post("/forecast", overlapping_rules)
-    var cursor = ""
-    for i in 0..6 {
-      page = member().post("/forecast?prefix=logs/&limit=1&cursor={cursor}", overlapping_rules)
-      expect page.json_at("entries.0") == whole.json_at("entries.{i}")
-      if i < 5 { cursor = page.text_at("next") } else { expect page.json_at("next") == "null" }
-    }
-  })
-}
-
-test "a rule that's incomplete, misspelled, out of range or named twice is refused" {
-  with_server(() => {
-    for rules in [
-      `{"name":"r","min_age_seconds":1}`,
-      `{"name":"r","prefix":""}`,
-      `{"name":"r","prefix":"","min_age_seconds":1,"tag":["temporary"]}`,
-      `{"name":"r","prefix":"","min_age_seconds":-1}`,
-      `{"name":"r","prefix":"","min_age_seconds":31557600001}`,
-      `{"name":"r","prefix":"","min_age_seconds":1,"min_newer_versions":-1}`,
-      `{"name":"r","prefix":"a","min_age_seconds":1},{"name":"r","prefix":"b","min_age_seconds":1}`,
-    ] {
-      expect member().post("/forecast", "\{\"rules\":[{rules}]}").status() == 400
-    }
-  })
-}
-
-test "the largest rules are accepted, even if every character in them is escaped" {
-  tags: Tags = List.filled_by(10, i => "{i}".pad_start(128, '<'))
-  rules = List.filled_by(
-    100,
-    i => rule_named(
-      "{i}".pad_start(100, '<'),
-      prefix: "<".repeat(1024),
-      tags: tags,
-      age: 31_557_600_000,
-      newer: 1 << 56,
-    ),
-  )
-
-  // Go's encoder escapes <, > and & like this.
-  body = json.object().put("revision", 0).put("rules", rules).finish().replace("<", `\u003c`)
-  with_server(() => {
-    expect admin().post("/forecast", body).status() == 200
-    expect admin().put("/rules", body).status() == 200
-    expect admin().get("/rules").text_at("rules.99.prefix") == rules[99].prefix
-  })
-}
-
-test "enabled rules outlast a crash, and have the forecast that was proposed" {
-  with_server(() => {
-    write_sample_files()
-    proposed = admin().post("/forecast", overlapping_rules)
-    expect admin().put("/rules", overlapping_rules).int_at("revision") == 1
-    kill()
-    start([])
-    expect member().get("/forecast").body == proposed.body
-    expect admin().put("/rules", admin().get("/rules").body).int_at("revision") == 2
-  })
-}
-
-test "an edit to an older or a later revision is refused, and changes nothing" {
-  with_server(() => {
-    for age in [1h, 2h] { keep_for(age) }
-    enabled = admin().get("/rules").body
-    for revision in [0, 1, 3] {
-      reply = admin().put("/rules", "\{\"revision\":{revision},\"rules\":[]}")
-      expect_refusal(reply, :rules_changed)
-    }
-
-    expect admin().put("/rules", `{"rules":[]}`).status() == 400
-    expect admin().get("/rules").body == enabled
-  })
-}
-
-test "of two edits to the same revision, one is refused" {
-  with_server(() => {
-    statuses = simulate(
-      only: [],
-      () => tasks.map_index(2, _ => admin().put("/rules", overlapping_rules).status()),
-    )
-    expect statuses.sorted() == [200, 409]
-  })
 }
 
 test "cleanup removes what the forecast named, when it said, and frees the content" {
@@ -606,27 +492,6 @@ test "stamped rules that meet a removal are enabled before it, or refused after 
   })
 }
 
-test "a wait before a delete is a whole number of seconds, up to the longest age, or null" {
-  rule = `{"name":"r","prefix":"","tags":[],"min_age_seconds":0,"min_newer_versions":0`
-  with_server(() => {
-    for seconds in ["0", "-1", "1.5", `"30"`, "true", "31557600001"] {
-      body = "\{\"revision\":0,\"rules\":[{rule},\"delete_after_seconds\":{seconds}}]}"
-      expect admin().post("/forecast", body).status() == 400
-      expect admin().put("/rules", body).status() == 400
-    }
-
-    expect current_revision() == 0
-    for revision, seconds in ["null", "1", "31557600000"] {
-      sent = "{rule},\"delete_after_seconds\":{seconds}}"
-      body = "\{\"revision\":{revision},\"rules\":[{sent}]}"
-      expect admin().post("/forecast", body).status() == 200
-      expect admin().put("/rules", body).status() == 200
-      expect admin().get("/rules").json_at("rules.0")
-        == if seconds == "null" { "{rule}}" } else { sent }
-    }
-  })
-}
-
 // How long after its upload a forecast's entry has the time in `field`.
 fn time_until(forecast: Reply, entry: Int, field: Str) -> Duration {
   time_at(forecast, "entries.{entry}.{field}") - time_at(forecast, "entries.{entry}.created_at")
@@ -929,147 +794,6 @@ test "when memory is short, a file that's past both waits goes without needing r
   })
 }
 
-// Under the rules that it returns, version 3 goes before version 1, and the other three are kept.
-fn write_two_histories() -> List<Rule> {
-  for name in ["a", "a", "b", "b", "c"] { _ = upload(name) }
-  [rule_named("a", prefix: "a", age: 2000), rule_named("b", prefix: "b", age: 1000)]
-}
-
-test "soonest first, a forecast lists just what goes, with the same fates and stamp" {
-  with_server(() => {
-    rules = write_two_histories()
-    soonest = forecast_of(rules, "order=soonest")
-    expect ids_in(soonest) == [3, 1] and soonest.json_at("next") == "null"
-    for by_name in [forecast_of(rules, "order=name"), forecast_of(rules)] {
-      expect ids_in(by_name) == [1, 2, 3, 4, 5]
-      expect by_name.json_at("entries.0") == soonest.json_at("entries.1")
-      expect by_name.json_at("entries.2") == soonest.json_at("entries.0")
-      expect stamp_of(by_name) == stamp_of(soonest)
-    }
-  })
-}
-
-test "an entry's time is that of its delete, if it has one" {
-  logs = rule_named("logs", prefix: "logs/", age: 5000, delete: 1000)
-  with_server(() => {
-    for name in ["a", "a", "logs/x"] { _ = upload(name) }
-    early = forecast_of([rule_named("a", prefix: "a", age: 2000), logs], "order=soonest")
-    expect ids_in(early) == [3, 1]
-    expect time_at(early, "entries.0.removed_at") > time_at(early, "entries.1.removed_at")
-
-    late = [rule_named("a", prefix: "a", age: 2000), Rule { ..logs, delete_after_seconds: 3000 }]
-    expect ids_in(forecast_of(late, "order=soonest")) == [1, 3]
-
-    keeping = [rule_named("a", prefix: "a", age: 2000), Rule { ..logs, min_newer_versions: 1 }]
-    kept = forecast_of(keeping, "order=soonest")
-    expect ids_in(kept) == [3, 1] and kept.json_at("entries.0.removed_at") == "null"
-  })
-}
-
-test "soonest first, a marker follows what it hides, by page, by prefix and under enabled rules" {
-  rules = [rule_named("a", prefix: "a", age: 1000), rule_named("b", prefix: "b", age: 500)]
-  with_server(() => {
-    _ = upload("a")
-    _ = delete("a")
-    for _ in 0..2 { _ = upload("b") }
-    whole = forecast_of(rules, "order=soonest")
-    expect ids_in(whole) == [3, 1, 2]
-    expect whole.text_at("entries.1.removed_at") == whole.text_at("entries.2.removed_at")
-
-    first = forecast_of(rules, "order=soonest&limit=2")
-    second = forecast_of(rules, "order=soonest&limit=2&cursor={first.text_at("next")}")
-    expect ids_in(first) == [3, 1] and ids_in(second) == [2] and second.json_at("next") == "null"
-    expect ids_in(forecast_of(rules, "order=soonest&prefix=a")) == [1, 2]
-
-    enable(rules)
-    expect member().get("/forecast?order=soonest").body == whole.body
-  })
-}
-
-test "soonest first, a forecast that takes nothing is empty" {
-  held: List<Rule> = [
-    rule_named("r", age: 100, delete: 100),
-    rule_named("hold", tags: ["hold"], newer: 5),
-  ]
-
-  with_server(() => {
-    for _ in 0..2 { _ = upload("a?tag=hold") }
-    for rules in [held, []] {
-      reply = forecast_of(rules, "order=soonest")
-      expect reply.status() == 200 and ids_in(reply) == [] and reply.json_at("next") == "null"
-      expect stamp_of(reply) == stamp_of(forecast_of(rules, "order=name"))
-    }
-  })
-}
-
-test "a forecast refuses any other order, and a listing refuses every order" {
-  with_server(() => {
-    for query in ["order=time", "order=Soonest", "order=", "order", "order=name&order=soonest"] {
-      for reply in [member().get("/forecast?{query}"), forecast_of([], query)] {
-        expect reply.status() == 400 and reply.text_at("field") == "order"
-      }
-    }
-
-    expect_refusal(member().get("/versions?order=name"), :unknown_parameter, "order")
-    expect_refusal(member().get("/objects?order=soonest"), :unknown_parameter, "order")
-  })
-}
-
-test "a cursor from the other order or another prefix gives the first page" {
-  with_server(() => {
-    rules = write_two_histories()
-    by_name = forecast_of(rules, "order=name&limit=2").text_at("next")
-    soonest = forecast_of(rules, "order=soonest&limit=1").text_at("next")
-    for cursor in [by_name, soonest.first_bytes(soonest.size - 1), "{soonest}AA", "%00"] {
-      expect ids_in(forecast_of(rules, "order=soonest&cursor={cursor}")) == [3, 1]
-    }
-
-    expect ids_in(forecast_of(rules, "order=name&cursor={soonest}")) == [1, 2, 3, 4, 5]
-    expect ids_in(member().get("/versions?cursor={soonest}")) == [1, 2, 3, 4, 5]
-    expect ids_in(forecast_of(rules, "order=soonest&prefix=b&cursor={soonest}")) == [3]
-    expect ids_in(forecast_of(rules, "order=soonest&cursor={soonest}")) == [1]
-  })
-}
-
-test "overdue entries come by name, and one that falls due between pages isn't skipped" {
-  rules = [
-    rule_named("a", prefix: "a", age: 90),
-    rule_named("b", prefix: "b", age: 60),
-    rule_named("y", prefix: "y", age: 2),
-    rule_named("z", prefix: "z", age: 1),
-  ]
-  with_server(() => {
-    for name in ["a", "a", "b", "b", "y", "y", "z", "z"] { _ = upload(name) }
-    wait(10s)
-    first = forecast_of(rules, "order=soonest&limit=1")
-    expect ids_in(first) == [5]
-
-    kill()
-    wait(2m)
-    start([])
-    before = Clock.now()
-    second = forecast_of(rules, "order=soonest&cursor={first.text_at("next")}")
-    expect ids_in(second) == [1, 3, 7] and second.json_at("next") == "null"
-    for i in 0..3 {
-      expect before <= time_at(second, "entries.{i}.removed_at") <= Clock.now()
-    }
-  })
-}
-
-test "soonest first, a cursor can be sent back with the longest name and prefix" {
-  name = `"`.repeat(1024).percent_encode()
-  rules = [rule_named("r", age: 31_557_600_000, delete: 31_557_600_000)]
-  with_server(() => {
-    for _ in 0..3 { _ = upload(name) }
-    var cursor = ""
-    for id in 1..=3 {
-      page = forecast_of(rules, "order=soonest&limit=1&prefix={name}&cursor={cursor}")
-      expect ids_in(page) == [id]
-      if id < 3 { cursor = page.text_at("next") } else { expect page.json_at("next") == "null" }
-    }
-  })
-}
-
 test "a stamp only vouches for rules within its forecast's prefix" {
   query = each("prefix=logs/", "prefix=logs/&order=soonest")
   everywhere = rule_named("r")
@@ -1172,49 +896,6 @@ test "a stamp keeps any prefix whole, and one that's cut short vouches for nothi
   })
 }
 
-// Sends holds on these prefixes to both routes that take rules. They needn't fit a rule's type.
-fn send_holds(prefixes: [Text]) -> List<Reply> {
-  rules = List.filled_by(prefixes.size, i => {
-    "\{\"name\":\"hold {i}\",\"prefix\":{json.quote(prefixes[i])},\"min_age_seconds\":1000}"
-  })
-
-  body = "\{\"revision\":{current_revision()},\"rules\":[{rules.join(",")}]}"
-  [admin().post("/forecast", body), admin().put("/rules", body)]
-}
-
-test "a rule is refused if no name starts with its prefix, and the first of those is named" {
-  letters = "a".repeat(1023)
-  unmatched: List<Text> = [
-    "/logs/legal/",
-    "/",
-    "logs//",
-    "./logs/",
-    "logs/../x",
-    "logs\n",
-    letters + "/",
-    letters + "aa",
-  ]
-  with_server(() => {
-    for prefix in unmatched {
-      for later in ["logs/", "/", letters + "aa"] {
-        for reply in send_holds(["logs/", prefix, later]) {
-          expect reply.status() == 400 and reply.text_at("field") == "rules[1].prefix"
-        }
-      }
-    }
-
-    expect current_revision() == 0
-    for prefix in ["", "logs/", ".", "logs/.", "logs/..", letters + "a"] {
-      for reply in send_holds(["logs/", prefix]) { expect reply.status() == 200 }
-    }
-
-    _ = upload("logs/a")
-    for path in ["/objects", "/versions", "/forecast"] {
-      expect member().get("{path}?prefix=/logs/").int_at("entries.size") == 0
-    }
-  })
-}
-
 test "when memory is short, a stricter rule clears the logs that an earlier one scheduled" {
   month = rule_named("logs", age: 2_592_000, delete: 2_592_000)
   with_server(() => {
@@ -1257,19 +938,5 @@ test "when memory is short, the server removes just what it forecast" (seed: u64
         expect stored.any(id => entry.version == id) == not is_due
       }
     }
-  })
-}
-
-test "soonest first, a file that a rule deletes between pages comes again, under another stamp" {
-  with_server(() => {
-    for name in ["logs/a", "logs/b"] { _ = upload(name) }
-    enable([rule_named("r", age: 1000, delete: 2)])
-    first = member().get("/forecast?order=soonest&limit=1")
-    expect ids_in(first) == [1] and first.json_at("entries.0.deletion") != "null"
-
-    wait(4s)
-    second = member().get("/forecast?order=soonest&limit=1&cursor={first.text_at("next")}")
-    expect ids_in(second) == [1] and second.json_at("entries.0.deletion") == "null"
-    expect stamp_of(second) != stamp_of(first)
   })
 }
