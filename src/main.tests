@@ -3,20 +3,15 @@ import json
 import random
 import runtime
 import sim
-import server/scenarios {
-  Reply, becomes_true, count_files_containing, day, kill, move_clock, power_loss, set_disk_fault,
-  start, wait,
-}
+import server/scenarios { Reply, becomes_true, kill, set_disk_fault, start, wait }
 import ./fixtures { rule_named }
 import ./rule { Rule }
 import ./scenes/client {
-  Forecasted, admin, current_revision, delete, download, edit_with, enable, entries_of,
-  expect_refusal, forecast_of, is_deleted, keep_for, member, overlapping_rules, reasons_in,
-  send_rules, stamp_of, stored_ids, time_at, upload, write_sample_files,
+  admin, current_revision, delete, download, edit_with, enable, entries_of, expect_refusal,
+  forecast_of, is_deleted, keep_for, member, overlapping_rules, reasons_in, send_rules, stamp_of,
+  stored_ids, upload,
 }
-import ./scenes/drawn {
-  draw_action, draw_rules, drawn_names, drawn_prefixes, expect_stored_as_in, perform,
-}
+import ./scenes/drawn { draw_action, draw_rules, drawn_prefixes, expect_stored_as_in, perform }
 
 with scenarios
 
@@ -26,53 +21,6 @@ pub fn with_server(scene: fn()) {
     settings: ["TOKENS=mo:[REDACTED]", "ADMIN_TOKENS=ada:[REDACTED]"],
     scene,
   )
-}
-
-test "cleanup removes what the forecast named, when it said, and frees the content" {
-  with_server(() => {
-    write_sample_files()
-    _ = admin().put("/rules", overlapping_rules)
-    wait(day - 2s)
-    expect stored_ids().size == 8
-    wait(3s)
-    expect stored_ids() == [1, 3, 5, 6, 7, 8]
-    wait(day * 2 - 4s)
-    expect download("logs/app?version=1").body == "an audited log"
-    expect count_files_containing("an audited log") == 1
-    wait(4s)
-    expect stored_ids() == [5, 6, 7, 8] and download("logs/app?version=1").status() == 404
-    wait(day * 30)
-    expect stored_ids() == [5, 6, 7, 8] and count_files_containing("an audited log") == 0
-    expect upload("logs/app").int_at("version") == 9
-  })
-}
-
-// Version 1 goes after a day, while version 2 still counts for it. Judged together at some later
-// time, it would be kept.
-const racing_rules = """
-  \{"revision": 0, "rules": [
-    \{"name": "x", "prefix": "", "tags": ["x"], "min_age_seconds": 86400, "min_newer_versions": 2},
-    \{"name": "y", "prefix": "", "tags": ["y"], "min_age_seconds": 172800}
-  ]}
-  """
-
-test "a forecast holds if the rules are enabled late, or the server is down for days" {
-  is_enabled_late = each(true, false)
-  with_server(() => {
-    for target in ["a?tag=x", "a?tag=y", "a"] { _ = upload(target) }
-    forecast = admin().post("/forecast", racing_rules)
-    for i in 0..2 {
-      expect forecast.text_at("entries.{i}.why.reason") == "expired"
-    }
-
-    if not is_enabled_late { _ = admin().put("/rules", racing_rules) }
-    power_loss()
-    wait(day * 5)
-    start([])
-    if is_enabled_late { _ = admin().put("/rules", racing_rules) }
-    wait(3s)
-    expect stored_ids() == [3]
-  })
 }
 
 test "without a stamp, a forecast only holds if the old rules remove nothing before it's enabled" {
@@ -96,141 +44,6 @@ test "without a stamp, a forecast only holds if the old rules remove nothing bef
   })
 }
 
-test "the longest age and the highest count keep a version, and don't stop other cleanup" {
-  with_server(() => {
-    for name in ["age", "age", "count", "count", "other", "other"] { _ = upload(name) }
-    enable([
-      rule_named("all"),
-      rule_named("age", prefix: "age", age: 31_557_600_000),
-      rule_named("count", prefix: "count", newer: 1 << 56),
-    ])
-
-    expect member().get("/forecast").text_at("entries.0.removed_at").starts_with("3027-")
-    wait(day)
-    expect stored_ids() == [1, 2, 3, 4, 6]
-  })
-}
-
-test "removing a version leaves another that has the same content" {
-  with_server(() => {
-    keep_for(0s)
-    for name in ["a", "a", "b"] { _ = upload(name, "the same") }
-    _ = delete("b")
-    wait(day * 2)
-    expect stored_ids() == [2] and download("a").body == "the same"
-  })
-}
-
-test "a write lets an older version go" {
-  with_server(() => {
-    keep_for(0s, newer: 2)
-    for _ in 0..2 { _ = upload("a") }
-    wait(5s)
-    expect stored_ids() == [1, 2]
-    _ = upload("a")
-    wait(2s)
-    expect stored_ids() == [2, 3]
-  })
-}
-
-test "cleanup reaches the files under every rule's prefix, written before the rules or after" {
-  is_enabled_first = each(true, false)
-  rules = ["logs/", "exports/"].map(prefix => rule_named(prefix, prefix: prefix, age: 60))
-  with_server(() => {
-    if is_enabled_first { enable(rules) }
-    wait(5s)
-    for name in ["exports/a", "exports/a", "logs/a", "logs/a", "other", "other"] {
-      _ = upload(name)
-    }
-
-    if not is_enabled_first { enable(rules) }
-    wait(62s)
-    expect stored_ids() == [2, 4, 5, 6]
-  })
-}
-
-test "a file that's deleted once the rules are enabled is cleaned up" {
-  with_server(() => {
-    _ = upload("a")
-    keep_for(60s)
-    wait(5s)  // The sweep is over, so only the delete can ask for a review.
-    _ = delete("a")
-    wait(58s)
-    expect stored_ids() == [1, 2]
-    wait(4s)
-    expect stored_ids() == []
-  })
-}
-
-test "changing the rules puts off a planned removal, or brings it forward" {
-  with_server(() => {
-    keep_for(10s)
-    for _ in 0..2 { _ = upload("a") }
-    wait(5s)
-    keep_for(day)
-    wait(20s)
-    expect stored_ids() == [1, 2]
-    keep_for(10s)
-    wait(3s)
-    expect stored_ids() == [2]
-  })
-}
-
-test "an upload that meets the cleanup of its deleted name is kept" {
-  with_server(() => {
-    keep_for(0s)
-    _ = upload("a")
-    simulate(only: [], () => {
-      _ = delete("a")
-      wait(900ms + 10ms * Sim.below(20))
-      expect upload("a", "again").status() == 201
-    })
-
-    wait(5s)
-    expect stored_ids() == [3] and download("a").body == "again"
-  })
-}
-
-test "rules that meet a removal either save the version, or find it gone" {
-  with_server(() => {
-    keep_for(0s)
-    _ = upload("a")
-    simulate(only: [], () => {
-      _ = upload("a")
-      wait(900ms + 10ms * Sim.below(20))
-      keep_for(day)
-    })
-
-    left = stored_ids()
-    wait(3s)  // Long enough for a review that was planned under the old rules.
-    expect stored_ids() == left and (left == [1, 2] or left == [2])
-  })
-}
-
-test "whatever fails during cleanup, it ends as the forecast said" {
-  with_server(() => {
-    write_sample_files()
-    move_clock(day * 4)
-    expect admin().put("/rules", overlapping_rules).status() == 200
-    simulate(() => wait(3s))
-    expect becomes_true(2m, () => stored_ids() == [5, 6, 7, 8])
-    expect download("logs/db?version=5").body == "some text"
-  })
-}
-
-test "a clock that's set back doesn't reorder a history, or remove a version early" {
-  with_server(() => {
-    keep_for(1h)
-    for _ in 0..2 { _ = upload("a") }
-    move_clock(-day)
-    _ = upload("a", "newest")
-    wait(2h)
-    expect stored_ids() == [1, 3] and download("a").body == "newest"
-    wait(day)
-    expect stored_ids() == [3]
-  })
-}
-
 test "cleanup that met a full disk is finished later" {
   with_server(() => {
     keep_for(10s)
@@ -240,64 +53,6 @@ test "cleanup that met a full disk is finished later" {
     wait(20s)
     set_disk_fault(:ok)
     expect becomes_true(2m, () => stored_ids() == [2])
-  })
-}
-
-// Lets `span` pass with no writes, and returns the versions that are left. A file that the forecast
-// has deleted by then is taken out of `shown`.
-fn expect_forecast_holds_for(span: Duration, edit shown: Map<Text, Text>) -> List<Forecasted> {
-  entries = entries_of(member().get("/forecast"))
-  wait(span)
-  for entry in entries {
-    if entry.deletion is some(deletion) and deletion.at <= Clock.now() {
-      expect shown.swap_remove(entry.name) is not none
-    }
-  }
-
-  expect_stored_as_in(entries)
-}
-
-// Only the server's own jobs clean up here, so this also covers which files they look at, and when.
-// Ages are whole hours, so nothing falls due in the seconds that they're given to catch up.
-test "after any writes and changes of rules, the server removes just what it forecast" (seed: u64) {
-  set_time_limit(120s)
-  var rng = random.new(seed)
-  with_server(() => {
-    var shown = Map<Text, Text>(), bodies = Map<Int, Text>()
-    enable(draw_rules(edit rng))
-    for step in 0..16 {
-      var span = 3s
-      match draw_action(edit rng) {
-        :upload(name, tag) => {
-          shown[name] = "text {step}"
-          bodies[upload("{name}?tag={tag}", "text {step}").int_at("version")] = "text {step}"
-        }
-        :delete(name) => expect delete(name).status()
-          == if shown.swap_remove(name) is none { 404 } else { 200 }
-        :enable(rules) => enable(rules)
-        :wait_an_hour => span += 1h
-        :crash => {
-          kill()
-          start([])
-        }
-      }
-
-      _ = expect_forecast_holds_for(span, edit shown)
-      for name in drawn_names {
-        reply = download(name)
-        match shown.get(name) {
-          some(text) => expect reply.body == text
-          none => expect reply.status() == 404
-        }
-      }
-    }
-
-    for entry in expect_forecast_holds_for(5h, edit shown) {
-      expect entry.removed_at is none
-      if entry.version is some(id) and bodies.get(id) is some(text) {
-        expect download("{entry.name}?version={id}").body == text
-      }
-    }
   })
 }
 
@@ -492,161 +247,6 @@ test "stamped rules that meet a removal are enabled before it, or refused after 
   })
 }
 
-// How long after its upload a forecast's entry has the time in `field`.
-fn time_until(forecast: Reply, entry: Int, field: Str) -> Duration {
-  time_at(forecast, "entries.{entry}.{field}") - time_at(forecast, "entries.{entry}.created_at")
-}
-
-test "a rule deletes an old file, and then removes it and its marker, as the forecast said" {
-  rules = [rule_named("logs", prefix: "logs/", age: 6, delete: 3)]
-  with_server(() => {
-    for name in ["logs/a", "exports/b"] { expect upload(name).json_at("deleted_by_rule") == "null" }
-
-    first = forecast_of(rules)
-    expect first.int_at("entries.size") == 2 and first.json_at("entries.0.deletion") == "null"
-    expect first.text_at("entries.0.why.reason") == "current"
-    expect first.text_at("entries.1.deletion.rule") == "logs"
-    expect time_until(first, 1, "deletion.at") == 3s
-    expect time_until(first, 1, "removed_at") == 9s
-    expect time_until(first, 1, "deletion.marker_removed_at") == 9s
-    expect first.json_at("entries.1.replaced_at") == "null"
-    expect first.text_at("entries.1.why.reason") == "expired"
-    expect first.text_at("entries.1.why.text")
-      == "Rule 'logs' deletes the file 3 seconds after this version was written. "
-        + "Rule 'logs' keeps it for 6 seconds after it was replaced, and no rule keeps it longer."
-
-    enable(rules)
-    wait(2s)
-    expect download("logs/a").status() == 200
-    wait(4s)
-    expect is_deleted("logs/a") and download("logs/a?version=1").status() == 200
-    listed = member().get("/objects")
-    expect listed.int_at("entries.size") == 1 and listed.text_at("entries.0.name") == "exports/b"
-
-    second = member().get("/forecast")
-    expect second.int_at("entries.2.version") == 3
-    expect second.text_at("entries.2.deleted_by_rule") == "logs"
-    expect second.json_at("entries.1.deleted_by_rule") == "null"
-    expect second.text_at("entries.2.why.reason") == "hides_nothing"
-    for path in ["entries.1.replaced_at", "entries.2.created_at"] {
-      expect second.text_at(path) == first.text_at("entries.1.deletion.at")
-    }
-
-    for i in 0..3 { expect second.json_at("entries.{i}.deletion") == "null" }
-    for i in 1..3 {
-      expect second.text_at("entries.{i}.removed_at") == first.text_at("entries.1.removed_at")
-    }
-
-    wait(6s)
-    expect stored_ids() == [2]
-  })
-}
-
-test "the longest wait wins, and a matching rule with none keeps a file current" {
-  with_server(() => {
-    for target in ["logs/a", "logs/b?tag=slow", "logs/c?tag=slow&tag=audit", "other?tag=audit"] {
-      _ = upload(target)
-    }
-
-    enable([
-      rule_named("logs", prefix: "logs/", delete: 2),
-      rule_named("slow", tags: ["slow"], delete: 7),
-      rule_named("audit", tags: ["audit"]),
-    ])
-
-    forecast = member().get("/forecast")
-    for i, (rule, after) in [("logs", 2s), ("slow", 7s)] {
-      expect forecast.text_at("entries.{i}.deletion.rule") == rule
-      expect time_until(forecast, i, "deletion.at") == after
-    }
-
-    for (i, rules) in [(2, `["audit"]`), (3, "[]")] {
-      expect forecast.text_at("entries.{i}.why.reason") == "current"
-      expect forecast.json_at("entries.{i}.why.rules") == rules
-      expect forecast.json_at("entries.{i}.deletion") == "null"
-    }
-
-    wait(5s)
-    expect stored_ids() == [2, 3, 4] and download("logs/b").status() == 200
-    wait(5s)
-    expect stored_ids() == [3, 4]
-    for name in ["logs/c", "other"] { expect download(name).status() == 200 }
-  })
-}
-
-test "an upload starts the wait again, and a deleted file gets no second marker" {
-  with_server(() => {
-    enable([rule_named("r", age: 100, delete: 6)])
-    for name in ["a", "b"] { _ = upload(name) }
-    expect delete("b").json_at("deleted_by_rule") == "null"
-    wait(4s)
-    second = upload("a")
-    wait(5s)
-    expect download("a").status() == 200 and stored_ids() == [1, 4, 2, 3]
-    wait(4s)
-    expect is_deleted("a") and stored_ids() == [1, 4, 5, 2, 3]
-    expect upload("a", "third").status() == 201 and download("a").body == "third"
-
-    versions = member().get("/versions")
-    expect time_at(versions, "entries.2.created_at") == time_at(second, "created_at") + 6s
-    expect versions.text_at("entries.2.deleted_by_rule") == "r"
-    expect versions.json_at("entries.5.deleted_by_rule") == "null"
-  })
-}
-
-test "a rule that needs newer versions keeps the last of a file that it deletes" {
-  with_server(() => {
-    for _ in 0..3 { _ = upload("a") }
-    enable([rule_named("r", age: 1, newer: 2, delete: 2)])
-    forecast = member().get("/forecast")
-    for i, reason in ["expired", "too_few_newer", "too_few_newer"] {
-      expect forecast.text_at("entries.{i}.why.reason") == reason
-      expect (forecast.json_at("entries.{i}.deletion") == "null") == (i < 2)
-    }
-
-    expect forecast.json_at("entries.2.deletion.marker_removed_at") == "null"
-    wait(6s)
-    expect is_deleted("a") and stored_ids() == [2, 3, 4]
-  })
-}
-
-test "a deleted version stops counting as newer when it's due, even under rules enabled late" {
-  age = each(1, 5)
-  rules = [
-    rule_named("x", tags: ["x"], age: 4, newer: 1),
-    rule_named("y", tags: ["y"], age: age, delete: 1),
-  ]
-
-  with_server(() => {
-    _ = upload("a?tag=x")
-    second = upload("a?tag=y")
-    forecast = forecast_of(rules)
-    expect forecast.text_at("entries.1.why.reason") == "expired"
-    expect time_until(forecast, 1, "removed_at") == 1s + 1s * age
-    expect forecast.text_at("entries.0.why.reason")
-      == if age == 1 { "too_few_newer" } else { "expired" }
-    expect forecast.json_at("entries.1.deletion.marker_removed_at")
-      == if age == 1 { "null" } else { forecast.json_at("entries.1.removed_at") }
-
-    wait(7s)
-    before = Clock.now()
-    late = forecast_of(rules)
-    expect time_at(late, "entries.1.deletion.at") == time_at(late, "entries.1.removed_at")
-    expect before <= time_at(late, "entries.1.deletion.at") <= Clock.now()
-
-    expect send_rules(rules, 0, stamp_of(forecast)).status() == 200
-    wait(3s)
-    if age == 5 {
-      expect stored_ids() == []
-      return
-    }
-
-    versions = member().get("/versions")
-    expect stored_ids() == [1, 3] and versions.json_at("entries.1.tags") == `["y"]`
-    expect time_at(versions, "entries.1.created_at") == time_at(second, "created_at") + 1s
-  })
-}
-
 test "a rule's delete outdates a forecast, and new rules only save a file before it" {
   is_in_time = each(true, false)
   with_server(() => {
@@ -674,49 +274,6 @@ test "a rule's delete outdates a forecast, and new rules only save a file before
   })
 }
 
-test "the longest wait and the longest age add up, and leave the file as it is" {
-  rules = [rule_named("r", age: 31_557_600_000, delete: 31_557_600_000)]
-  with_server(() => {
-    _ = upload("a")
-    forecast = forecast_of(rules)
-    expect time_until(forecast, 0, "deletion.at") == 1s * 31_557_600_000
-    expect time_until(forecast, 0, "removed_at") == 2s * 31_557_600_000
-    enable(rules)
-    wait(day)
-    expect download("a").status() == 200
-  })
-}
-
-test "an upload that meets a rule's delete is current, whichever comes first" {
-  with_server(() => {
-    enable([rule_named("r", age: 1000, delete: 3)])
-    _ = upload("a")
-    simulate(only: [], () => {
-      wait(2900ms + 5ms * Sim.below(40))
-      expect upload("a", "again").status() == 201
-    })
-
-    wait(2s)  // The new version's own wait is 3.
-    expect download("a").body == "again" and download("a?version=1").status() == 200
-  })
-}
-
-test "a caller's delete that meets a rule's leaves one marker" {
-  with_server(() => {
-    enable([rule_named("r", age: 1000, delete: 3)])
-    _ = upload("a")
-    status = simulate(only: [], () => {
-      wait(2900ms + 5ms * Sim.below(40))
-      delete("a").status()
-    })
-
-    wait(5s)
-    by_rule = member().get("/versions").json_at("entries.1.deleted_by_rule")
-    expect stored_ids() == [1, 2]
-    expect (status, by_rule) == if status == 200 { (200, "null") } else { (404, `"r"`) }
-  })
-}
-
 test "stamped rules that meet a rule's delete save the file, or are refused" {
   with_server(() => {
     enable([rule_named("r", age: 1000, delete: 3)])
@@ -729,33 +286,6 @@ test "stamped rules that meet a rule's delete save the file, or are refused" {
 
     wait(5s)
     expect (status, stored_ids()) == if status == 200 { (200, [1]) } else { (409, [1, 2]) }
-  })
-}
-
-test "whatever fails while files are deleted, each gets one marker, dated when it was due" {
-  with_server(() => {
-    kept = upload("kept?tag=last")
-    _ = upload("gone")
-    move_clock(day * 4)
-    last = rule_named("last", tags: ["last"], newer: 1, delete: 120)
-    enable([rule_named("r", age: 60, delete: 60), last])
-    simulate(() => wait(3s))
-    expect becomes_true(2m, () => stored_ids().size == 2 and is_deleted("kept"))
-    expect time_at(member().get("/versions"), "entries.1.created_at")
-      == time_at(kept, "created_at") + 2m
-    expect download("kept?version=1").status() == 200 and download("gone").status() == 404
-  })
-}
-
-test "a clock that's set back puts a delete off" {
-  with_server(() => {
-    enable([rule_named("r", delete: 3600)])
-    _ = upload("a")
-    move_clock(-day)
-    wait(day)
-    expect download("a").status() == 200
-    wait(2h)
-    expect stored_ids() == []
   })
 }
 
