@@ -86,6 +86,7 @@ pub fn keep_for(age: Duration, newer: Size = 0) {
 pub table Refusal       | status: Int | message: Str? {
   unknown_parameter     | 400         | "This route doesn't take that query parameter."
   unsupported_condition | 400         | none
+  odd_path              | 400         | none
   not_found             | 404         | none
   deleted               | 404         | none
   rules_changed         | 409         | "Get /rules to see the current rules, and send your change again with their revision."

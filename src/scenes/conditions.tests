@@ -3,7 +3,7 @@ import random
 import tasks
 import server/scenarios { TestClient, becomes_true, count_files_containing, wait, write_bytes }
 import ../main { with_server }
-import ./client { delete, download, expect_refusal, member, stored_ids, upload }
+import ./client { delete, download, expect_refusal, ids_in, member, stored_ids, upload }
 import ./drawn { drawn_names }
 
 with scenarios
@@ -124,6 +124,25 @@ test "a condition on a write is obeyed or refused, and a refused write changes n
       reply = send_with_headers(method, "/objects/{name}", conditions)
       expect reply.starts_with("HTTP/1.1 {status}") and reply.contains(code)
       expect (member().get("/versions").body == before) == (status >= 400)
+    }
+  })
+}
+
+test "If-Modified-Since and If-Range are ignored on a write" {
+  with_server(() => {
+    for (header, value) in [
+      ("If-Modified-Since", "Sat, 01 Jan 2050 00:00:00 GMT"),
+      ("If-Range", `"x"`),
+    ] {
+      client = member().with_header(header, value)
+      expect client.put("/objects/f", "text", :text).status() == 201
+      expect client.delete("/objects/f").status() == 200
+    }
+
+    versions = member().get("/versions")
+    expect ids_in(versions) == [1, 2, 3, 4]
+    for i, is_marker in ["false", "true", "false", "true"] {
+      expect versions.json_at("entries.{i}.is_marker") == is_marker
     }
   })
 }

@@ -235,3 +235,15 @@ test "a clock that's set back puts a delete off" {
     expect stored_ids() == []
   })
 }
+
+test "both waits run while a file is held, so lifting the hold can take it at once" {
+  clear = rule_named("clear", age: 3, delete: 1)
+  with_server(() => {
+    _ = upload("a")
+    enable([clear, rule_named("hold", age: 31_536_000_000)])
+    wait(5s)
+    expect download("a").status() == 200
+    enable([clear])
+    expect becomes_true(3s, () => stored_ids() == [])
+  })
+}

@@ -1,7 +1,8 @@
 // Paging through files and versions.
-import server/scenarios { kill, start }
+import server/scenarios { kill, start, wait }
+import ../fixtures { rule_named }
 import ../main { with_server }
-import ./client { delete, member, upload }
+import ./client { delete, enable, ids_in, member, stamp_of, stored_ids, upload }
 
 with scenarios
 
@@ -36,5 +37,30 @@ test "a cursor that isn't from the same listing gives the first page" {
           == member().get("{path}?prefix=logs/").body
       }
     }
+  })
+}
+
+test "cursors, a prefix's stamp and the cleanup that's ahead all outlast a crash" {
+  listings = [
+    "/versions?limit=1", "/forecast?order=name&limit=1", "/forecast?order=soonest&limit=1",
+  ]
+  with_server(() => {
+    for name in ["logs/a", "exports/a", "exports/a", "other/a", "other/a"] { _ = upload(name) }
+    enable([
+      rule_named("logs", prefix: "logs/", delete: 20),
+      rule_named("exports", prefix: "exports/", age: 20),
+    ])
+    wait(3s)
+    targets = listings.map(listing => "{listing}&cursor={member().get(listing).text_at("next")}")
+    pages = targets.map(target => member().get(target))
+    expect pages.map(ids_in) == [[3], [3], [2]]
+    stamp = stamp_of(member().get("/forecast?prefix=logs/"))
+
+    kill()
+    start([])
+    for i, target in targets { expect member().get(target).body == pages[i].body }
+    expect stamp_of(member().get("/forecast?prefix=logs/")) == stamp
+    wait(22s)
+    expect stored_ids() == [3, 4, 5]
   })
 }

@@ -1,6 +1,6 @@
 // Uploading, downloading and deleting one file.
 import tasks
-import server/scenarios { anonymous, kill, start }
+import server/scenarios { anonymous, kill, start, wait }
 import ../fixtures { rule_named }
 import ../main { with_server }
 import ./client { delete, download, enable, expect_refusal, member, stored_ids, upload }
@@ -98,5 +98,58 @@ test "whatever fails, a retried upload makes one version and keeps the last" {
     _ = simulate(() => client.put("/objects/a", "second", :text))
     expect client.put("/objects/a", "second", :text).int_at("version") == 2
     expect download("a").body == "second" and download("a?version=1").body == "first"
+  })
+}
+
+test "an upload is ordered by when it ends" {
+  with_server(() => {
+    replies = tasks.map_index(2, i => {
+      if i == 0 {
+        return member().with_slow_body(10s).put("/objects/o", "slow", :text)
+      }
+
+      wait(2s)
+      expect upload("o", "quick").status() == 201
+      delete("o")
+    })
+
+    expect replies.map(reply => (reply.status(), reply.int_at("version"))) == [(201, 3), (200, 2)]
+    expect download("o").body == "slow"
+  })
+}
+
+test "another write under a used key is refused, and so is a form or an encoded body" {
+  keyed = member().with_header("idempotency-key", "key")
+  with_server(() => {
+    expect keyed.put("/objects/f", "one", :text).status() == 201
+    expect keyed.put("/objects/f", "two", :text).status() == 409
+    expect keyed.put("/objects/g", "one", :text).status() == 409
+    for (header, value) in [
+      ("content-type", "multipart/form-data; boundary=b"),
+      ("content-encoding", "gzip"),
+    ] {
+      expect member().with_header(header, value).put("/objects/f", "one", :text).status() == 415
+    }
+
+    expect stored_ids() == [1]
+  })
+}
+
+test "an upload's digests are ignored, and so is a download's plain Range" {
+  with_server(() => {
+    for (header, value) in [("content-md5", "AAAA"), ("content-digest", "sha-256=:AAAA:")] {
+      expect member().with_header(header, value).put("/objects/f", "whole", :text).status() == 201
+    }
+
+    reply = member().with_header("range", "bytes=1-2").get("/objects/f")
+    expect reply.status() == 200 and reply.body == "whole"
+  })
+}
+
+test "a name that a proxy could read as going up a folder is refused, even if it's escaped" {
+  with_server(() => {
+    for name in [`a\..\b`, "a%5C..%5Cb", "a/..;x/b", "a/..%3Bx/b"] {
+      expect_refusal(upload(name), :odd_path)
+    }
   })
 }

@@ -253,3 +253,17 @@ test "after any writes and changes of rules, the server removes just what it for
     }
   })
 }
+
+test "a held version counts as newer, so a hold can let an older one go" {
+  is_held = each(false, true)
+  rules = [rule_named("x", tags: ["x"], age: 6, newer: 2), rule_named("y", tags: ["y"], age: 4)]
+  hold = rule_named("hold", tags: ["y"], age: 31_536_000_000)
+  with_server(() => {
+    for target in ["a?tag=x", "a?tag=y", "a"] { _ = upload(target) }
+    if is_held { enable(rules + [hold]) } else { enable(rules) }
+    expect member().get("/forecast").text_at("entries.0.why.reason")
+      == if is_held { "expired" } else { "too_few_newer" }
+    wait(10s)
+    expect stored_ids() == if is_held { [2, 3] } else { [1, 3] }
+  })
+}

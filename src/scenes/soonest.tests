@@ -163,3 +163,18 @@ test "soonest first, a file that a rule deletes between pages comes again, under
     expect stamp_of(second) != stamp_of(first)
   })
 }
+
+test "soonest first, a cursor goes on from the same time under other rules" {
+  with_server(() => {
+    for name in ["a", "a", "b", "b", "c", "c"] { _ = upload(name) }
+    first = forecast_of([rule_named("r", age: 5000)], "order=soonest&limit=1")
+    expect ids_in(first) == [1]
+
+    pages: List<(Int, List<Int>)> = [(5000, [3, 5]), (9000, [1, 3, 5]), (10, [])]
+    for (age, ids) in pages {
+      page =
+        forecast_of([rule_named("r", age: age)], "order=soonest&cursor={first.text_at("next")}")
+      expect ids_in(page) == ids and page.json_at("next") == "null"
+    }
+  })
+}

@@ -343,3 +343,16 @@ test "a stamp keeps any prefix whole, and one that's cut short vouches for nothi
     expect send_rules(rules, 0, stamp_of(forecast)).status() == 200
   })
 }
+
+test "outside a stamp's prefix, a rule's name and the order of its tags can't change" {
+  exports = rule_named("exports", prefix: "exports/", tags: ["a", "b"], age: 5000)
+  with_server(() => {
+    enable([exports])
+    stamp = stamp_of(member().get("/forecast?prefix=logs/"))
+    for changed in [Rule { ..exports, name: "renamed" }, Rule { ..exports, tags: ["b", "a"] }] {
+      expect_refusal(send_rules([changed], 1, stamp), :forecast_too_narrow)
+    }
+
+    expect send_rules([exports], 1, stamp).status() == 200
+  })
+}
