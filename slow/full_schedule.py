@@ -9,9 +9,8 @@ import itertools
 import json
 import os
 import time
-from concurrent.futures import ThreadPoolExecutor
 
-from harness import call, send, server
+from harness import call, server, try_upload, upload_until_full, wait_until_empty
 
 NAME_BYTES = int(os.environ.get("NAME_BYTES", 40))
 MONTH = 2_592_000
@@ -19,17 +18,10 @@ NUMBERS = itertools.count()
 FOLDERS = ["logs/", "exports/"] if "MARKERS" in os.environ else ["logs/"]
 
 
-def upload():
-    """Returns whether there was room."""
+def next_target():
     number = next(NUMBERS)
     folder = FOLDERS[number % len(FOLDERS)]
-    name = folder + str(number).zfill(NAME_BYTES - len(folder))
-    return "version" in json.load(send("PUT", f"/objects/{name}", "x", statuses=(201, 507)))
-
-
-def upload_until_full(_):
-    while upload():
-        pass
+    return f"/objects/{folder}{str(number).zfill(NAME_BYTES - len(folder))}"
 
 
 def enable(revision, delete, age):
@@ -41,15 +33,11 @@ def enable(revision, delete, age):
 
 
 with server(STET_MEMORY="128M"):
-    with ThreadPoolExecutor(8) as pool:
-        list(pool.map(upload_until_full, range(8)))
-
+    upload_until_full(next_target)
     enable(0, MONTH, MONTH)
     time.sleep(30)
     enable(1, 1, 0)
     start = time.monotonic()
-    while call("GET", "/versions?prefix=logs/&limit=1")["entries"]:
-        assert time.monotonic() < start + 300, "cleanup didn't make room"
-        time.sleep(0.2)
-    assert upload()
+    wait_until_empty("logs/", 300)
+    assert try_upload(next_target())
     print(f"cleared in {time.monotonic() - start:.0f} s")

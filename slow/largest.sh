@@ -10,7 +10,7 @@ SCRIPTS=$SLOW/../test
 FOLDER=$(mktemp -d)
 trap 'rm -rf "$FOLDER"' EXIT
 export PROGRAM PORT
-# The least memory that NOTES.md asks for, and about the most that one file can fill.
+# The least memory that README.md asks for, and about the most that one file can fill.
 for MIB in 128 300; do
   DATA=$FOLDER/full$MIB MEMORY_MIB=$MIB NAME_BYTES=1024 RULE_COUNT=100 "$SCRIPTS/full_memory.py"
 done
@@ -22,4 +22,4 @@ for BYTES in 40 1024; do
   DATA=$FOLDER/schedule$BYTES NAME_BYTES=$BYTES PYTHONPATH=$SCRIPTS "$SLOW/full_schedule.py"
   DATA=$FOLDER/markers$BYTES MARKERS=1 NAME_BYTES=$BYTES PYTHONPATH=$SCRIPTS "$SLOW/full_schedule.py"
 done
-DATA=$FOLDER/large VERSIONS=100000 LOGS=14600 UPLOAD_MIB=5120 "$SCRIPTS/run.py"
+DATA=$FOLDER/large VERSIONS=100000 LOGS=14600 UPLOAD_MIB=5120 "$SCRIPTS/large_inputs.py"

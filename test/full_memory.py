@@ -8,9 +8,8 @@ import itertools
 import json
 import os
 import time
-from concurrent.futures import ThreadPoolExecutor
 
-from harness import TAG_QUERY, TAGS, call, send, server
+from harness import TAG_QUERY, TAGS, call, server, upload_until_full
 
 MEMORY_MIB = int(os.environ.get("MEMORY_MIB", 32))
 NAME_BYTES = int(os.environ.get("NAME_BYTES", 8))
@@ -26,16 +25,8 @@ def next_target():
     return f"/objects/{next(NAMES):n>{NAME_BYTES}}?{TAG_QUERY}"
 
 
-def upload_until_full(_):
-    """Uploads as an administrator, whose changes the store is the last to refuse."""
-    while "version" in json.load(send("PUT", next_target(), "x", statuses=(201, 507))):
-        pass
-
-
 with server(STET_MEMORY=f"{MEMORY_MIB}M"):
-    with ThreadPoolExecutor(8) as pool:
-        list(pool.map(upload_until_full, range(8)))
-
+    upload_until_full(next_target)
     body = json.dumps({"revision": 0, "rules": RULES})
     assert call("POST", "/forecast?limit=1", body)["entries"][0]["removed_at"]
     assert call("POST", "/forecast?order=soonest&limit=10", body)["entries"][0]["removed_at"]

@@ -4,6 +4,8 @@ import json
 import os
 import subprocess
 import threading
+import time
+from concurrent.futures import ThreadPoolExecutor
 from contextlib import contextmanager
 
 ADMIN, MEMBER = "the-token-of-an-admin", "the-token-of-a-member"
@@ -46,3 +48,24 @@ def send(method, path, body=None, statuses=(200, 201)):
 
 def call(method, path, body=None):
     return json.load(send(method, path, body))
+
+
+def try_upload(target):
+    """Returns whether there was room."""
+    return "version" in json.load(send("PUT", target, "x", statuses=(201, 507)))
+
+
+def upload_until_full(next_target):
+    def keep_uploading(_):
+        while try_upload(next_target()):
+            pass
+
+    with ThreadPoolExecutor(8) as pool:
+        list(pool.map(keep_uploading, range(8)))
+
+
+def wait_until_empty(prefix, seconds):
+    deadline = time.monotonic() + seconds
+    while call("GET", f"/versions?prefix={prefix}&limit=1")["entries"]:
+        assert time.monotonic() < deadline, "cleanup didn't finish"
+        time.sleep(0.2)

@@ -9,7 +9,7 @@ import os
 import time
 from concurrent.futures import ThreadPoolExecutor
 
-from harness import NAME, RULES, TAG_QUERY, call, send, server
+from harness import NAME, RULES, TAG_QUERY, call, send, server, wait_until_empty
 
 VERSIONS = int(os.environ.get("VERSIONS", 2500))
 LOGS = int(os.environ.get("LOGS", 1200))
@@ -76,13 +76,6 @@ def check_long_history():
     with server():
         outdated = json.dumps({"revision": 1, "rules": RULES, "stamp": stamp})
         assert json.load(send("PUT", "/rules", outdated, statuses=(409,)))["error"] == "forecast_outdated"
-
-
-def wait_until_empty(prefix, seconds):
-    deadline = time.monotonic() + seconds
-    while call("GET", f"/versions?prefix={prefix}&limit=1")["entries"]:
-        assert time.monotonic() < deadline, "cleanup didn't finish"
-        time.sleep(0.2)
 
 
 def check_dated_logs():
