@@ -7,9 +7,8 @@ It fills one file's history, or with DATED set, files that are written once and 
 import itertools
 import json
 import os
-import time
 
-from harness import TAG_QUERY, TAGS, call, server, upload_until_full
+from harness import TAG_QUERY, TAGS, call, server, upload_until_full, wait_until
 
 MEMORY_MIB = int(os.environ.get("MEMORY_MIB", 32))
 NAME_BYTES = int(os.environ.get("NAME_BYTES", 8))
@@ -31,8 +30,5 @@ with server(STET_MEMORY=f"{MEMORY_MIB}M"):
     assert call("POST", "/forecast?limit=1", body)["entries"][0]["removed_at"]
     assert call("POST", "/forecast?order=soonest&limit=10", body)["entries"][0]["removed_at"]
     call("PUT", "/rules", body)
-    deadline = time.monotonic() + 2 * MEMORY_MIB
-    while call("GET", "/versions?limit=1")["next"] is not None:
-        assert time.monotonic() < deadline, "cleanup didn't make room"
-        time.sleep(0.2)
+    wait_until(lambda: call("GET", "/versions?limit=1")["next"] is None, 2 * MEMORY_MIB)
     call("PUT", next_target(), "there's room again")

@@ -3,6 +3,7 @@ import http.client
 import json
 import os
 import subprocess
+import tarfile
 import threading
 import time
 from concurrent.futures import ThreadPoolExecutor
@@ -64,8 +65,18 @@ def upload_until_full(next_target):
         list(pool.map(keep_uploading, range(8)))
 
 
-def wait_until_empty(prefix, seconds):
+def wait_until(is_done, seconds):
     deadline = time.monotonic() + seconds
-    while call("GET", f"/versions?prefix={prefix}&limit=1")["entries"]:
+    while not is_done():
         assert time.monotonic() < deadline, "cleanup didn't finish"
         time.sleep(0.2)
+
+
+def wait_until_empty(prefix, seconds):
+    wait_until(lambda: not call("GET", f"/versions?prefix={prefix}&limit=1")["entries"], seconds)
+
+
+def unpack_store(name):
+    """Unpacks an archive from this folder as data/."""
+    with tarfile.open(os.path.join(os.path.dirname(__file__), name)) as archive:
+        archive.extractall()

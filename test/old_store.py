@@ -5,14 +5,10 @@ In old_store.tar.gz, the build of b3ae2c1 stored `a` with the tag "audit,hold", 
 on "/logs/". Its forecast then had the stamp "0".
 """
 import json
-import os
-import tarfile
 
-from harness import call, server
+from harness import call, server, unpack_store
 
-with tarfile.open(os.path.join(os.path.dirname(__file__), "old_store.tar.gz")) as archive:
-    archive.extractall()
-
+unpack_store("old_store.tar.gz")
 with server(DATA="data"):
     assert [(rule["name"], rule["prefix"]) for rule in call("GET", "/rules")["rules"]] == [("hold", "/logs/")]
     assert [entry["tags"] for entry in call("GET", "/forecast")["entries"]] == [["audit,hold"]]
