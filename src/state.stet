@@ -1,5 +1,5 @@
 // The stored data, and the ways to change it.
-part state_history, state_plans, state_rules, state_soonest
+part state_history, state_plans, state_rules, state_soonest, state_walk
 
 import error
 import server/saved_state { Tx }

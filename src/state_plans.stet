@@ -1,17 +1,6 @@
-// The parts of a file's plan that the forecast and cleanup need. Each reads the whole history, and
+// The parts of a file's plan that the forecast and cleanup need. Each walks the whole history, and
 // keeps only what it returns.
 part of state
-
-// Whether `rows` are the versions in a name's `history` from `position` on.
-spec fn are_left(
-  rows: SpecMap<(Text, VersionId), Version>,
-  name: Str,
-  history: History,
-  position: Int,
-) -> Bool {
-  0 <= position <= history.ids.size
-    and every i, id in history.ids { rows.has((name, id)) == (i >= position) }
-}
 
 // A version's fate. The other fields are only for a file's current content.
 pub data Prospect {
@@ -48,9 +37,6 @@ pub fn State.prospects_for(
 ) -> Map<VersionId, Prospect> {
   require @fits_a_list()
   spec history = @history(name)
-  spec ahead = once_deleted(rules, name, history.versions)
-  spec added = ahead.size - history.versions.size
-  spec fates = plan.fates_of(rules, name, ahead)
   claim every i, id in history.ids {
     if wanted.has(id) {
       result.get(id) is some(prospect) and is_prospect(prospect, rules, name, history.versions, i)
@@ -58,45 +44,25 @@ pub fn State.prospects_for(
   }
 
   var found = Map<VersionId, Prospect>()
-  (newest_id, newest) = @current(name) else return found
-  prove history.ids.first() == newest_id and identical(history.versions.first(), some(newest))
-
-  deletion = deletion_of(rules, name, newest)
   matcher = Matcher(rules, name)
-  var planner = Planner(matcher, deletion.map(it => it.marker_for(newest)) else newest)
-  hidden_fate = deletion.map(it => planner.next(it.hide(newest)))
-  spec var done = 0
-  for row in @versions.all().under(name).reversed() {
-    invariant every key: (Text, VersionId) {
-      if _rest.rows_left().has(key) { key.0 == name }
-    }
-
-    invariant are_left(_rest.rows_left(), name, history, done)
-    invariant planner.has_reached(ahead, fates, max(done, 1) + added)
-    invariant every i in 1..done {
+  var walk = @walk(matcher, :once_deleted) else return found
+  while walk.next() is some((id, fate)) {
+    invariant every i in 1..walk.done {
       if wanted.has(history.ids[i]) {
-        found.get(history.ids[i]) == Prospect { fate: fates[i + added] }
+        found.get(history.ids[i]) == Prospect { fate: walk.file.fates[i + walk.added()] }
       }
     }
 
-    id = row.key().1
-    prove row.key().0 == name and identical(@versions.row((name, id)), some(row.value()))
-    prove history.ids.has(id)
-    prove done < history.ids.size and history.ids[done] <= id
-    prove history.ids.get(done) == id
-    prove identical(history.versions.get(done), some(row.value()))
-    prove (id == newest_id) == (done == 0)
-    spec done += 1
-    if id == newest_id { continue }  // The planner has it already.
-    fate = planner.next(row.value())
     if wanted.has(id) { found[id] = Prospect { fate } }
   }
 
-  prove done == history.ids.size
-  if not wanted.has(newest_id) { return found }
-  found[newest_id] = match hidden_fate {
-    some(fate) => Prospect { fate, deletion, marker_due: planner.finish().due }
-    none => Prospect { fate: planner.finish(), keeper: overruling_keeper(rules, name, newest) }
+  if not wanted.has(walk.current_id) { return found }
+  (_, current) = @current(name) else panic("a file that was walked has a version")
+  found[walk.current_id] = Prospect {
+    fate: walk.current_fate(),
+    deletion: walk.deletion,
+    marker_due: walk.marker_due(),
+    keeper: if walk.deletion is none { overruling_keeper(rules, name, current) } else { none },
   }
 
   found
@@ -104,16 +70,13 @@ pub fn State.prospects_for(
 
 // Whether a removal is due in a file's forecast under the enabled rules.
 pub fn State.has_removal_due(self, name: Str, now: Moment) -> Bool {
-  (newest_id, newest) = @current(name) else return false
   matcher = Matcher(@policy.rules, name)
-  deletion = matcher.deletion(newest)
-  var planner = Planner(matcher, deletion.map(it => it.marker_for(newest)) else newest)
-  if deletion is some(planned) and planner.next(planned.hide(newest)).is_due(now) { return true }
-  for row in @versions.all().under(name).reversed() {
-    if row.key().1 != newest_id and planner.next(row.value()).is_due(now) { return true }
+  var walk = @walk(matcher, :once_deleted) else return false
+  while walk.next() is some((_, fate)) {
+    if fate.is_due(now) { return true }
   }
 
-  planner.finish().is_due(now)
+  walk.current_fate().is_due(now)  // A rule's marker is never due before the version that it hides.
 }
 
 // When a version is due, and its id. So in a tie, a marker sorts after the versions that it hides.
@@ -159,42 +122,24 @@ fn State.first_removals(self, name: Str, count: Size) -> List<Removal> {
   }
 
   var earliest = List<Removal>()
-  (newest_id, newest) = @current(name) else return earliest
-  prove history.ids.first() == newest_id and identical(history.versions.first(), some(newest))
-
   matcher = Matcher(@policy.rules, name)
-  var planner = Planner(matcher, newest)
-  spec var done = 0
-  for row in @versions.all().under(name).reversed() {
-    invariant every key: (Text, VersionId) {
-      if _rest.rows_left().has(key) { key.0 == name }
-    }
-
-    invariant are_left(_rest.rows_left(), name, history, done)
+  var walk = @walk(matcher, :as_stored) else return earliest
+  while walk.next() is some((id, fate)) {
     invariant is_in_order(earliest) and earliest.size <= count
-    invariant every (_, id) in earliest { id < newest_id and not _rest.rows_left().has((name, id)) }
-    invariant planner.has_reached(history.versions, fates, max(done, 1))
-    invariant every (due, id) in earliest {
-      any i in 1..done { history.ids[i] == id and fates[i].due == due }
+    invariant every (due, kept) in earliest {
+      any i in 1..walk.done { history.ids[i] == kept and fates[i].due == due }
     }
 
-    invariant every i in 1..done {
+    invariant every i in 1..walk.done {
       if fates[i].due is some(due) { accounts_for(earliest, count, (due, history.ids[i])) }
     }
 
-    id = row.key().1
-    prove row.key().0 == name and identical(@versions.row((name, id)), some(row.value()))
-    prove history.ids.has(id)
-    prove done < history.ids.size and history.ids[done] <= id
-    prove history.ids.get(done) == id
-    prove identical(history.versions.get(done), some(row.value()))
-    prove (id == newest_id) == (done == 0)
-    spec done += 1
-    if id == newest_id { continue }  // The planner has it already.
-    if planner.next(row.value()).due is some(due) { keep_earliest(edit earliest, count, (due, id)) }
+    if fate.due is some(due) { keep_earliest(edit earliest, count, (due, id)) }
   }
 
-  prove done == history.ids.size
-  if planner.finish().due is some(due) { keep_earliest(edit earliest, count, (due, newest_id)) }
+  if walk.current_fate().due is some(due) {
+    keep_earliest(edit earliest, count, (due, walk.current_id))
+  }
+
   earliest
 }

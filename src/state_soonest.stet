@@ -60,9 +60,6 @@ fn State.offer_file(self, edit soonest: List<Place>, matcher: Matcher, window: W
   proved require every kept in soonest { kept.1 != matcher.name }
   spec rules = matcher.rules
   spec history = @history(matcher.name)
-  spec ahead = once_deleted(rules, matcher.name, history.versions)
-  spec added = ahead.size - history.versions.size
-  spec fates = plan.fates_of(rules, matcher.name, ahead)
   claim is_in_order(soonest) and soonest.size <= window.count
   claim every kept in soonest {
     (old soonest).has(kept) or (kept.1 == matcher.name and @has_place(kept, rules, window))
@@ -76,58 +73,33 @@ fn State.offer_file(self, edit soonest: List<Place>, matcher: Matcher, window: W
   }
 
   name = matcher.name
-  (newest_id, newest) = @current(name) else return
-  prove history.ids.first() == newest_id and identical(history.versions.first(), some(newest))
-
-  deletion = matcher.deletion(newest)
-  var planner = Planner(matcher, deletion.map(it => it.marker_for(newest)) else newest)
-  if deletion is some(planned) { _ = planner.next(planned.hide(newest)) }
-  spec var done = 0
-  for row in @versions.all().under(name).reversed() {
-    invariant every key: (Text, VersionId) {
-      if _rest.rows_left().has(key) { key.0 == name }
-    }
-
-    invariant are_left(_rest.rows_left(), name, history, done)
-    invariant planner.has_reached(ahead, fates, max(done, 1) + added)
+  var walk = @walk(matcher, :once_deleted) else return
+  while walk.next() is some((id, fate)) {
     invariant is_in_order(soonest) and soonest.size <= window.count
     invariant every kept in soonest {
       (old soonest).has(kept)
         or (kept.1 == name
-          and kept.2 < newest_id
-          and not _rest.rows_left().has((name, kept.2))
+          and history.ids[walk.done - 1] <= kept.2 < walk.current_id
           and @has_place(kept, rules, window))
     }
 
     invariant every other: Place {
       if accounts_for(old soonest, window.count, other)
           or (other.1 == name
-            and other.2 != newest_id
-            and not _rest.rows_left().has((name, other.2))
+            and history.ids[walk.done - 1] <= other.2 < walk.current_id
             and @has_place(other, rules, window)) {
         accounts_for(soonest, window.count, other)
       }
     }
 
-    id = row.key().1
-    prove row.key().0 == name and identical(@versions.row((name, id)), some(row.value()))
-    prove history.ids.has(id)
-    prove done < history.ids.size and history.ids[done] <= id
-    prove history.ids.get(done) == id
-    prove identical(history.versions.get(done), some(row.value()))
-    prove (id == newest_id) == (done == 0)
-    prove history.ids.find(id) == done
-    spec done += 1
-    if id == newest_id { continue }  // The planner has it already.
-    due = planner.next(row.value()).due
-    prove due == @time_of(rules, name, id)
-    window.offer(edit soonest, due, name, id)
+    prove history.ids.find(id) == walk.done - 1
+    prove fate.due == @time_of(rules, name, id)
+    window.offer(edit soonest, fate.due, name, id)
   }
 
-  prove done == history.ids.size
-  time = deletion?.at else planner.finish().due
-  prove time == @time_of(rules, name, newest_id)
-  window.offer(edit soonest, time, name, newest_id)
+  time = walk.deletion?.at else walk.current_fate().due
+  prove time == @time_of(rules, name, walk.current_id)
+  window.offer(edit soonest, time, name, walk.current_id)
 }
 
 // Returns the places in a window, of the versions whose names have a prefix.
