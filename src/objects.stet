@@ -29,18 +29,16 @@ fn name_in(path: http.Rest) -> Name {
   )
 }
 
-// The library ignores a write's conditions, so it would go ahead whatever they said. This returns
-// whether a request has `If-None-Match: *`, and refuses any other.
-fn asks_for_new_file(request: Request) -> Bool {
-  // Reading this one fails if it was sent twice.
-  date = request.header_bytes("if-unmodified-since") catch _ { fail unsupported_condition() }
-  if date is not none or request.header_bytes("if-match") is not none {
-    fail unsupported_condition()
-  }
+// What a write's headers ask, where `if_new` is `If-None-Match: *`. The library ignores them, so a
+// handler has to refuse any that it doesn't obey.
+type Condition = unconditional | if_new | unsupported
 
-  etags = request.header_bytes("if-none-match") else return false
-  if etags != "*".bytes { fail unsupported_condition() }
-  true
+fn condition_of(request: Request) -> Condition {
+  // Reading this one fails if it was sent twice.
+  date = request.header_bytes("if-unmodified-since") catch _ { return :unsupported }
+  if date is not none or request.header_bytes("if-match") is not none { return :unsupported }
+  etags = request.header_bytes("if-none-match") else return :unconditional
+  if etags == "*".bytes { :if_new } else { :unsupported }
 }
 
 fn unsupported_condition() -> error.Error {
@@ -62,7 +60,8 @@ fn upload(
   headers: Later<UploadHeaders>,
 ) {
   parameters.refuse_unknown(request, ["tag"])
-  must_be_new = asks_for_new_file(request)
+  condition = condition_of(request)
+  if condition is :unsupported { fail unsupported_condition() }
   tags = query.read().tag
   media_type = headers.read().content_type
   name = name_in(path)
@@ -79,7 +78,9 @@ fn upload(
     database,
     (_, _) => owner,
     (state, tx, file) => {
-      if must_be_new and state.current(name) is some((_, current)) and current.is_visible() {
+      if condition is :if_new
+          and state.current(name) is some((_, current))
+          and current.is_visible() {
         fail error.new(412, code: "exists")
       }
 
@@ -122,7 +123,7 @@ fn download(
 
 fn delete(caller: SignedIn<Text>, request: Request, path: http.Rest) -> Response {
   parameters.refuse_unknown(request)
-  if asks_for_new_file(request) { fail unsupported_condition() }
+  if condition_of(request) is not :unconditional { fail unsupported_condition() }
   name = name_in(path)
   database.write(request, caller, (state, tx) => {
     (id, marker) = state.delete(name, tx.now)
