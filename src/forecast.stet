@@ -8,6 +8,7 @@ import ./listings { PageQuery, read_page_query }
 import ./plan { Reason }
 import ./rule { Rule, Rules, check_prefixes }
 import ./soonest
+import ./stamps { stamp_of }
 import ./state { Prospect, State, database, is_prospect }
 import ./version { VersionId }
 
@@ -129,18 +130,18 @@ spec fn shows(outlook: Outlook, prospect: Prospect, rules: [Rule], now: Moment) 
 // whole of its file's history.
 pub fn page_of_forecast(state: State, rules: [Rule], query: PageQuery, now: Moment) -> Forecast {
   claim every outlook in result.entries { is_planned(outlook, state, rules, now) }
-  claim result.stamp == state.stamp(query.prefix)
+  claim result.stamp == stamp_of(state, query.prefix)
 
   rows = state.versions.all().with_prefix(query.prefix)
   page = rows.page(query.cursor, query.limit, ((name, id), version) => Entry(name, id, version))
   entries = outlooks_of(state, rules, page.items, now)
-  Forecast { entries, next: page.next, stamp: state.stamp(query.prefix) }
+  Forecast { entries, next: page.next, stamp: stamp_of(state, query.prefix) }
 }
 
 // A page has the versions that the rules will take soonest.
 fn page_of_soonest(state: State, rules: [Rule], query: PageQuery, now: Moment) -> Forecast {
   claim every outlook in result.entries { is_planned(outlook, state, rules, now) }
-  claim result.stamp == state.stamp(query.prefix)
+  claim result.stamp == stamp_of(state, query.prefix)
   claim every outlook in result.entries {
     outlook.entry.value.name.starts_with(query.prefix) and outlook.time() is not none
   }
@@ -174,7 +175,7 @@ fn page_of_soonest(state: State, rules: [Rule], query: PageQuery, now: Moment) -
 
   // Those that show the same time stay in order of name.
   entries.sort_by(outlook => outlook.time() else panic("an entry that has a place has a time"))
-  Forecast { entries, next: page.next, stamp: state.stamp(query.prefix) }
+  Forecast { entries, next: page.next, stamp: stamp_of(state, query.prefix) }
 }
 
 // A file is planned once for each run of its entries, so they should be in order of name.

@@ -5,7 +5,8 @@ import server/http { Later, Request, Response, SignedIn, Staff }
 import server/verbs { Verbs }
 import ./parameters
 import ./rule { Policy, Rules, are_same_for, check_prefixes, only_differ_within }
-import ./state { State, database, prefix_of_stamp }
+import ./stamps { check_stamp, prefix_of_stamp, stamp_of }
+import ./state { State, database }
 import ./version { starts_a_name }
 
 pub fn add_routes(edit router: http.Router<Text>) {
@@ -40,7 +41,7 @@ fn apply(edit state: State, edited: Edit, now: Moment) {
     == ((every rule in edited.rules { starts_a_name(rule.prefix) })
       and edited.revision == old state.policy.revision
       and if edited.stamp is some(stamp) {
-        stamp == (old state).stamp(prefix_of_stamp(stamp))
+        stamp == stamp_of(old state, prefix_of_stamp(stamp))
           and only_differ_within(prefix_of_stamp(stamp), old state.policy.rules, edited.rules)
       })
 
@@ -49,7 +50,7 @@ fn apply(edit state: State, edited: Edit, now: Moment) {
 
   // A file that the forecast didn't cover stays under the same rules.
   claim every prefix: Text, name: Text {
-    if succeeds and edited.stamp == (old state).stamp(prefix) and not name.starts_with(prefix) {
+    if succeeds and edited.stamp == stamp_of(old state, prefix) and not name.starts_with(prefix) {
       are_same_for(name, old state.policy.rules, state.policy.rules)
     }
   }
@@ -62,22 +63,6 @@ fn apply(edit state: State, edited: Edit, now: Moment) {
     )
   }
 
-  if edited.stamp is some(stamp) {
-    prefix = prefix_of_stamp(stamp)
-    if stamp != state.stamp(prefix) {
-      fail error.conflict(
-        "Forecast the rules again, check what they would now remove, and send the new stamp.",
-        code: "forecast_outdated",
-      )
-    }
-
-    if not only_differ_within(prefix, state.policy.rules, edited.rules) {
-      fail error.conflict(
-        "Forecast the rules again, under a prefix that covers each rule that you add, change or drop.",
-        code: "forecast_too_narrow",
-      )
-    }
-  }
-
+  if edited.stamp is some(stamp) { check_stamp(stamp, state, edited.rules) }
   state.enable(edited.rules, now)
 }

@@ -44,22 +44,8 @@ pub fn State.new() -> State { State {} }
 // How many versions and markers have ever been removed, since each id was given to one of them.
 pub fn State.removed_count(self) -> Int { @last_id - @versions.size() }
 
+// How many deletes and removals cleanup has ever made, which is what a stamp counts.
 pub fn State.cleanup_count(self) -> Int { @removed_count() + @deleted_count }
-
-// Tells which prefix a forecast was under, and whether cleanup has done anything since. To a caller
-// it's just a text. The count is last, since cutting off the end of a prefix would widen it.
-pub fn State.stamp(self, prefix: Str) -> Text {
-  claim prefix_of_stamp(result) == prefix
-
-  if prefix.is_empty() { "{@cleanup_count()}" } else { "{prefix}@{@cleanup_count()}" }
-}
-
-pub fn prefix_of_stamp(stamp: Str) -> Str { stamp[..stamp.find_last('@') else 0] }
-
-// The count never falls, so a stamp that has changed never comes back.
-pub proof fn each_count_has_its_own_stamp(a: State, b: State, prefix: Str) {
-  claim (a.stamp(prefix) == b.stamp(prefix)) == (a.cleanup_count() == b.cleanup_count())
-}
 
 pub spec fn State.has_name(self, name: Str) -> Bool {
   any id: VersionId { @versions.row((name, id)) is not none }
