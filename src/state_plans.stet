@@ -80,7 +80,7 @@ pub fn State.has_removal_due(self, name: Str, now: Moment) -> Bool {
 }
 
 // When a version is due, and its id. So in a tie, a marker sorts after the versions that it hides.
-type Removal = (Moment, VersionId)
+type DueVersion = (Moment, VersionId)
 
 pub spec fn is_in_order<T: Ordered + Exact>(items: [T]) -> Bool {
   every i in 0..items.size {
@@ -108,7 +108,7 @@ fn keep_earliest<T: Ordered + Copy + Owned>(edit earliest: List<T>, count: Size,
 }
 
 // Returns the first `count` removals in a file's plan under the enabled rules, earliest first.
-fn State.first_removals(self, name: Str, count: Size) -> List<Removal> {
+fn State.first_removals(self, name: Str, count: Size) -> List<DueVersion> {
   require @fits_a_list()
   spec history = @history(name)
   spec fates = plan.fates_of(@policy.rules, name, history.versions)
@@ -121,7 +121,7 @@ fn State.first_removals(self, name: Str, count: Size) -> List<Removal> {
     if fate.due is some(due) { accounts_for(result, count, (due, history.ids[i])) }
   }
 
-  var earliest = List<Removal>()
+  var earliest = List<DueVersion>()
   matcher = Matcher(@policy.rules, name)
   var walk = @walk(matcher, :as_stored) else return earliest
   while walk.next() is some((id, fate)) {
