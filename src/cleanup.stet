@@ -1,10 +1,19 @@
-// The background work that applies the enabled rules.
+// The background work that applies the enabled rules. It has four jobs, and each step of one is a
+// change to the store.
+//
+// - A review removes what's due of one file, and schedules that file's next review or its delete.
+// - A delete hides one file that's old enough, and asks for a review if anything is left to do.
+// - The sweep asks for a review of each file that may need one, after the rules change.
+// - The rescue goes ahead of a sweep that hasn't ended, and runs the review or the delete of each
+//   file that has a removal due. On a full server, that makes the room that the sweep needs.
 import server/http
 import server/jobs
+import server/marks
 import server/saved_state { Tx }
+import server/store
 import ./deletion { deletion_of, once_deleted }
 import ./plan
-import ./schedule { review_interval }
+import ./schedule { review_interval, times_in }
 import ./state { Cleaned, State, database }
 import ./version { VersionId }
 
@@ -16,34 +25,23 @@ const batch_size = 250
 const pause_between_rescues = 1m
 
 pub fn add_jobs(edit router: http.Router<Text>) {
+  router.background(() => run_job(state => times_in(state.schedule.reviews), review))
+  router.background(() => run_job(state => times_in(state.schedule.deletes), delete_file))
+  router.background(() => run_job(state => times_in(state.schedule.sweep), sweep))
   router.background(
-    () => jobs.when_due(
-      database,
-      state => state.schedule.reviews.times(it => it.due),
-      (state, tx, name) => review(edit state, edit tx, name, batch_size),
+    () => run_job(
+      state => times_in(state.schedule.rescue),
+      (state, tx, _, limit) => rescue(edit state, edit tx, limit),
     )
   )
-  router.background(
-    () => jobs.when_due(
-      database,
-      state => state.schedule.deletes.times(it => it.due),
-      (state, tx, name) => delete_file(edit state, edit tx, name, batch_size),
-    )
-  )
-  router.background(
-    () => jobs.when_due(
-      database,
-      state => state.schedule.sweep.times(it => it.due),
-      (state, tx, from) => sweep(edit state, edit tx, from, batch_size),
-    )
-  )
-  router.background(
-    () => jobs.when_due(
-      database,
-      state => state.schedule.rescue.times(it => it.due),
-      (state, tx, _) => rescue(edit state, edit tx, batch_size),
-    )
-  )
+}
+
+// Runs a batch of `step` for each key whose time has come, until the server stops.
+fn run_job<K: store.SavedKey>(
+  times: pure fn(State) -> store.Times<K>,
+  step: pure fn(edit State, edit Tx, K, Size) allowing marks.InTx,
+) {
+  jobs.when_due(database, times, (state, tx, key) => step(edit state, edit tx, key, batch_size))
 }
 
 fn review(edit state: State, edit tx: Tx, name: Str, limit: Size) {
