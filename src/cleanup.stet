@@ -13,16 +13,13 @@ import server/saved_state { Tx }
 import server/store
 import ./deletion { deletion_of, once_deleted }
 import ./plan
-import ./schedule { review_interval, times_in }
+import ./schedule { just_after, review_interval, times_in }
 import ./state { Cleaned, State, database }
 import ./version { VersionId }
 
 // Other writers wait for a change, so long work is done in batches. A change holds each key that it
 // edits, and a batch of the longest names has to fit in what a full server allows it.
 const batch_size = 250
-
-// A rescue plans every file that's left, and may go on for as long as the server is full.
-const pause_between_rescues = 1m
 
 pub fn add_jobs(edit router: http.Router<Text>) {
   router.background(() => run_job(state => times_in(state.schedule.reviews), review))
@@ -42,6 +39,16 @@ fn run_job<K: store.SavedKey>(
   step: pure fn(edit State, edit Tx, K, Size) allowing marks.InTx,
 ) {
   jobs.when_due(database, times, (state, tx, key) => step(edit state, edit tx, key, batch_size))
+}
+
+// What cleanup has to do first for a file. `removals` holds the time of any delete that's ahead.
+type FirstStep = delete(Moment) | removals(Moment?)
+
+// A delete changes nothing that's due before it, but it may change what's due from then on. So one
+// that's overdue comes first.
+fn first_step(state: State, name: Str, now: Moment) -> FirstStep {
+  delete_at = state.next_deletion(name)?.at
+  if delete_at is some(time) and time <= now { :delete(time) } else { :removals(delete_at) }
 }
 
 fn review(edit state: State, edit tx: Tx, name: Str, limit: Size) {
@@ -79,10 +86,10 @@ fn review(edit state: State, edit tx: Tx, name: Str, limit: Size) {
   }
 
   // A delete that's ahead is scheduled, or else there's another review in time for it.
-  claim if deletion is some(planned) {
-    state.schedule.deletes.row(name) == planned.at
+  claim if deletion?.at is some(due) {
+    state.schedule.deletes.row(name) == due
       or (state.schedule.reviews.row(name) is some(next)
-        and if is_time { next <= max(planned.at, tx.now + review_interval) })
+        and if is_time { next <= max(due, tx.now + review_interval) })
   }
 
   // A step that leaves its time as it was isn't saved, so its removals would be undone.
@@ -99,25 +106,24 @@ fn review(edit state: State, edit tx: Tx, name: Str, limit: Size) {
   claim Tx.allow_when_full called
 
   tx.allow_when_full()
-  planned = state.schedule.reviews.get(name) else panic("a review that's due is stored")
+  review_time = state.schedule.reviews.get(name) else panic("a review that's due is stored")
 
-  // A delete changes nothing that's due before it, but it may change what's due from then on.
   proof plan.plans_agree_until_the_delete(state.policy.rules, name, was.versions)
-  delete_at = state.next_deletion(name)?.at
+  delete_at = match first_step(state, name, tx.now) {
+    :delete(time) => return state.schedule.wait_for_delete(name, time)
+    :removals(until) => until
+  }
+
   prove if was.ids.first() is some(newest) {
     state.is_newest(name, newest)
       and delete_at == deletion_of(state.policy.rules, name, was.versions[0])?.at
   }
 
-  if delete_at is some(time) and time <= tx.now {
-    return state.schedule.wait_for_delete(name, time)
-  }
-
   cleaned = state.clean(name, tx.now, limit)
   match cleaned.next_due {
     none => state.schedule.reviews.remove(name)
-    // There's another batch. A step is only saved if it changes its time.
-    some(due) if due <= tx.now => state.schedule.reviews.put(name, planned + 1ms)
+    // There's another batch.
+    some(due) if due <= tx.now => state.schedule.reviews.put(name, just_after(review_time))
     some(due) => state.schedule.reviews.put(name, max(due, tx.now + review_interval))
   }
 
@@ -202,8 +208,8 @@ fn sweep(edit state: State, edit tx: Tx, from: Str, limit: Size) {
 
   // No review is dropped or put off, such as one that an earlier batch requested.
   claim every name: Text {
-    if (old state).schedule.reviews.row(name) is some(planned) {
-      state.schedule.reviews.row(name) is some(time) and time <= planned
+    if (old state).schedule.reviews.row(name) is some(was) {
+      state.schedule.reviews.row(name) is some(time) and time <= was
     }
   }
 
@@ -221,53 +227,45 @@ fn sweep(edit state: State, edit tx: Tx, from: Str, limit: Size) {
     }
 
     name = next else return
-    prove every other: Text {
-      if other > name { other >= "{name}\0" }
-    } by {
-      nothing_sorts_between(name.bytes, other.bytes)
-    }
-
     if state.may_need_cleanup(name) { state.schedule.request_review(name, tx.now) }
-    next = state.first_name_from("{name}\0")
+    next = state.first_name_after(name)
   }
 
   if next is some(name) { state.schedule.sweep.insert(name, tx.now) }
 }
 
 // A full store refuses the rows that a sweep adds, and only a removal makes room for them. So this
-// goes ahead of the sweep to the next file that has one due, and schedules none on the way. A step
-// also ends once it has planned `limit` versions.
+// goes ahead of the sweep to the next file that has one due, and schedules none on the way.
 fn rescue(edit state: State, edit tx: Tx, limit: Size) {
   claim Tx.allow_when_full called
 
   tx.allow_when_full()
-  time = state.schedule.rescue.get(0) else panic("a rescue that's due is stored")
-  [unswept] = state.schedule.sweep.all().keys() else return state.schedule.rescue.remove(0)
-  var next = state.first_name_from(max(state.schedule.rescue_from, unswept))
-  var found: Text? = none
-  var planned = 0
-  while found is none and planned < limit {
-    name = next else break
-    if state.has_removal_due(name, tx.now) { found = name }
-    planned += state.versions.count_under(name)
-    next = state.first_name_from("{name}\0")
-  }
+  [unswept] = state.schedule.sweep.all().keys() else return state.schedule.end_rescue()
+  search = find_removal_due(state, max(state.schedule.rescue_from, unswept), tx.now, limit)
+  state.schedule.continue_rescue(search.next, tx.now)
 
-  match next {
-    some(name) => state.schedule.rescue_at(name, time + 1ms)
-    none => state.schedule.rescue_at("", tx.now + pause_between_rescues)
-  }
-
-  name = found else return
-  if state.next_deletion(name) is some(deletion) and deletion.at <= tx.now {
-    delete_file(edit state, edit tx, name, limit)
-  } else {
-    state.schedule.request_review(name, tx.now)
-    review(edit state, edit tx, name, limit)
+  name = search.found else return
+  match first_step(state, name, tx.now) {
+    :delete(_) => delete_file(edit state, edit tx, name, limit)
+    :removals(_) => {
+      state.schedule.request_review(name, tx.now)
+      review(edit state, edit tx, name, limit)
+    }
   }
 }
 
-// So going on from a name and a zero byte skips no other name.
-proof fn nothing_sorts_between(name: [u8], other: [u8]) {
-  claim if name.less(other) { not other.less(name + [0]) }
+// `next` is the first name that the search didn't look at, if any is left.
+data Search { found: Text?, next: Text? }
+
+// Looks for a file that has a removal due, and gives up once it has planned `limit` versions.
+fn find_removal_due(state: State, from: Str, now: Moment, limit: Size) -> Search {
+  var next = state.first_name_from(from), version_count = 0
+  while version_count < limit {
+    name = next else break
+    next = state.first_name_after(name)
+    if state.has_removal_due(name, now) { return Search { found: name, next } }
+    version_count += state.versions.count_under(name)
+  }
+
+  Search { found: none, next }
 }

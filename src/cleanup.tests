@@ -1,5 +1,6 @@
 import ./fixtures { at, content, rule_named }
 import ./rule { Lifetime, Rule, Rules, Seconds }
+import ./schedule { pause_between_rescues }
 
 const names: List<Text> = ["a", "a b", "a/b", "b", "c"]
 const keep_nothing: Rules = [rule_named("all")]
@@ -139,7 +140,7 @@ test "a rescue goes round the files ahead of the sweep, and schedules none that 
 
   expect names.map(name => state.ids_of(name).size) == [4, 1, 4, 1, 1]
   expect state.schedule.reviews.all().keys() == ["a"]
-  expect state.schedule.rescue.get(0) == at(20) + pause_between_rescues
+  expect state.schedule.rescue_time() == at(20) + pause_between_rescues
 
   sweep(edit state, edit tx, "a b", 5)
   rescue(edit state, edit tx, 4)

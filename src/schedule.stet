@@ -12,6 +12,16 @@ pub const review_interval = 1s
 // Most sweeps are over in this time. One that isn't may be waiting for room.
 const first_rescue_delay = 10s
 
+// A rescue plans every file that's left, and may go on for as long as the server is full.
+pub const pause_between_rescues = 1m
+
+// The key of the rescue's one row, as stores have it saved.
+const rescue_key = 0
+
+// The time for a batch that goes straight on from one that was due at `time`. It can't be the same,
+// since a step that leaves its row's time as it was isn't saved.
+pub fn just_after(time: Moment) -> Moment { time + 1ms }
+
 // When a job's step is due for each key. `Job` only tells the tables apart, so that a build can
 // check that each is run.
 pub type Timetable<K: store.SavedKey, Job: store.Occasion> =
@@ -52,7 +62,7 @@ pub data Schedule {
 pub Schedule is store.Tables
 
 pub fn Schedule.reviews_soon(self, name: Str, now: Moment) -> Bool {
-  @reviews.get(name) is some(planned) and planned <= now + review_interval
+  @reviews.get(name) is some(time) and time <= now + review_interval
 }
 
 pub fn Schedule.request_review(edit self, name: Str, now: Moment) {
@@ -61,13 +71,11 @@ pub fn Schedule.request_review(edit self, name: Str, now: Moment) {
   // No review is dropped or put off.
   claim identical(@sweep, old @sweep) and identical(@deletes, old @deletes)
   claim every other: Text {
-    if (old @reviews).row(other) is some(planned) {
-      @reviews.row(other) is some(time) and time <= planned
-    }
+    if (old @reviews).row(other) is some(was) { @reviews.row(other) is some(time) and time <= was }
   }
 
   soon = now + review_interval
-  if @reviews.get(name) is some(planned) and planned <= soon { return }
+  if @reviews.get(name) is some(time) and time <= soon { return }
   @reviews.put(name, soon)
 }
 
@@ -82,7 +90,21 @@ pub fn Schedule.restart_sweep(edit self, now: Moment) {
   @rescue_at("", now + first_rescue_delay)
 }
 
-pub fn Schedule.rescue_at(edit self, take from: Text, time: Moment) {
-  @rescue.put(0, time)
+pub fn Schedule.rescue_time(self) -> Moment? { @rescue.get(rescue_key) }
+
+// Has the rescue go straight on from the name `next`. After the last name, it pauses and goes round
+// again.
+pub fn Schedule.continue_rescue(edit self, take next: Text?, now: Moment) {
+  time = @rescue_time() else panic("a rescue that's running has its row")
+  match next {
+    some(name) => @rescue_at(name, just_after(time))
+    none => @rescue_at("", now + pause_between_rescues)
+  }
+}
+
+pub fn Schedule.end_rescue(edit self) { @rescue.remove(rescue_key) }
+
+fn Schedule.rescue_at(edit self, take from: Text, time: Moment) {
+  @rescue.put(rescue_key, time)
   @rescue_from = from
 }

@@ -86,3 +86,26 @@ pub fn State.first_name_from(self, start: Str) -> Text? {
 
   none
 }
+
+// Returns the first name that has a version, and sorts after `previous`.
+pub fn State.first_name_after(self, previous: Str) -> Text? {
+  claim if result is some(first) { first > previous and @has_name(first) }
+  claim every name: Text, id: VersionId {
+    if @versions.row((name, id)) is not none and name > previous {
+      result is some(first) and first <= name
+    }
+  }
+
+  prove every other: Text {
+    if other > previous { other >= "{previous}\0" }
+  } by {
+    nothing_sorts_between(previous.bytes, other.bytes)
+  }
+
+  @first_name_from("{previous}\0")
+}
+
+// So going on from a name and a zero byte skips no other name.
+proof fn nothing_sorts_between(name: [u8], other: [u8]) {
+  claim if name.less(other) { not other.less(name + [0]) }
+}
