@@ -41,6 +41,10 @@ fn run_job<K: store.SavedKey>(
   jobs.when_due(database, times, (state, tx, key) => step(edit state, edit tx, key, batch_size))
 }
 
+spec fn has_same_versions(before: State, after: State) -> Bool {
+  every key: (Text, VersionId) { identical(after.versions.row(key), before.versions.row(key)) }
+}
+
 // What cleanup has to do first for a file. `removals` holds the time of any delete that's ahead.
 type FirstStep = delete(Moment) | removals(Moment?)
 
@@ -102,6 +106,15 @@ fn review(edit state: State, edit tx: Tx, name: Str, limit: Size) {
   claim state.schedule.deletes.differs_only_at((old state).schedule.deletes, name)
   claim identical(state.schedule.sweep, (old state).schedule.sweep)
 
+  // The store's rules need these.
+  claim if (old state).is_valid() { state.is_valid() }
+  claim state.versions.has_same_origin((old state).versions)
+  claim if state.cleanup_count() > (old state).cleanup_count() {
+    state.versions.size() < (old state).versions.size()
+  } else {
+    state.cleanup_count() == (old state).cleanup_count() and has_same_versions(old state, state)
+  }
+
   // Cleanup is the only way to make room. No test shows this, as a full fake disk has no reserve.
   claim Tx.allow_when_full called
 
@@ -150,9 +163,13 @@ fn delete_file(edit state: State, edit tx: Tx, name: Str, limit: Size) {
     identical(state.versions, (old state).versions)
   }
 
-  // The store's rule for the stamp needs this.
-  claim if state.cleanup_count() != (old state).cleanup_count() {
-    state.cleanup_count() > (old state).cleanup_count() and state.has_cleaned_since(old state)
+  // The store's rules need these.
+  claim if (old state).is_valid() { state.is_valid() }
+  claim state.versions.has_same_origin((old state).versions)
+  claim if state.cleanup_count() > (old state).cleanup_count() {
+    state.has_cleaned_since(old state)
+  } else {
+    state.cleanup_count() == (old state).cleanup_count() and has_same_versions(old state, state)
   }
 
   claim state.schedule.reviews_soon(name, tx.now) or not state.may_need_cleanup(name)
@@ -237,6 +254,15 @@ fn sweep(edit state: State, edit tx: Tx, from: Str, limit: Size) {
 // A full store refuses the rows that a sweep adds, and only a removal makes room for them. So this
 // goes ahead of the sweep to the next file that has one due, and schedules none on the way.
 fn rescue(edit state: State, edit tx: Tx, limit: Size) {
+  // The store's rules need these.
+  claim if (old state).is_valid() { state.is_valid() }
+  claim state.versions.has_same_origin((old state).versions)
+  claim if state.cleanup_count() > (old state).cleanup_count() {
+    state.versions.size() < (old state).versions.size() or state.has_cleaned_since(old state)
+  } else {
+    state.cleanup_count() == (old state).cleanup_count() and has_same_versions(old state, state)
+  }
+
   claim Tx.allow_when_full called
 
   tx.allow_when_full()
