@@ -88,8 +88,8 @@ fn forecast_proposed(
 
 fn page_in(order: Order, state: State, rules: [Rule], query: PageQuery, now: Moment) -> Forecast {
   match order {
-    :name => page_of_forecast(state, rules, query, now)
-    :soonest => page_of_soonest(state, rules, query, now)
+    :name => page_by_name(state, rules, query, now)
+    :soonest => page_by_time(state, rules, query, now)
   }
 }
 
@@ -128,7 +128,7 @@ spec fn shows(outlook: Outlook, prospect: Prospect, rules: [Rule], now: Moment) 
 
 // A page has the same versions as a page of the listing, though each is planned along with the
 // whole of its file's history.
-pub fn page_of_forecast(state: State, rules: [Rule], query: PageQuery, now: Moment) -> Forecast {
+pub fn page_by_name(state: State, rules: [Rule], query: PageQuery, now: Moment) -> Forecast {
   claim every outlook in result.entries { is_planned(outlook, state, rules, now) }
   claim result.stamp == stamp_of(state, query.prefix)
 
@@ -139,7 +139,7 @@ pub fn page_of_forecast(state: State, rules: [Rule], query: PageQuery, now: Mome
 }
 
 // A page has the versions that the rules will take soonest.
-fn page_of_soonest(state: State, rules: [Rule], query: PageQuery, now: Moment) -> Forecast {
+fn page_by_time(state: State, rules: [Rule], query: PageQuery, now: Moment) -> Forecast {
   claim every outlook in result.entries { is_planned(outlook, state, rules, now) }
   claim result.stamp == stamp_of(state, query.prefix)
   claim every outlook in result.entries {

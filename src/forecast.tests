@@ -45,7 +45,7 @@ fn state_from(writes: [Write]) -> (State, Int) {
 }
 
 fn forecast_of(state: State, rules: [Rule], now: Int) -> List<Outlook> {
-  page_of_forecast(state, rules, PageQuery { limit: 1000 }, at(now)).entries
+  page_by_name(state, rules, PageQuery { limit: 1000 }, at(now)).entries
 }
 
 fn model_matching(rules: [Rule], entry: Entry) -> List<Rule> {
@@ -326,7 +326,7 @@ test "a forecast of several files matches the model, in pages of any size" (seed
   var query = PageQuery { prefix: prefixes[rng.below(4)], limit: 1 + rng.below(6) }
   var forecast = List<Outlook>()
   loop {
-    page = page_of_forecast(state, rules, query, at(0))
+    page = page_by_name(state, rules, query, at(0))
     forecast += page.entries
     query.cursor = page.next else break
   }
@@ -338,7 +338,7 @@ test "a forecast of several files matches the model, in pages of any size" (seed
   }
 }
 
-// Where the ticket puts an entry. One that has no time isn't listed.
+// Where an entry comes with `order=soonest`. One that has no time isn't listed.
 fn model_place(outlook: Outlook) -> (Moment, Text, Int)? {
   time = if outlook.deletion is some(deletion) { deletion.at } else { try outlook.removed_at }
   (time, outlook.entry.value.name, outlook.entry.value.version)
@@ -360,7 +360,7 @@ fn expect_soonest_matches_model(edit rng: random.Rng, steps: [Int]) -> List<Outl
   var left = model_soonest(state, rules, query.prefix, now), listed = List<Outlook>()
   loop {
     query.limit = 1 + rng.below(6)
-    page = page_of_soonest(state, rules, query, at(now))
+    page = page_by_time(state, rules, query, at(now))
 
     // A page has the entries that were next at the first, as they're shown and sorted by now.
     ids = left.first_items(query.limit).map(outlook => outlook.entry.value.version)

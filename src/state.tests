@@ -1,10 +1,10 @@
-// Each test breaks a rule in `State.rules` on purpose, so that it's noticed if the rule is
-// weakened.
+// Most of these tests try changes against `State.rules`, and break a rule on purpose, so that it's
+// noticed if the rule is weakened. Those at the end check limits, and measure memory and work.
 import random
 import runtime
 import tasks
 import ./fixtures { at, content, rule_named }
-import ./forecast { page_of_forecast }
+import ./forecast { page_by_name }
 import ./listings { PageQuery }
 import ./rule { Lifetime, Rule, RuleName, Seconds }
 
@@ -247,91 +247,9 @@ test "every removal moves the stamp on" {
   })
 }
 
-test "the stamp only changes when versions go, and never goes back" {
+test "the stamp doesn't move, on or back, without a removal or a rule's delete" {
   expect not allows(sample(), state => { state.last_id += 1 })
   expect not allows(sample(), state => state.give_an_id_twice())
-}
-
-test "a file with too many versions refuses an upload, and can still be deleted" {
-  var state = State {}
-  empty = content()
-  for _ in 0..100_000 { _ = state.upload("a", empty, [], at(0)) }
-  expect state.upload("a", empty, [], at(0)) fails error.Error { status: 409, .. }
-
-  var by_rule = copy state
-  by_rule.enable([rule_named("r", delete: 1)], at(0))
-  expect by_rule.delete_if_due("a", at(1)) is not none and by_rule.versions.size() == 100_001
-
-  expect state.delete("a", at(0)).0 == 100_001
-  expect state.upload("a/b", empty, [], at(0)).0 == 100_002
-}
-
-// A server that's full stops any task that needs much memory, and only cleanup can make room.
-test "planning takes a few bytes a version, however large they are and whenever they're due" (
-  seed: u64,
-) {
-  set_time_limit(120s)
-  var rng = random.new(seed), state = State()
-  name = "n".repeat([1, 1024][rng.below(2)])
-  count = [500, 4000][rng.below(2)]
-  (tag_count, tag_size, file) = (rng.below(11), 1 + rng.below(128), content())
-  for second in 0..count {
-    tags: UploadTags = List.filled_by(tag_count, _ => "{rng.below(10)}".pad_start(tag_size, 't'))
-    _ = state.upload(name, file, tags, at(second))
-  }
-
-  if rng.below(2) == 0 { _ = state.delete(name, at(count)) }
-  rule = rule_named(
-    "all",
-    age: rng.below(2) * rng.below(count),
-    newer: rng.below(2) * rng.below(count),
-    delete: Lifetime.of(rng.below(2) * count),
-  )
-
-  state.enable([rule], at(count))
-  tasks.isolated(limits: tasks.Limits { memory: 100_000 + 32 * count }, () => {
-    expect page_of_forecast(state, [rule], PageQuery { limit: 2 }, at(count)).entries.size == 2
-    expect state.first_removals(name, 3).size <= 3
-  })
-}
-
-// The steps that a test has run are the same on every machine.
-fn steps_to_plan(state: State, rules: [Rule]) -> Int {
-  start = runtime.read(:test_steps) else panic("a test counts its steps")
-  _ = page_of_forecast(state, rules, PageQuery { limit: 1 }, at(0))
-  (runtime.read(:test_steps) else panic("a test counts its steps")) - start
-}
-
-fn draw_tags(edit rng: random.Rng, count: Int, choices: Int) -> UploadTags {
-  var numbers = List.filled_by(choices, i => i)
-  rng.shuffle(edit numbers)
-  List.filled_by(count, i => "{numbers[i]}".pad_start(128, 't'))
-}
-
-// Other writers wait while cleanup plans a file.
-test "however tags overlap, a rule costs each version a few steps for each tag of its own" (
-  seed: u64,
-) {
-  set_time_limit(120s)
-  var rng = random.new(seed), state = State()
-  (name, choices) = ("n".repeat([1, 1024][rng.below(2)]), [10, 12, 1000][rng.below(3)])
-  for _ in 0..200 {
-    _ = state.upload(name, content(), draw_tags(edit rng, 10, choices), at(0))
-  }
-
-  tag_count = [0, 1, 5, 10][rng.below(4)]
-  rules = List.filled_by(
-    100,
-    i => rule_named(
-      "rule {i}",
-      prefix: name,
-      tags: draw_tags(edit rng, tag_count, choices),
-      age: i,
-    ),
-  )
-
-  added = steps_to_plan(state, rules) - steps_to_plan(state, [])
-  expect added / (200 * rules.size) < 60 + 15 * tag_count
 }
 
 // "a" was last written at the second 2, and `waits` are those of rules that all match it.
@@ -435,6 +353,88 @@ test "a file's content only goes along with its delete if it's past both waits, 
 
 test "a file's content doesn't go and leave an older version with no marker" {
   expect not allows(sample_under_one_rule(1, 0), state => state.versions.remove(("a", 2)))
+}
+
+test "a file with too many versions refuses an upload, and can still be deleted" {
+  var state = State {}
+  empty = content()
+  for _ in 0..100_000 { _ = state.upload("a", empty, [], at(0)) }
+  expect state.upload("a", empty, [], at(0)) fails error.Error { status: 409, .. }
+
+  var by_rule = copy state
+  by_rule.enable([rule_named("r", delete: 1)], at(0))
+  expect by_rule.delete_if_due("a", at(1)) is not none and by_rule.versions.size() == 100_001
+
+  expect state.delete("a", at(0)).0 == 100_001
+  expect state.upload("a/b", empty, [], at(0)).0 == 100_002
+}
+
+// A server that's full stops any task that needs much memory, and only cleanup can make room.
+test "planning takes a few bytes a version, however large they are and whenever they're due" (
+  seed: u64,
+) {
+  set_time_limit(120s)
+  var rng = random.new(seed), state = State()
+  name = "n".repeat([1, 1024][rng.below(2)])
+  count = [500, 4000][rng.below(2)]
+  (tag_count, tag_size, file) = (rng.below(11), 1 + rng.below(128), content())
+  for second in 0..count {
+    tags: UploadTags = List.filled_by(tag_count, _ => "{rng.below(10)}".pad_start(tag_size, 't'))
+    _ = state.upload(name, file, tags, at(second))
+  }
+
+  if rng.below(2) == 0 { _ = state.delete(name, at(count)) }
+  rule = rule_named(
+    "all",
+    age: rng.below(2) * rng.below(count),
+    newer: rng.below(2) * rng.below(count),
+    delete: Lifetime.of(rng.below(2) * count),
+  )
+
+  state.enable([rule], at(count))
+  tasks.isolated(limits: tasks.Limits { memory: 100_000 + 32 * count }, () => {
+    expect page_by_name(state, [rule], PageQuery { limit: 2 }, at(count)).entries.size == 2
+    expect state.first_removals(name, 3).size <= 3
+  })
+}
+
+// The steps that a test has run are the same on every machine.
+fn steps_to_plan(state: State, rules: [Rule]) -> Int {
+  start = runtime.read(:test_steps) else panic("a test counts its steps")
+  _ = page_by_name(state, rules, PageQuery { limit: 1 }, at(0))
+  (runtime.read(:test_steps) else panic("a test counts its steps")) - start
+}
+
+fn draw_tags(edit rng: random.Rng, count: Int, choices: Int) -> UploadTags {
+  var numbers = List.filled_by(choices, i => i)
+  rng.shuffle(edit numbers)
+  List.filled_by(count, i => "{numbers[i]}".pad_start(128, 't'))
+}
+
+// Other writers wait while cleanup plans a file.
+test "however tags overlap, a rule costs each version a few steps for each tag of its own" (
+  seed: u64,
+) {
+  set_time_limit(120s)
+  var rng = random.new(seed), state = State()
+  (name, choices) = ("n".repeat([1, 1024][rng.below(2)]), [10, 12, 1000][rng.below(3)])
+  for _ in 0..200 {
+    _ = state.upload(name, content(), draw_tags(edit rng, 10, choices), at(0))
+  }
+
+  tag_count = [0, 1, 5, 10][rng.below(4)]
+  rules = List.filled_by(
+    100,
+    i => rule_named(
+      "rule {i}",
+      prefix: name,
+      tags: draw_tags(edit rng, tag_count, choices),
+      age: i,
+    ),
+  )
+
+  added = steps_to_plan(state, rules) - steps_to_plan(state, [])
+  expect added / (200 * rules.size) < 60 + 15 * tag_count
 }
 
 // Each change that's waiting to be saved has a copy, and cleanup makes many at once.
