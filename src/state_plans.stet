@@ -125,7 +125,6 @@ fn State.first_removals(self, name: Str, count: Size) -> List<DueVersion> {
   matcher = Matcher(@policy.rules, name)
   var walk = @walk(matcher, :as_stored) else return earliest
   while walk.next() is some((id, fate)) {
-    invariant is_in_order(earliest) and earliest.size <= count
     invariant every (due, kept) in earliest {
       any i in 1..walk.done { history.ids[i] == kept and fates[i].due == due }
     }

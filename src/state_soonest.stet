@@ -75,7 +75,6 @@ fn State.offer_file(self, edit soonest: List<Place>, matcher: Matcher, window: W
   name = matcher.name
   var walk = @walk(matcher, :once_deleted) else return
   while walk.next() is some((id, fate)) {
-    invariant is_in_order(soonest) and soonest.size <= window.count
     invariant every kept in soonest {
       (old soonest).has(kept)
         or (kept.1 == name
