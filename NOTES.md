@@ -13,7 +13,7 @@
 9. With `order=soonest`, no entry under my prefix has an earlier time than the first that I'm shown.
 10. Only an administrator changes the rules, and never over a change that they haven't seen.
 11. A rule's prefix is accepted exactly if some valid name starts with it.
-12. A query parameter, or a condition on an upload or a delete, is obeyed or refused, and a refused request changes nothing. A condition is an `If-None-Match`, `If-Match` or `If-Unmodified-Since` header, even an empty one. The one exception is a cursor that isn't from the same listing, which gives the first page.
+12. A query parameter, or a condition on an upload or a delete, is obeyed or refused, and a refused request changes nothing. The one exception is a cursor that isn't from the same listing, which gives the first page. A condition is an `If-None-Match`, `If-Match` or `If-Unmodified-Since` header, even an empty one.
 13. A version's `created_at` is the time of its write, and its `replaced_at` is that of the next. The one exception is a rule's delete, where the marker's `created_at` and the hidden version's `replaced_at` are the moment that it was due.
 
 ## Other rules
