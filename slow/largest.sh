@@ -1,6 +1,6 @@
 #!/bin/sh
 # Runs two scripts in test/ with the largest file, the longest history, the longest name and a
-# year's logs, and full_schedule.py. It takes about twenty minutes, and 7 GB of disk.
+# year's logs, and full_schedule.py. It takes about an hour, and 10 GB of disk.
 # Usage: slow/largest.sh PROGRAM [PORT]
 set -e
 PROGRAM=$(realpath "$1")
@@ -21,7 +21,10 @@ done
 for BYTES in 40 1024; do
   DATA=$FOLDER/schedule$BYTES NAME_BYTES=$BYTES PYTHONPATH=$SCRIPTS "$SLOW/full_schedule.py"
 done
-DATA=$FOLDER/markers40 MARKERS=1 NAME_BYTES=40 PYTHONPATH=$SCRIPTS "$SLOW/full_schedule.py"
+for EDIT in 1 2; do
+  DATA=$FOLDER/markers$EDIT MARKERS=$EDIT NAME_BYTES=40 PYTHONPATH=$SCRIPTS "$SLOW/full_schedule.py"
+done
+DATA=$FOLDER/restart40 MARKERS=2 NAME_BYTES=40 RESTART_MIB=256 PYTHONPATH=$SCRIPTS "$SLOW/full_schedule.py"
 # README.md doesn't promise that this one clears at 128 MB, so it checks the remedy.
-DATA=$FOLDER/markers1024 MARKERS=1 NAME_BYTES=1024 RESTART_MIB=256 PYTHONPATH=$SCRIPTS "$SLOW/full_schedule.py"
+DATA=$FOLDER/restart1024 MARKERS=1 NAME_BYTES=1024 RESTART_MIB=256 PYTHONPATH=$SCRIPTS "$SLOW/full_schedule.py"
 DATA=$FOLDER/large VERSIONS=100000 LOGS=14600 UPLOAD_MIB=5120 "$SCRIPTS/large_inputs.py"

@@ -52,17 +52,22 @@ def call(method, path, body=None):
 
 
 def try_upload(target):
-    """Returns whether there was room."""
-    return "version" in json.load(send("PUT", target, "x", statuses=(201, 507)))
+    """Returns the new version's id, or None if there was no room."""
+    return json.load(send("PUT", target, "x", statuses=(201, 507))).get("version")
 
 
 def upload_until_full(next_target):
+    """Returns the id of each version that was stored, with its target."""
+    stored = {}
+
     def keep_uploading(_):
-        while try_upload(next_target()):
-            pass
+        while version := try_upload(target := next_target()):
+            stored[version] = target
 
     with ThreadPoolExecutor(8) as pool:
         list(pool.map(keep_uploading, range(8)))
+    local.connection = None  # The server may have closed it by now.
+    return stored
 
 
 def wait_until(is_done, seconds):
@@ -72,8 +77,32 @@ def wait_until(is_done, seconds):
         time.sleep(0.2)
 
 
+def is_empty(prefix):
+    return not call("GET", f"/versions?prefix={prefix}&limit=1")["entries"]
+
+
 def wait_until_empty(prefix, seconds):
-    wait_until(lambda: not call("GET", f"/versions?prefix={prefix}&limit=1")["entries"], seconds)
+    wait_until(lambda: is_empty(prefix), seconds)
+
+
+def stamp():
+    return call("GET", "/forecast?prefix=nothing/")["stamp"]
+
+
+def wait_for_cleanup(is_done):
+    """Waits for as long as cleanup is getting on. On a full server, it may pause for a minute."""
+    while not is_done():
+        last = stamp()
+        wait_until(lambda: stamp() != last or is_done(), 150)
+        time.sleep(0.2)
+
+
+def all_pages(method, path, body=None, prefix=NAME):
+    cursor = ""
+    while cursor is not None:
+        page = call(method, f"{path}?prefix={prefix}&limit=1000&cursor={cursor}", body)
+        yield from page["entries"]
+        cursor = page["next"]
 
 
 def unpack_store(name):

@@ -9,19 +9,11 @@ import os
 import time
 from concurrent.futures import ThreadPoolExecutor
 
-from harness import NAME, RULES, TAG_QUERY, call, send, server, wait_until_empty
+from harness import NAME, RULES, TAG_QUERY, all_pages, call, send, server, wait_until_empty
 
 VERSIONS = int(os.environ.get("VERSIONS", 2500))
 LOGS = int(os.environ.get("LOGS", 1200))
 UPLOAD_MIB = int(os.environ.get("UPLOAD_MIB", 64))
-
-
-def all_pages(method, path, body=None, prefix=NAME):
-    cursor = ""
-    while cursor is not None:
-        page = call(method, f"{path}?prefix={prefix}&limit=1000&cursor={cursor}", body)
-        yield from page["entries"]
-        cursor = page["next"]
 
 
 def check_large_file():
