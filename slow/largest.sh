@@ -1,6 +1,6 @@
 #!/bin/sh
 # Runs two scripts in test/ with the largest file, the longest history, the longest name and a
-# year's logs, and full_schedule.py. It takes about an hour, and 10 GB of disk.
+# year's logs, and the two in slow/. It takes about an hour, and 10 GB of disk.
 # Usage: slow/largest.sh PROGRAM [PORT]
 set -e
 PROGRAM=$(realpath "$1")
@@ -24,6 +24,7 @@ done
 for EDIT in 1 2; do
   DATA=$FOLDER/markers$EDIT MARKERS=$EDIT NAME_BYTES=40 PYTHONPATH=$SCRIPTS "$SLOW/full_schedule.py"
 done
+DATA=$FOLDER/drawn PYTHONPATH=$SCRIPTS "$SLOW/full_of_markers.py"
 DATA=$FOLDER/restart40 MARKERS=2 NAME_BYTES=40 RESTART_MIB=256 PYTHONPATH=$SCRIPTS "$SLOW/full_schedule.py"
 # README.md doesn't promise that this one clears at 128 MB, so it checks the remedy.
 DATA=$FOLDER/restart1024 MARKERS=1 NAME_BYTES=1024 RESTART_MIB=256 PYTHONPATH=$SCRIPTS "$SLOW/full_schedule.py"
