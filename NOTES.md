@@ -15,6 +15,7 @@
 11. A rule's prefix is accepted exactly if some valid name starts with it.
 12. A query parameter, or a condition on an upload or a delete, is obeyed or refused, and a refused request changes nothing. The one exception is a cursor that isn't from the same listing, which gives the first page. A condition is an `If-None-Match`, `If-Match` or `If-Unmodified-Since` header, even an empty one.
 13. A version's `created_at` is the time of its write, and its `replaced_at` is that of the next. The one exception is a rule's delete, where the marker's `created_at` and the hidden version's `replaced_at` are the moment that it was due.
+14. A full server that's within README.md's limits removes what's due, with no restart. If one does get stuck, README.md's remedy clears it, and nothing that the rules keep is lost.
 
 ## Other rules
 
@@ -65,3 +66,4 @@
 - A member's deletes get 507 whenever uploads do. An administrator can still delete files, and a forecast may need a smaller `limit`.
 - Where there's no room to schedule a file, a removal there is late: cleanup first looks 10 seconds after the rules change, and again a minute after each round of the files. If the store was already stuck under an older build, that begins at the next change of rules.
 - A rule's delete comes out of the store's reserve. The store gives cleanup a little less of that than an administrator, so as it runs out, a delete may wait where one by hand would work, above all if the file has long tags. A file that's past both waits goes in one step, which needs no room for its marker.
+- Once 79% of the memory is in use, a rule only deletes a file that also has a removal due. Cleanup goes round all the files for those, with a minute between rounds. The other deletes go on when a round has ended and memory is back under 79%, and their markers are still dated when they were due.

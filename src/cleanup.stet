@@ -3,17 +3,23 @@
 //
 // - A review removes what's due of one file, and schedules that file's next review or its delete.
 // - A delete hides one file that's old enough, and asks for a review if anything is left to do.
+//   While the store's reserve is low, deletes wait, and only files that have a removal due are
+//   cleaned.
 // - The sweep asks for a review of each file that may need one, after the rules change.
 // - The rescue goes ahead of a sweep that hasn't ended, and runs the review or the delete of each
 //   file that has a removal due. On a full server, that makes the room that the sweep needs.
+import runtime
+import tasks
 import server/http
 import server/jobs
 import server/marks
+import server/rules
 import server/saved_state { Tx }
 import server/store
 import ./deletion { deletion_of, once_deleted }
 import ./plan
-import ./schedule { just_after, review_interval, times_in }
+import ./reserve { Reserve }
+import ./schedule { just_after, pause_between_rescues, review_interval, times_in }
 import ./state { Cleaned, State, database }
 import ./version { VersionId }
 
@@ -23,7 +29,7 @@ const batch_size = 250
 
 pub fn add_jobs(edit router: http.Router<Text>) {
   router.background(() => run_job(state => times_in(state.schedule.reviews), review))
-  router.background(() => run_job(state => times_in(state.schedule.deletes), delete_file))
+  router.background(() => run_deletes())
   router.background(() => run_job(state => times_in(state.schedule.sweep), sweep))
   router.background(
     () => run_job(
@@ -39,6 +45,45 @@ fn run_job<K: store.SavedKey>(
   step: pure fn(edit State, edit Tx, K, Size) allowing marks.InTx,
 ) {
   jobs.when_due(database, times, (state, tx, key) => step(edit state, edit tx, key, batch_size))
+}
+
+// A full store lets a delete through because it removes a row, though its marker takes more memory
+// than that frees. So the job itself has to stop while there's still room for removals to work.
+fn run_deletes() {
+  while tasks.may_wait() {
+    if Reserve.is_low() {
+      make_room()
+      reserve.wait_while_low(pause_between_rescues)
+    } else {
+      _ = tasks.race(
+        () => run_job(state => times_in(state.schedule.deletes), delete_file),
+        () => reserve.wait_until_low(),
+      )
+    }
+  }
+}
+
+// Cleans each file that has a removal due, which may be waiting for its delete. This isn't left to
+// the rescue, which ends with the sweep, since a store that's this full refuses a row to restart
+// it.
+fn make_room() {
+  if runtime.read(:jobs_paused) == 1 { return }  // `jobs.when_due` obeys this too.
+  var next: Text? = "", has_logged = false
+  while next is some(from) and tasks.may_wait() {
+    now = Clock.now()
+    search =
+      store.read_state(database.state(), state => find_removal_due(state, from, now, batch_size))
+    next = search.next
+    name = search.found else continue
+    database.change(
+      rules.no_caller(),
+      (state, tx) => clean_now(edit state, edit tx, name, batch_size),
+    ) catch e {
+      // It goes on, since another file may make room for this one.
+      if not has_logged { Log.line("cleanup is stuck at {name}: {e}") }
+      has_logged = true
+    }
+  }
 }
 
 spec fn has_same_versions(before: State, after: State) -> Bool {
@@ -270,7 +315,22 @@ fn rescue(edit state: State, edit tx: Tx, limit: Size) {
   search = find_removal_due(state, max(state.schedule.rescue_from, unswept), tx.now, limit)
   state.schedule.continue_rescue(search.next, tx.now)
 
-  name = search.found else return
+  if search.found is some(name) { clean_now(edit state, edit tx, name, limit) }
+}
+
+// Runs a file's delete or its review, whichever comes first, without waiting for its turn.
+fn clean_now(edit state: State, edit tx: Tx, name: Str, limit: Size) {
+  // The store's rules need these.
+  claim if (old state).is_valid() { state.is_valid() }
+  claim state.versions.has_same_origin((old state).versions)
+  claim if state.cleanup_count() > (old state).cleanup_count() {
+    state.versions.size() < (old state).versions.size() or state.has_cleaned_since(old state)
+  } else {
+    state.cleanup_count() == (old state).cleanup_count() and has_same_versions(old state, state)
+  }
+
+  claim Tx.allow_when_full called
+
   match first_step(state, name, tx.now) {
     :delete(_) => delete_file(edit state, edit tx, name, limit)
     :removals(_) => {
