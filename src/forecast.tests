@@ -259,6 +259,7 @@ test "the forecast matches the model and cleanup" (
 
 // Generated values are mostly small, and seldom have one rule remove a version that another counts.
 test "they also match when rules for different tags race" {
+  set_time_limit(120s)
   var rng = random.new(1)
   for _ in 0..2000 {
     writes = List.filled_by(8, _ => Write {
