@@ -3,11 +3,11 @@
 //
 // - A review removes what's due of one file, and schedules that file's next review or its delete.
 // - A delete hides one file that's old enough, and asks for a review if anything is left to do.
-//   While the store's reserve is low, deletes wait, and only files that have a removal due are
-//   cleaned.
 // - The sweep asks for a review of each file that may need one, after the rules change.
 // - The rescue goes ahead of a sweep that hasn't ended, and runs the review or the delete of each
 //   file that has a removal due. On a full server, that makes the room that the sweep needs.
+//
+// While the store's reserve is low, reviews and deletes stop, and `make_room` runs in their place.
 import runtime
 import tasks
 import server/http
@@ -28,8 +28,7 @@ import ./version { VersionId }
 const batch_size = 250
 
 pub fn add_jobs(edit router: http.Router<Text>) {
-  router.background(() => run_job(state => times_in(state.schedule.reviews), review))
-  router.background(() => run_deletes())
+  router.background(() => run_reviews_and_deletes())
   router.background(() => run_job(state => times_in(state.schedule.sweep), sweep))
   router.background(
     () => run_job(
@@ -47,15 +46,16 @@ fn run_job<K: store.SavedKey>(
   jobs.when_due(database, times, (state, tx, key) => step(edit state, edit tx, key, batch_size))
 }
 
-// A full store lets a delete through because it removes a row, though its marker takes more memory
-// than that frees. So the job itself has to stop while there's still room for removals to work.
-fn run_deletes() {
+// A full store lets a review or a delete through because it removes a row, though what it adds may
+// take more memory than that frees. So these jobs have to stop while removals can still work.
+fn run_reviews_and_deletes() {
   while tasks.may_wait() {
     if Reserve.is_low() {
       make_room()
       reserve.wait_while_low(pause_between_rescues)
     } else {
       _ = tasks.race(
+        () => run_job(state => times_in(state.schedule.reviews), review),
         () => run_job(state => times_in(state.schedule.deletes), delete_file),
         () => reserve.wait_until_low(),
       )
@@ -63,9 +63,8 @@ fn run_deletes() {
   }
 }
 
-// Cleans each file that has a removal due, which may be waiting for its delete. This isn't left to
-// the rescue, which ends with the sweep, since a store that's this full refuses a row to restart
-// it.
+// Goes round the files once, and cleans each that has a removal due. This isn't left to the rescue,
+// which ends with the sweep, since a store that's this full refuses a row to start it again.
 fn make_room() {
   if runtime.read(:jobs_paused) == 1 { return }  // `jobs.when_due` obeys this too.
   var next: Text? = "", has_logged = false
@@ -75,15 +74,23 @@ fn make_room() {
       store.read_state(database.state(), state => find_removal_due(state, from, now, batch_size))
     next = search.next
     name = search.found else continue
-    database.change(
-      rules.no_caller(),
-      (state, tx) => clean_now(edit state, edit tx, name, batch_size),
-    ) catch e {
-      // It goes on, since another file may make room for this one.
+    is_batch_full = clean_a_batch(name) catch e {
       if not has_logged { Log.line("cleanup is stuck at {name}: {e}") }
       has_logged = true
+      continue  // Another file may make room for this one.
     }
+
+    if is_batch_full { next = name }
   }
+}
+
+// Returns whether the batch was full, in which case the file may have more that's due.
+fn clean_a_batch(name: Str) -> Bool {
+  database.change(rules.no_caller(), (state, tx) => {
+    removed_before = state.removed_count()
+    clean_now(edit state, edit tx, name, batch_size)
+    state.removed_count() - removed_before == batch_size
+  })
 }
 
 spec fn has_same_versions(before: State, after: State) -> Bool {

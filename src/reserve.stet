@@ -1,7 +1,7 @@
 // Whether a full server is about to use up the memory that cleanup works in.
 import serving
 import tasks
-import ./state { database }
+import ./state { State, database }
 
 // Uploads stop at 75% of the memory limit. From about 82%, the runtime stops every change, even a
 // removal, and only a restart helps.
@@ -20,12 +20,17 @@ ServerMemory is Reserve {
 
 default Reserve = ServerMemory {}
 
-// This looks again whenever a version is written, so it costs an idle server nothing.
+// What a write, a review or a delete changes if it takes memory.
+fn sizes_in(state: State) -> (Int, Size, Size) {
+  (state.last_id, state.schedule.reviews.size(), state.schedule.deletes.size())
+}
+
+// This only looks again after a change, so it costs an idle server nothing.
 pub fn wait_until_low() {
   while tasks.may_wait() {
-    seen = database.state().last_id
+    seen = sizes_in(database.state())
     if Reserve.is_low() { return }
-    watch = database.watch(state => state.last_id != seen) catch _ {
+    watch = database.watch(state => sizes_in(state) != seen) catch _ {
       panic("a state that's in memory can be read")
     }
 

@@ -8,10 +8,13 @@ import ../reserve { Reserve }
 import ./client { download, enable, entries_of, is_deleted, member, stored_ids, upload }
 import ./drawn { draw_action, draw_rules, expect_stored_as_in, perform }
 
-shared type FakeReserve { has_run_low: Bool = false }
+shared type FakeReserve { has_run_low: Bool = false, has_said_low: Bool = false }
 
 FakeReserve is Reserve {
-  fn is_low(self) -> Bool { @has_run_low }
+  fn is_low(edit self) -> Bool {
+    if @has_run_low { @has_said_low = true }
+    @has_run_low
+  }
 }
 
 fn FakeReserve.set_low(edit self, is_low: Bool) { @has_run_low = is_low }
@@ -60,6 +63,26 @@ test "deletes that were scheduled stop when the reserve runs low, until they can
     expect marker_count() <= 64  // Those that were under way may finish.
     wait(41m)
     expect stored_ids() == []
+  })
+}
+
+test "a low reserve is noticed while reviews run, though they write no version" {
+  with_server(() => {
+    for i in 0..300 { _ = upload("exports/{i}") }
+    enable([rule_named("exports", age: month, delete: month)])
+    wait(500ms)  // The sweep has ended, and its reviews are nearly due.
+    Reserve.set_low(true)
+    wait(10s)
+    expect Reserve.has_said_low
+  })
+}
+
+test "a long history goes in one round" {
+  with_server(() => {
+    for _ in 0..600 { _ = upload("a") }
+    set_low(true)
+    enable([rule_named("all")])
+    expect becomes_true(65s, () => stored_ids() == [600])
   })
 }
 
