@@ -66,4 +66,5 @@
 - A member's deletes get 507 whenever uploads do. An administrator can still delete files, and a forecast may need a smaller `limit`.
 - Where there's no room to schedule a file, a removal there is late: cleanup first looks 10 seconds after the rules change, and again a minute after each round of the files. If the store was already stuck under an older build, that begins at the next change of rules.
 - A rule's delete comes out of the store's reserve. The store gives cleanup a little less of that than an administrator, so as it runs out, a delete may wait where one by hand would work, above all if the file has long tags. A file that's past both waits goes in one step, which needs no room for its marker.
+- If 70% of the memory is in use when the rules change or the server starts, cleanup first goes round the files that have a removal due, and other deletes wait until it has.
 - Once 79% of the memory is in use, cleanup only removes or deletes in files that have a removal due. It goes round all the files for those, with a minute between rounds. Other deletes go on when a round has ended and memory is back under 79%, and their markers are still dated when they were due.

@@ -8,6 +8,7 @@
 //   file that has a removal due. On a full server, that makes the room that the sweep needs.
 //
 // While the store's reserve is low, reviews and deletes stop, and `make_room` runs in their place.
+// On a server that's nearly full, it also runs before they start on new rules.
 import runtime
 import tasks
 import server/http
@@ -50,14 +51,18 @@ fn run_job<K: store.SavedKey>(
 // take more memory than that frees. So these jobs have to stop while removals can still work.
 fn run_reviews_and_deletes() {
   while tasks.may_wait() {
+    revision = database.state().policy.revision
+
+    // The runtime gives memory back in large steps. If markers took the place of each removal as it
+    // went, a full server might never free enough at once.
+    if Reserve.is_near() { make_room() }
     if Reserve.is_low() {
-      make_room()
       reserve.wait_while_low(pause_between_rescues)
     } else {
       _ = tasks.race(
         () => run_job(state => times_in(state.schedule.reviews), review),
         () => run_job(state => times_in(state.schedule.deletes), delete_file),
-        () => reserve.wait_until_low(),
+        () => reserve.wait_until_room_is_wanted(revision),
       )
     }
   }

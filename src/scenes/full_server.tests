@@ -98,6 +98,24 @@ test "when memory is short, a stricter rule clears the logs that an earlier one 
   })
 }
 
+test "when memory is short, new rules remove what they can before they add markers" {
+  with_server(() => {
+    for i in 0..3 {
+      for folder in ["exports", "logs"] { _ = upload("{folder}/{i}") }
+    }
+
+    wait(5s)
+    runtime.simulate_memory_shortage(true)
+    enable([
+      rule_named("logs", prefix: "logs/", delete: 1),
+      rule_named("exports", prefix: "exports/", age: 2_592_000, delete: 1),
+    ])
+
+    wait(5s)
+    expect stored_ids().sorted() == [1, 3, 5, 10, 11, 12]  // The logs' markers had 7 to 9.
+  })
+}
+
 // A few names of this size are more than a store that's short of memory lets a sweep schedule.
 fn long_name(start: Str, number: Int) -> Text { "{start}{number}".pad_end(1024, 'n') }
 

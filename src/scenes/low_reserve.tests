@@ -11,6 +11,8 @@ import ./drawn { draw_action, draw_rules, expect_stored_as_in, perform }
 shared type FakeReserve { has_run_low: Bool = false, has_said_low: Bool = false }
 
 FakeReserve is Reserve {
+  fn is_near(self) -> Bool { @has_run_low }
+
   fn is_low(edit self) -> Bool {
     if @has_run_low { @has_said_low = true }
     @has_run_low
